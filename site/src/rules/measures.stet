@@ -1,0 +1,96 @@
+// The things that people measure, and how what they type becomes a number.
+import json { Json }
+
+// Millimeters, or kilograms for a weight.
+pub type Amount = Int where 0 <= it <= 4000
+
+pub type Group = body | clearance | table | door | bed
+
+// The limits are wide. They're there to catch a slip, such as centimeters typed for millimeters.
+pub table Measure | group: Group | label: Str            | least: Amount | most: Amount {
+  weight          | :body        | "Weight"              | 20            | 350
+  hip_width       | :body        | "Hip width"           | 200           | 900
+  elbow_width     | :body        | "Width across elbows" | 250           | 1100
+  thigh_length    | :body        | "Thigh length"        | 250           | 750
+  thigh_thickness | :body        | "Thigh thickness"     | 50            | 400
+  lower_leg       | :body        | "Lower leg"           | 200           | 700
+  shoe_length     | :body        | "Shoe length"         | 130           | 420
+  elbow_height    | :body        | "Elbow height"        | 80            | 450
+  shoulder_height | :body        | "Shoulder height"     | 300           | 850
+  arm_length      | :body        | "Arm length"          | 300           | 950
+  table_clearance | :clearance   | "Table clearance"     | 0             | 200
+  door_clearance  | :clearance   | "Door clearance"      | 0             | 200
+  underside       | :table       | "Underside height"    | 250           | 1300
+  table_top       | :table       | "Top height"          | 250           | 1400
+  leg_gap         | :table       | "Gap between legs"    | 200           | 4000
+  free_depth      | :table       | "Free depth"          | 100           | 4000
+  opening         | :door        | "Clear opening"       | 300           | 2500
+  threshold       | :door        | "Threshold"           | 0             | 250
+  bed_lowest      | :bed         | "Lowest height"       | 100           | 1200
+  bed_highest     | :bed         | "Highest height"      | 100           | 1200
+}
+
+pub Measure is Json
+
+pub fn Measure.unit(self) -> Str {
+  if self == :weight { "kg" } else { "mm" }
+}
+
+pub fn Group.measures(self) -> List<Measure> { Measure.all.filter(it => it.group == self) }
+
+// What's in each field, exactly as it was typed. Keeping the text, and not the last good number,
+// means that a check can never go on using a value that's no longer on the screen.
+pub type Entries = Map<Measure, Text>
+
+pub type Entry = blank | not_whole | out_of_range | contradicts(Measure) | valid(Amount)
+
+fn parse(entries: Entries, measure: Measure) -> Entry {
+  text = entries.get(measure) else return :blank
+  if text.is_blank() { return :blank }
+  number = text.trim().to_int() else return :not_whole
+  if measure.least <= number <= measure.most { :valid(number) } else { :out_of_range }
+}
+
+// Some measures come in pairs, in which the first can't be more than the second.
+table pair_of(measure: Measure) -> (Measure, Measure)? {
+  :underside or :table_top          => (:underside, :table_top)
+  :bed_lowest or :bed_highest       => (:bed_lowest, :bed_highest)
+  :elbow_height or :shoulder_height => (:elbow_height, :shoulder_height)
+  else                              => none
+}
+
+// If a pair is the wrong way round, there's no telling which is the slip, so neither is used.
+pub fn read_entry(entries: Entries, measure: Measure) -> Entry {
+  claim if result is :valid(amount) {
+    entries.get(measure) is some(text) and text.trim().to_int() == some(Int(amount))
+  }
+
+  (lower, upper) = pair_of(measure) else return parse(entries, measure)
+  if parse(entries, lower) is :valid(low) and parse(entries, upper) is :valid(high) and low > high {
+    return :contradicts(if measure == lower { upper } else { lower })
+  }
+
+  parse(entries, measure)
+}
+
+// The measurements that can be relied on. A missing one is absent, and never has a default.
+pub type Readings = Map<Measure, Amount>
+
+pub fn read_amount(entries: Entries, measure: Measure) -> Amount? {
+  if read_entry(entries, measure) is :valid(amount) { amount } else { none }
+}
+
+pub fn read_all(entries: Entries) -> Readings {
+  claim every measure: Measure { result.get(measure) == read_amount(entries, measure) }
+
+  var readings = Readings()
+  for at, measure in Measure.all {
+    invariant every other: Measure {
+      readings.get(other) == if Int(other) < at { read_amount(entries, other) } else { none }
+    }
+
+    if read_amount(entries, measure) is some(amount) { readings[measure] = amount }
+  }
+
+  readings
+}
