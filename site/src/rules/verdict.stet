@@ -1,0 +1,53 @@
+// What the checks add up to, for the chair itself or for one piece of furniture.
+import ./checks { Outcome, Topic, check }
+import ./measures { Group }
+import ./seated { Seated }
+
+pub type Status = fine | concern | unchecked
+
+pub data Finding { key topic: Topic, outcome: Outcome? }
+
+pub fn Finding.status(self) -> Status {
+  outcome = @outcome else return :unchecked
+  if outcome.is_fine() { :fine } else { :concern }
+}
+
+pub fn findings(group: Group, seated: Seated) -> List<Finding> {
+  claim every topic: Topic {
+    result.has(Finding { topic, outcome: check(topic, seated) }) == is_listed(topic, group, seated)
+  }
+
+  claim every found in result {
+    is_listed(found.topic, group, seated) and found.outcome == check(found.topic, seated)
+  }
+
+  topics = Topic.all.filter(topic => is_listed(topic, group, seated))
+  topics.map(topic => Finding { topic, outcome: check(topic, seated) })
+}
+
+fn is_listed(topic: Topic, group: Group, seated: Seated) -> Bool {
+  topic.group == group and topic.applies_to(seated)
+}
+
+// The two counts are kept apart, so that a concern never hides a missing measurement.
+pub data Verdict { concerns: Size, unchecked: Size }
+
+pub fn Verdict.is_clear(self) -> Bool { @concerns == 0 and @unchecked == 0 }
+
+pub fn verdict(group: Group, seated: Seated) -> Verdict {
+  claim (result.unchecked == 0) == every topic: Topic {
+    if is_listed(topic, group, seated) { check(topic, seated) is not none }
+  }
+
+  claim result.is_clear() == every topic: Topic {
+    if is_listed(topic, group, seated) {
+      check(topic, seated) is some(outcome) and outcome.is_fine()
+    }
+  }
+
+  found = findings(group, seated)
+  Verdict {
+    concerns: found.count(it => it.status() == :concern),
+    unchecked: found.count(it => it.status() == :unchecked),
+  }
+}
