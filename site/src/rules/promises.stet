@@ -1,0 +1,97 @@
+// What someone who reads a verdict can rely on. These start again from the tape measure and the
+// range's own figures, and use none of the sums in seated.stet or checks.stet, so that a slip there
+// can't hide here.
+import ./checks { Topic, check }
+import ./measures { Group, Measure }
+import ./seated { Seated }
+import ./verdict { verdict }
+
+// Each claim that uses this also says that the measurement is there.
+spec fn taken(seated: Seated, measure: Measure) -> Int { seated.readings.get(measure) else 0 }
+
+spec fn has_all(seated: Seated, measures: [Measure]) -> Bool {
+  every measure in measures { seated.readings.has(measure) }
+}
+
+spec fn cushion_top(seated: Seated) -> Int {
+  cushion = seated.chair.cushion
+  sinking = min(taken(seated, :weight) * cushion.softness / 100, cushion.thickness * 4 / 5)
+  seated.chair.frame_height + cushion.thickness - sinking
+}
+
+// Whether the chair and all of its sitter have the clearance on both sides of them.
+spec fn passes_between(seated: Seated, gap: Measure, clearance: Measure) -> Bool {
+  room = taken(seated, gap) - 2 * taken(seated, clearance)
+  wheels = seated.chair.wheels
+  hands = if seated.mobility.uses_hands and wheels.has_rims { 50 } else { 0 }
+  has_all(seated, [gap, clearance, :elbow_width, :hip_width])
+    and seated.chair.seat_width + wheels.adds + hands <= room
+    and taken(seated, :elbow_width) <= room
+    and taken(seated, :hip_width) <= room
+}
+
+pub proof fn heights_include_the_compressed_cushion(seated: Seated) {
+  spec seat = cushion_top(seated)
+  claim if seated.seat_height() is some(height) { height == seat }
+  claim if seated.hanging_sole() is some(height) { height == seat - taken(seated, :lower_leg) }
+  claim if seated.elbow() is some(height) { height == seat + taken(seated, :elbow_height) }
+  claim if seated.shoulder() is some(height) { height == seat + taken(seated, :shoulder_height) }
+  claim if seated.hanging_palm() is some(height) {
+    height == seat + taken(seated, :shoulder_height) - taken(seated, :arm_length)
+  }
+
+  claim if seated.knee_top() is some(height) {
+    support = if seated.chair.footrests.has_plates { seated.chair.plate_height } else { 0 }
+    height == max(seat, support + taken(seated, :lower_leg)) + taken(seated, :thigh_thickness)
+  }
+}
+
+pub proof fn a_door_is_usable_just_when_it_has_the_clearance(seated: Seated) {
+  claim verdict(:door, seated).is_clear()
+    == (passes_between(seated, :opening, :door_clearance)
+      and seated.readings.has(:threshold)
+      and taken(seated, :threshold) <= 15)
+}
+
+pub proof fn nothing_is_jammed_at_a_usable_table(seated: Seated) {
+  require verdict(:table, seated).is_clear()
+
+  spec chair = seated.chair
+  spec clearance = taken(seated, :table_clearance)
+  spec ceiling = taken(seated, :underside) - clearance
+  spec far_end = 350 + taken(seated, :free_depth) - clearance
+  spec support = if chair.footrests.has_plates { chair.plate_height } else { 0 }
+
+  claim has_all(seated, [:weight, :lower_leg, :thigh_thickness, :thigh_length, :shoe_length])
+  claim has_all(seated, [:underside, :free_depth, :table_clearance])
+  claim cushion_top(seated) + taken(seated, :thigh_thickness) <= ceiling
+  claim support + taken(seated, :lower_leg) + taken(seated, :thigh_thickness) <= ceiling
+  claim chair.frame_height + chair.armrest_height <= ceiling
+    or chair.armrests.length + clearance <= 350
+  claim taken(seated, :thigh_length) + taken(seated, :shoe_length) <= far_end
+  claim chair.seat_depth + taken(seated, :shoe_length) <= far_end
+  claim if chair.footrests.has_plates { chair.seat_depth + 200 <= far_end }
+  claim passes_between(seated, :leg_gap, :table_clearance)
+}
+
+pub proof fn knees_pass_just_when_they_have_the_clearance(seated: Seated) {
+  require seated.knee_top() is not none and has_all(seated, [:underside, :table_clearance])
+  claim check(:knees, seated) is some(outcome)
+    and seated.knee_top() is some(knee)
+    and outcome.is_fine() == (knee + taken(seated, :table_clearance) <= taken(seated, :underside))
+}
+
+pub proof fn feet_never_dangle_in_a_chair_that_fits(seated: Seated) {
+  require verdict(:body, seated).is_clear()
+
+  spec sole = cushion_top(seated) - taken(seated, :lower_leg)
+
+  claim has_all(seated, [:weight, :lower_leg])
+  claim sole <= if seated.chair.footrests.has_plates { seated.chair.plate_height } else { 0 }
+  claim if seated.mobility.uses_feet { sole <= 0 }
+}
+
+pub proof fn unmeasured_furniture_is_unchecked(seated: Seated, measure: Measure) {
+  require measure.group is :table | :door | :bed and not seated.readings.has(measure)
+  claim verdict(measure.group, seated).unchecked > 0
+}
