@@ -76,20 +76,23 @@ pub fn read_entry(entries: Entries, measure: Measure) -> Entry {
 // The measurements that can be relied on. A missing one is absent, and never has a default.
 pub type Readings = Map<Measure, Amount>
 
-pub fn read_amount(entries: Entries, measure: Measure) -> Amount? {
-  if read_entry(entries, measure) is :valid(amount) { amount } else { none }
+// `shared` has the body and the clearances, and `own` has one piece of furniture.
+pub fn read_amount(shared: Entries, own: Entries, measure: Measure) -> Amount? {
+  is_shared = measure.group is :body | :clearance
+  entry = if is_shared { read_entry(shared, measure) } else { read_entry(own, measure) }
+  if entry is :valid(amount) { amount } else { none }
 }
 
-pub fn read_all(entries: Entries) -> Readings {
-  claim every measure: Measure { result.get(measure) == read_amount(entries, measure) }
+pub fn read_all(shared: Entries, own: Entries) -> Readings {
+  claim every measure: Measure { result.get(measure) == read_amount(shared, own, measure) }
 
   var readings = Readings()
   for at, measure in Measure.all {
     invariant every other: Measure {
-      readings.get(other) == if Int(other) < at { read_amount(entries, other) } else { none }
+      readings.get(other) == if Int(other) < at { read_amount(shared, own, other) } else { none }
     }
 
-    if read_amount(entries, measure) is some(amount) { readings[measure] = amount }
+    if read_amount(shared, own, measure) is some(amount) { readings[measure] = amount }
   }
 
   readings

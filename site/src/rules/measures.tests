@@ -17,16 +17,17 @@ test "anything else is told apart, and never rounded" {
 }
 
 test "zero is a measurement, where a blank isn't" {
-  expect read_all(typed([(:threshold, "0"), (:opening, "")])).keys() == [Measure.threshold]
+  expect read_all(Entries(), typed([(:threshold, "0"), (:opening, "")])).keys()
+    == [Measure.threshold]
 }
 
 test "a pair that's the wrong way round is left out" {
   swapped = typed([(:underside, "740"), (:table_top, "620")])
   expect read_entry(swapped, :underside) == :contradicts(:table_top)
   expect read_entry(swapped, :table_top) == :contradicts(:underside)
-  expect read_all(swapped).is_empty()
+  expect read_all(Entries(), swapped).is_empty()
 }
 
 test "a bed that doesn't move has the same height twice" {
-  expect read_all(typed([(:bed_lowest, "500"), (:bed_highest, "500")])).size == 2
+  expect read_all(Entries(), typed([(:bed_lowest, "500"), (:bed_highest, "500")])).size == 2
 }

@@ -1,0 +1,39 @@
+import ./example { example }
+
+fn verdicts(fitting: Fitting) -> List<(Text, Int, Int)> {
+  fitting.scenes()
+    .map(it => (copy it.title, Int(it.verdict().concerns), Int(it.verdict().unchecked)))
+}
+
+test "the example has two concerns, and one check still to make" {
+  expect verdicts(example()) == [
+    ("In the chair", 1, 0), ("Dining table", 1, 0), ("Bedroom door", 0, 0), ("Garden door", 0, 1),
+    ("Bed", 0, 0),
+  ]
+  expect total(example().scenes()) == Verdict { concerns: 2, unchecked: 1 }
+}
+
+test "nothing in a blank fitting is usable" {
+  expect verdicts(Fitting.blank())
+    == [("In the chair", 0, 7), ("Table", 0, 5), ("Door", 0, 2), ("Bed", 0, 1)]
+}
+
+test "a new place has an id and a name of its own" {
+  var fitting = Fitting.blank()
+  fitting.places.retain((id, _) => id != 1)
+  expect fitting.add_place(:door) == 4 and fitting.add_place(:door) == 5
+  expect fitting.places.values().map(it => it.title()) == ["Door", "Bed", "Door 2", "Door 3"]
+}
+
+test "a measurement that a file has in the wrong place isn't used" {
+  var fitting = example()
+  fitting.entries[:threshold] = "0"
+  fitting.entries[:door_clearance] = ""
+  fitting.places[3].entries[:door_clearance] = "0"
+  readings = fitting.seated_at(fitting.places[3].entries).readings
+  expect not readings.has(:threshold) and not readings.has(:door_clearance)
+}
+
+test "a fitting reads back as it was saved" (fitting: Fitting) {
+  expect json.try_decode<Fitting>(json.encode(fitting)) == fitting
+}
