@@ -1,4 +1,5 @@
 // Each thing that's checked, and how. The limits are rules of thumb that go with the sample range.
+import ./chair { Chair }
 import ./measures { Group, Measure }
 import ./seated { Seated }
 
@@ -107,7 +108,12 @@ fn clears_table(room: Int, seated: Seated) -> Outcome? {
 // Armrests can keep clear of a table by going under it, or by being too short to reach it.
 fn armrest_room(seated: Seated) -> Int? {
   below = (try read(seated, :underside)) - seated.chair.armrest_top()
-  max(below, table_edge - seated.chair.armrests.length)
+  if short_of_table(seated.chair) is some(gap) { max(below, gap) } else { below }
+}
+
+// How far before the table's edge the armrests end, if they do.
+pub fn short_of_table(chair: Chair) -> Int? {
+  if chair.armrests.length < table_edge { table_edge - chair.armrests.length } else { none }
 }
 
 // How far the seat is above the nearest height that the mattress can be set to.

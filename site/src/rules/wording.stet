@@ -1,0 +1,124 @@
+// Findings and verdicts in plain words, for the screen and for the supplier's list alike.
+import unicode
+import ./checks { Gauge, Topic, needs, short_of_table }
+import ./measures { Group }
+import ./seated { Seated }
+import ./verdict { Finding, Status, Verdict }
+
+pub fn describe(finding: Finding, seated: Seated) -> Text {
+  match finding.outcome {
+    none => "Needs {missing_for(finding.topic, seated)}."
+    some(:measured(gauge)) => {
+      "{state(finding.topic, gauge.amount, seated)}. {aim(finding.topic, gauge)}."
+    }
+    some(:has_part) => with_part(finding.topic)
+    some(:lacks_part) => without_part(finding.topic)
+  }
+}
+
+fn missing_for(topic: Topic, seated: Seated) -> Text {
+  missing = needs(topic).filter(measure => not seated.readings.has(measure))
+  var names = missing.map(measure => unicode.lower(measure.label))
+  last = names.pop() else panic("only a missing measurement leaves a topic unchecked")
+  if names.is_empty() { last } else { "{names.join(", ")} and {last}" }
+}
+
+// Says an amount without its sign, in words that suit the sign.
+fn signed(amount: Int, above: Str, below: Str) -> Text {
+  "{amount.abs()} mm {if amount >= 0 { above } else { below }}"
+}
+
+fn state(topic: Topic, amount: Int, seated: Seated) -> Text {
+  match topic {
+    :floor => feet(amount, "the floor")
+    :plates => feet(amount, "the footplates")
+    :reach => "A hanging palm is {signed(amount, "below", "above")} the top of the push rim"
+    :hips => "The seat is {signed(amount, "wider", "narrower")} than the hips"
+    :thighs => "The seat ends {signed(amount, "behind", "past")} the back of the knees"
+    :elbows => "The armrests are {signed(amount, "above", "below")} the elbows"
+    :cushion_load | :frame_load => "The sitter weighs {amount} kg"
+    :knees => "The knees are {signed(amount, "below", "above")} the underside"
+    :armrests => armrests(amount, seated)
+    :table_legs | :doorway => "There's {signed(amount, "to spare", "too little")} on each side"
+    :toes => "There's {signed(amount, "to spare", "too little")} in front"
+    :eating => "The top is {signed(amount, "above", "below")} the elbows"
+    :threshold => "The threshold is {amount} mm high"
+    :transfer if amount == 0 => "The mattress can be level with the seat"
+    :transfer => "At best, the seat is {signed(amount, "above", "below")} the mattress"
+    else => panic("{topic.name} is about a part, and has no amount")
+  }
+}
+
+fn feet(gap: Int, support: Str) -> Text {
+  if gap > 0 { return "The feet hang {gap} mm above {support}" }
+  if gap == 0 { return "The feet just reach {support}" }
+  "The feet rest on {support}, which lifts the knees {-gap} mm"
+}
+
+fn armrests(room: Int, seated: Seated) -> Text {
+  if short_of_table(seated.chair) == room { return "The armrests end {room} mm before the table" }
+  "The armrests are {signed(room, "below", "above")} the underside"
+}
+
+fn aim(topic: Topic, gauge: Gauge) -> Text {
+  match (gauge.least, gauge.most) {
+    (some(least), some(most)) => aim_between(topic, least, most)
+    (some(least), none) if gauge.excess() == 0 => "Your clearance is {least} mm"
+    (some(least), none) => "That's {-gauge.excess()} mm short of your {least} mm clearance"
+    (none, some(most)) if topic is :cushion_load | :frame_load => "It's rated for {most} kg"
+    (none, some(most)) => "The limit is {most} mm{if topic == :eating { " above" } else { "" }}"
+    (none, none) => panic("every gauge has a limit")
+  }
+}
+
+fn aim_between(topic: Topic, least: Int, most: Int) -> Text {
+  match topic {
+    :floor | :plates => "They should touch, and lift the knees by {-least} mm at most"
+    :reach => "Aim for {least} to {most} mm below"
+    :hips => "Aim for {least} to {most} mm wider"
+    :thighs => "Aim for {least} to {most} mm behind"
+    else => "Aim for {-least} mm below to {most} mm above"
+  }
+}
+
+table with_part(topic: Topic) -> Str {
+  :feet_free     => "The footrests swing out of the way."
+  :armrest_away  => "The armrest flips back, for moving across."
+  :footrest_away => "Nothing is in the way of the feet."
+  else           => "The chair has what's needed."
+}
+
+table without_part(topic: Topic) -> Str {
+  :feet_free     => "A fixed footboard is in the way of pushing with the feet."
+  :feet_carried  => "With no footrests, the feet could drag or catch as the chair rolls."
+  :rims          => "Transit wheels have no push rims, so the hands can't drive them."
+  :armrest_away  => "A fixed armrest is in the way of moving across."
+  :footrest_away => "A fixed footboard is in the way of putting the feet down."
+  else           => "The chair lacks what's needed."
+}
+
+pub data Label { key status: Status, text: Text }
+
+// What a scene is marked with. One that has a concern and a missing measurement gets both labels.
+pub fn labels(group: Group, verdict: Verdict) -> List<Label> {
+  claim result.any(it => it.status == :fine) == verdict.is_clear()
+  claim result.any(it => it.status == :concern) == (verdict.concerns > 0)
+  claim result.any(it => it.status == :unchecked) == (verdict.unchecked > 0)
+
+  is_chair = group == :body
+  var found = List<Label>()
+  if verdict.is_clear() {
+    found.push(Label { status: :fine, text: if is_chair { "Fits" } else { "Usable" } })
+  }
+
+  if verdict.concerns > 0 {
+    count = verdict.concerns.with_noun("concern", "concerns")
+    found.push(Label { status: :concern, text: if is_chair { count } else { "Not usable" } })
+  }
+
+  if verdict.unchecked > 0 {
+    found.push(Label { status: :unchecked, text: "{verdict.unchecked} unchecked" })
+  }
+
+  found
+}

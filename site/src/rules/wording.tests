@@ -1,0 +1,48 @@
+import ./chair { Chair }
+import ./checks { check }
+import ./helpers { sitter }
+import ./verdict { findings }
+
+fn say(topic: Topic, seated: Seated) -> Text {
+  describe(Finding { topic, outcome: check(topic, seated) }, seated)
+}
+
+test "a shortfall is given to the millimeter" {
+  expect say(:knees, sitter(changes: [(:underside, 649)]))
+    == "The knees are 19 mm below the underside. That's 1 mm short of your 20 mm clearance."
+  expect say(:knees, sitter(changes: [(:underside, 600)]))
+    == "The knees are 30 mm above the underside. That's 50 mm short of your 20 mm clearance."
+  expect say(:doorway, sitter(changes: [(:opening, 751)]))
+    == "There's 30 mm to spare on each side. Your clearance is 30 mm."
+  expect say(:doorway, sitter(changes: [(:opening, 689)]))
+    == "There's 1 mm too little on each side. That's 31 mm short of your 30 mm clearance."
+}
+
+test "armrests go under a table, or end before it" {
+  expect say(:armrests, sitter(changes: [(:underside, 600)]))
+    .starts_with("The armrests are 100 mm above")
+  desk = Chair { armrests: :desk }
+  expect say(:armrests, sitter(chair: desk)).starts_with("The armrests end 100 mm before")
+}
+
+test "feet hang, reach or rest" {
+  expect say(:floor, sitter()).starts_with("The feet hang 65 mm above the floor.")
+  expect say(:floor, sitter(changes: [(:lower_leg, 485)])).starts_with("The feet just reach")
+  expect say(:plates, sitter())
+    .starts_with("The feet rest on the footplates, which lifts the knees 5 mm.")
+}
+
+test "an unchecked finding names just what's missing" {
+  expect say(:knees, sitter(missing: [:underside, :opening])) == "Needs underside height."
+  expect say(:knees, sitter(missing: [:underside, :weight, :lower_leg]))
+    == "Needs weight, lower leg and underside height."
+}
+
+test "every finding can be put in words" (group: Group, seated: Seated) {
+  for finding in findings(group, seated) { expect describe(finding, seated).ends_with(".") }
+}
+
+test "a scene's labels leave nothing out" {
+  texts = labels(:door, Verdict { concerns: 1, unchecked: 1 }).map(it => copy it.text)
+  expect texts == ["Not usable", "1 unchecked"]
+}
