@@ -1,0 +1,66 @@
+/* The drawings. Lengths here are millimeters of the scene, and not pixels. */
+.picture {
+  --wall: #fbf6ec;
+  --floor: #ebdfc9;
+  --ink: #2f3437;
+  --metal: #1f6f6b;
+  --rubber: #33393d;
+  --steel: #9aa5a8;
+  --shoe: #5a4034;
+  --skin: #dfa987;
+  --cardigan: #a86a96;
+  --sleeve: #925681;
+  --trousers: #566f9b;
+
+  display: block;
+  width: 100%;
+  background: var(--wall);
+  stroke-linecap: round;
+  stroke-linejoin: round;
+  print-color-adjust: exact;
+
+  .floor { fill: var(--floor) }
+
+  .tube { fill: none; stroke: var(--metal); stroke-width: 24 }
+  .fork { fill: none; stroke: var(--steel); stroke-width: 16 }
+  .grip { stroke: var(--rubber); stroke-width: 34 }
+  .padding, .plate { fill: var(--rubber) }
+  .cushion { fill: #f0b43c }
+  .tire { fill: none; stroke: var(--rubber); stroke-width: 22 }
+  .tire.small { fill: var(--wall); stroke-width: 24 }
+  .tire.edge { stroke-width: 32 }
+  .rim { fill: none; stroke: var(--steel); stroke-width: 13 }
+  .spoke { stroke: var(--steel); stroke-width: 2.5 }
+  .hub { fill: var(--steel) }
+
+  .skin { fill: var(--skin) }
+  .ear { fill: #c9987a }
+  .hair { fill: #cfcdd2 }
+  .face { fill: none; stroke: #5b4640; stroke-width: 5 }
+  .eye { fill: #3d302c }
+  .cardigan { fill: var(--cardigan) }
+  .placket { stroke: #f6e7d2; stroke-width: 15; stroke-dasharray: 0 75 }
+  .trousers { fill: var(--trousers) }
+  .trousers.far { fill: #475b7f }
+  .shoe { fill: var(--shoe) }
+  .limb { fill: none }
+  .thigh { stroke: var(--trousers) }
+  .neck { stroke: var(--skin); stroke-width: 78 }
+  .wrist { stroke: var(--skin); stroke-width: 48 }
+  .sleeve { stroke: var(--sleeve); stroke-width: 76 }
+
+  /* A figure that's partly guessed loses its color. */
+  &.guessed .sitter { filter: grayscale(1); opacity: 0.55 }
+}
+
+@media screen and (prefers-color-scheme: dark) {
+  .picture {
+    --wall: #3a3e41;
+    --floor: #27292b;
+    --ink: #ece7dd;
+    --metal: #4fb0a8;
+    --rubber: #0e0f10;
+    --steel: #879294;
+    --shoe: #96705c;
+  }
+}
