@@ -4,6 +4,6 @@ import ./rules/example { example }
 view Page() {
   <main class="flow">
     <h1>"Wheelchair Fit Preview"</h1>
-    <Picture scene={example().scenes()[0]}/>
+    for scene in example().scenes() { <div id="scene-{scene.id}"><Picture scene={scene}/></div> }
   </main>
 }

@@ -2,6 +2,7 @@
 .picture {
   --wall: #fbf6ec;
   --floor: #ebdfc9;
+  --partition: #dfe8df;
   --ink: #2f3437;
   --metal: #1f6f6b;
   --rubber: #33393d;
@@ -49,14 +50,27 @@
   .wrist { stroke: var(--skin); stroke-width: 48 }
   .sleeve { stroke: var(--sleeve); stroke-width: 76 }
 
-  /* A figure that's partly guessed loses its color. */
-  &.guessed .sitter { filter: grayscale(1); opacity: 0.55 }
+  .wood { fill: #cfa068 }
+  .wood.dark { fill: #b07f49 }
+  .wood.apron { opacity: 0.85 }
+  .partition { fill: var(--partition) }
+  .skirting { fill: var(--floor); filter: brightness(1.04) }
+  .linen { fill: #fffdf8 }
+  .blanket { fill: #8fb8ae }
+  .china { fill: #7fa6c9 }
+  .stem { fill: none; stroke: #5d9463; stroke-width: 9 }
+  .petal { fill: #ee8f6b }
+  .clearance { fill: var(--metal); opacity: 0.25 }
+
+  /* Whatever is partly guessed loses its color. */
+  &.guessed-body .sitter, &.guessed-furniture .furniture { filter: grayscale(1); opacity: 0.55 }
 }
 
 @media screen and (prefers-color-scheme: dark) {
   .picture {
     --wall: #3a3e41;
     --floor: #27292b;
+    --partition: #2f3a38;
     --ink: #ece7dd;
     --metal: #4fb0a8;
     --rubber: #0e0f10;

@@ -1,39 +1,64 @@
 // One scene, drawn to scale. A unit of the picture is a millimeter.
+import ../rules/checks { table_edge }
 import ../rules/fitting { Scene }
 import ../rules/measures { Group }
+import ../rules/seated { Seated }
 import ./front { FrontView }
+import ./furniture { Bed, Door, Table }
 import ./side { SideView }
-import ./sketch { Sketch }
-
-// In the chair's own scene, the view from the front stands this far to the right.
-pub const front_offset = 1330
+import ./sketch { Sketch, at, front_offset }
 
 // The strip under the floor line, which has room for two lines of a label.
 const floor_depth = 210
 
 pub view Picture(scene: Scene) {
   live sketch = Sketch(scene.seated)
-  live is_guessed = Group.body.measures().any(it => not scene.seated.readings.has(it))
 
   <svg
     class="picture"
-    class.guessed={@is_guessed}
-    viewBox={view_box(@sketch)}
+    class.guessed-body={is_guessed(:body, scene.seated)}
+    class.guessed-furniture={is_guessed(scene.group, scene.seated)}
+    viewBox={view_box(scene.group, @sketch)}
     role="img"
-    aria-label={scene.title}
+    aria-label="Scale drawing: {scene.title}"
   >
     <g transform="scale(1 -1)">
       <rect class="floor" x="-9000" y="-2000" width="18000" height="2000"/>
-      <SideView sketch={@sketch} hand={@sketch.hand_target()}/>
-      <g transform="translate({front_offset} 0)"><FrontView sketch={@sketch}/></g>
+      <Shapes group={scene.group} sketch={@sketch}/>
     </g>
   </svg>
 }
 
+view Shapes(group: Group, sketch: Sketch) {
+  match group {
+    :table => {
+      <SideView sketch={sketch} hand={at(table_edge + 70, sketch.table_top() + 34)}/>
+      <g class="furniture"><Table sketch={sketch}/></g>
+    }
+    :door => {
+      <g class="furniture"><Door sketch={sketch}/></g>
+      <FrontView sketch={sketch}/>
+    }
+    :bed => {
+      <g class="furniture"><Bed sketch={sketch}/></g>
+      <FrontView sketch={sketch}/>
+    }
+    :body | :clearance => {
+      <SideView sketch={sketch} hand={sketch.hand_target()}/>
+      <g transform="translate({front_offset} 0)"><FrontView sketch={sketch}/></g>
+    }
+  }
+}
+
+fn is_guessed(group: Group, seated: Seated) -> Bool {
+  group.measures().any(measure => not seated.readings.has(measure))
+}
+
 // The frame only grows for someone tall, so that changing a part moves the sitter and not the room.
-fn view_box(sketch: Sketch) -> Text {
-  top = max(1400, sketch.head_top() + 40)
+fn view_box(group: Group, sketch: Sketch) -> Text {
+  top = max(1380, sketch.head_top() + 60)
   height = top + floor_depth
-  width = height * 3 / 2
-  "{540 - width / 2} {-top} {width} {height}"
+  width = height * 8 / 5
+  middle = if group == :door { 0 } else { 500 }
+  "{middle - width / 2} {-top} {width} {height}"
 }

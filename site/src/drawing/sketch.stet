@@ -72,6 +72,9 @@ pub fn Sketch.size(self, measure: Measure) -> Int {
 // The big wheel's axle is this far in front of the backrest.
 pub const axle = 60
 
+// In the chair's own scene, the view from the front stands this far to the right.
+pub const front_offset = 1330
+
 // The measurements go to the skin, and a joint is this far under it.
 const joint_depth = 50
 
@@ -80,6 +83,12 @@ pub fn Sketch.slide(self) -> Int { @knee_back - @size(:thigh_length) }
 
 pub fn Sketch.head_top(self) -> Int { @shoulder + 255 }
 pub fn Sketch.shoulder_joint(self) -> Point { at(100, @shoulder - joint_depth) }
+
+// A guessed top still has to be above a measured underside.
+pub fn Sketch.table_top(self) -> Int { max(@size(:table_top), @size(:underside)) }
+
+pub fn Sketch.bedside(self) -> Int { @width / 2 + 20 }
+pub fn Sketch.mattress(self) -> Int { max(@size(:bed_lowest), min(@seat, @size(:bed_highest))) }
 
 // The hand is on top of the push rim, or else resting in front of the elbow.
 pub fn Sketch.hand_target(self) -> Point {
