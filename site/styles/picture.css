@@ -54,13 +54,27 @@
   .wood.dark { fill: #b07f49 }
   .wood.apron { opacity: 0.85 }
   .partition { fill: var(--partition) }
-  .skirting { fill: var(--floor); filter: brightness(1.04) }
+  .skirting { fill: var(--steel); opacity: 0.35 }
   .linen { fill: #fffdf8 }
   .blanket { fill: #8fb8ae }
   .china { fill: #7fa6c9 }
   .stem { fill: none; stroke: #5d9463; stroke-width: 9 }
   .petal { fill: #ee8f6b }
   .clearance { fill: var(--metal); opacity: 0.25 }
+
+  .mark {
+    color: var(--ink);
+    font-size: 54px;
+
+    &[data-status] { color: var(--status) }
+    path { fill: none; stroke: currentColor; stroke-width: 7 }
+    .ring { fill: currentColor; fill-opacity: 0.14; stroke: currentColor; stroke-width: 5 }
+    .halo { stroke: var(--wall); stroke-width: 15; opacity: 0.8 }
+    .level { stroke-width: 3; stroke-dasharray: 4 14; opacity: 0.75 }
+    text { fill: currentColor; text-anchor: middle }
+    .figure { font-weight: 700 }
+    .caption { font-size: 0.8em }
+  }
 
   /* Whatever is partly guessed loses its color. */
   &.guessed-body .sitter, &.guessed-furniture .furniture { filter: grayscale(1); opacity: 0.55 }

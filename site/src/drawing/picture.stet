@@ -3,15 +3,17 @@ import ../rules/checks { table_edge }
 import ../rules/fitting { Scene }
 import ../rules/measures { Group }
 import ../rules/seated { Seated }
+import ./dimension { Dimension }
 import ./front { FrontView }
 import ./furniture { Bed, Door, Table }
+import ./marks { Mark }
 import ./side { SideView }
 import ./sketch { Sketch, at, front_offset }
 
 // The strip under the floor line, which has room for two lines of a label.
 const floor_depth = 210
 
-pub view Picture(scene: Scene) {
+pub view Picture(scene: Scene, marks: [Mark] = []) {
   live sketch = Sketch(scene.seated)
 
   <svg
@@ -26,6 +28,7 @@ pub view Picture(scene: Scene) {
       <rect class="floor" x="-9000" y="-2000" width="18000" height="2000"/>
       <Shapes group={scene.group} sketch={@sketch}/>
     </g>
+    for i, mark in marks key i { <Dimension mark={mark}/> }
   </svg>
 }
 

@@ -94,20 +94,18 @@ fn equipped(has_part: Bool) -> Outcome {
   if has_part { :has_part } else { :lacks_part }
 }
 
-fn read(seated: Seated, measure: Measure) -> Int? { Int(try seated.readings.get(measure)) }
-
 // The room on each side when the chair is in the middle of a gap. An odd millimeter doesn't count.
 fn room_each_side(seated: Seated, gap: Measure) -> Int? {
-  ((try read(seated, gap)) - (try seated.width())).floor_div(2)
+  ((try seated.amount(gap)) - (try seated.width())).floor_div(2)
 }
 
 fn clears_table(room: Int, seated: Seated) -> Outcome? {
-  at_least(room, try read(seated, :table_clearance))
+  at_least(room, try seated.amount(:table_clearance))
 }
 
 // Armrests can keep clear of a table by going under it, or by being too short to reach it.
 fn armrest_room(seated: Seated) -> Int? {
-  below = (try read(seated, :underside)) - seated.chair.armrest_top()
+  below = (try seated.amount(:underside)) - seated.chair.armrest_top()
   if short_of_table(seated.chair) is some(gap) { max(below, gap) } else { below }
 }
 
@@ -119,7 +117,7 @@ pub fn short_of_table(chair: Chair) -> Int? {
 // How far the seat is above the nearest height that the mattress can be set to.
 fn step_to_bed(seated: Seated) -> Int? {
   seat = try seated.seat_height()
-  seat - max(try read(seated, :bed_lowest), min(seat, try read(seated, :bed_highest)))
+  seat - max(try seated.amount(:bed_lowest), min(seat, try seated.amount(:bed_highest)))
 }
 
 // This is none if the topic can't be checked.
@@ -134,19 +132,19 @@ pub fn check(topic: Topic, seated: Seated) -> Outcome? {
     :feet_carried => equipped(chair.footrests.has_plates)
     :rims => equipped(chair.wheels.has_rims)
     :reach => between(chair.rim_top() - (try seated.hanging_palm()), 70, 200)
-    :hips => between(chair.seat_width - (try read(seated, :hip_width)), 20, 60)
-    :thighs => between((try read(seated, :thigh_length)) - chair.seat_depth, 25, 75)
+    :hips => between(chair.seat_width - (try seated.amount(:hip_width)), 20, 60)
+    :thighs => between((try seated.amount(:thigh_length)) - chair.seat_depth, 25, 75)
     :elbows => between(chair.armrest_top() - (try seated.elbow()), -10, 30)
-    :cushion_load => at_most(try read(seated, :weight), chair.cushion.rated_load)
-    :frame_load => at_most(try read(seated, :weight), chair.rated_load())
-    :knees => clears_table((try read(seated, :underside)) - (try seated.knee_top()), seated)
+    :cushion_load => at_most(try seated.amount(:weight), chair.cushion.rated_load)
+    :frame_load => at_most(try seated.amount(:weight), chair.rated_load())
+    :knees => clears_table((try seated.amount(:underside)) - (try seated.knee_top()), seated)
     :armrests => clears_table(try armrest_room(seated), seated)
     :table_legs => clears_table(try room_each_side(seated, :leg_gap), seated)
     :toes =>
-      clears_table(table_edge + (try read(seated, :free_depth)) - (try seated.front()), seated)
-    :eating => at_most((try read(seated, :table_top)) - (try seated.elbow()), 120)
-    :doorway => at_least(try room_each_side(seated, :opening), try read(seated, :door_clearance))
-    :threshold => at_most(try read(seated, :threshold), 15)
+      clears_table(table_edge + (try seated.amount(:free_depth)) - (try seated.front()), seated)
+    :eating => at_most((try seated.amount(:table_top)) - (try seated.elbow()), 120)
+    :doorway => at_least(try room_each_side(seated, :opening), try seated.amount(:door_clearance))
+    :threshold => at_most(try seated.amount(:threshold), 15)
     :transfer => between(try step_to_bed(seated), -25, 25)
     :armrest_away => equipped(chair.armrests.lifts_away)
   }

@@ -2,7 +2,7 @@
 // that it depends on is missing.
 import json { Json }
 import ./chair { Chair, plate_reach }
-import ./measures { Readings }
+import ./measures { Measure, Readings }
 
 pub table Mobility | label: Str            | uses_hands: Bool | uses_feet: Bool {
   hands            | "With their hands"    | true             | false
@@ -18,43 +18,41 @@ pub const knuckle_width = 25
 
 pub data Seated { chair: Chair, mobility: Mobility, readings: Readings }
 
+pub fn Seated.amount(self, measure: Measure) -> Int? { Int(try @readings.get(measure)) }
+
 // Every other height of the body is built on this one, which is how each includes the cushion.
 pub fn Seated.seat_height(self) -> Int? {
   @chair.frame_height + @chair.cushion.compressed(try @readings.get(:weight))
 }
 
 // Where the soles are if the legs hang freely. Below zero, the floor lifts the knees.
-pub fn Seated.hanging_sole(self) -> Int? { (try @seat_height()) - (try @readings.get(:lower_leg)) }
+pub fn Seated.hanging_sole(self) -> Int? { (try @seat_height()) - (try @amount(:lower_leg)) }
 
 // A floor or a footplate that's too close pushes the knees up off the cushion.
 pub fn Seated.knee_top(self) -> Int? {
-  pushed_up = @chair.foot_support() + (try @readings.get(:lower_leg))
-  max(try @seat_height(), pushed_up) + (try @readings.get(:thigh_thickness))
+  pushed_up = @chair.foot_support() + (try @amount(:lower_leg))
+  max(try @seat_height(), pushed_up) + (try @amount(:thigh_thickness))
 }
 
-pub fn Seated.elbow(self) -> Int? { (try @seat_height()) + (try @readings.get(:elbow_height)) }
+pub fn Seated.elbow(self) -> Int? { (try @seat_height()) + (try @amount(:elbow_height)) }
 
-pub fn Seated.shoulder(self) -> Int? {
-  (try @seat_height()) + (try @readings.get(:shoulder_height))
-}
+pub fn Seated.shoulder(self) -> Int? { (try @seat_height()) + (try @amount(:shoulder_height)) }
 
 // Where the palm is if the arm hangs straight down.
-pub fn Seated.hanging_palm(self) -> Int? { (try @shoulder()) - (try @readings.get(:arm_length)) }
+pub fn Seated.hanging_palm(self) -> Int? { (try @shoulder()) - (try @amount(:arm_length)) }
 
 // From the backrest to the back of the knee. A seat that's too deep pushes the sitter forward.
-pub fn Seated.knee_back(self) -> Int? {
-  max(Int(try @readings.get(:thigh_length)), Int(@chair.seat_depth))
-}
+pub fn Seated.knee_back(self) -> Int? { max(try @amount(:thigh_length), @chair.seat_depth) }
 
 // From the backrest to the toes or the footplates, whichever reach further.
 pub fn Seated.front(self) -> Int? {
-  toes = (try @knee_back()) + (try @readings.get(:shoe_length))
+  toes = (try @knee_back()) + (try @amount(:shoe_length))
   if @chair.footrests.has_plates { max(toes, @chair.seat_depth + plate_reach) } else { toes }
 }
 
 // The widest of the chair, the hands on its rims, the elbows and the hips.
 pub fn Seated.width(self) -> Int? {
   hands = if @mobility.uses_hands and @chair.wheels.has_rims { 2 * knuckle_width } else { 0 }
-  body: Int = max(try @readings.get(:elbow_width), try @readings.get(:hip_width))
+  body = max(try @amount(:elbow_width), try @amount(:hip_width))
   max(@chair.overall_width() + hands, body)
 }

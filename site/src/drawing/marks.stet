@@ -1,0 +1,142 @@
+// The dimensions that are written on a picture. Each figure comes from the rules, and the sketch
+// only says where it goes. So a missing measurement is never given a number.
+import ../rules/checks { Topic, check, table_edge }
+import ../rules/measures { Group }
+import ../rules/seated { Seated }
+import ../rules/verdict { Finding, Status }
+import ./furniture { bed_width }
+import ./sketch { Point, Sketch, at, axle, front_offset }
+
+// A level carries a height out to its label, and a span has a tick at each end.
+pub type Line = level(Point, Point) | span(Point, Point)
+
+pub data Mark { figure: Text, caption: Text, place: Point, line: Line?, status: Status? }
+
+// Most labels go in a column to the left of the chair, or in a row under the floor line.
+const column = -570
+const row = -115
+
+pub fn marks(group: Group, seated: Seated) -> List<Mark> {
+  sketch = Sketch(seated)
+  match group {
+    :table => table_marks(seated, sketch)
+    :door => door_marks(seated, sketch)
+    :bed => bed_marks(seated, sketch)
+    :body | :clearance => chair_marks(seated, sketch)
+  }
+}
+
+fn chair_marks(seated: Seated, sketch: Sketch) -> List<Mark> {
+  knee = sketch.knee_back + 130
+  var found: List<Mark> = [
+    level("seat", seated.seat_height(), at(0, sketch.seat), column),
+    level("elbow", seated.elbow(), at(0, sketch.elbow), column),
+    level("shoulder", seated.shoulder(), at(60, sketch.shoulder), column),
+    length("knee height", seated.knee_top(), at(knee, sketch.knee_top + 110), none),
+    feet(seated, sketch, knee),
+    width(seated, sketch, front_offset),
+  ]
+  if Topic.reach.applies_to(seated) { found.push(reach(seated, sketch)) }
+  found
+}
+
+fn table_marks(seated: Seated, sketch: Sketch) -> List<Mark> {
+  (knee, underside) = (sketch.knee_back + 40, sketch.size(:underside))
+  leg = table_edge + sketch.size(:free_depth)
+  knees: Line = :span(at(knee, sketch.knee_top), at(knee, underside))
+  toes: Line = :span(at(sketch.front, 60), at(leg, 60))
+  over_table = at(knee + 160, sketch.table_top() + 230)
+  var found: List<Mark> = [
+    level("knees", seated.knee_top(), at(knee - 40, sketch.knee_top), column),
+    level("underside", seated.amount(:underside), at(leg + 420, underside), min(leg + 640, 1570)),
+    gauge(:knees, seated, ("over the knees", "too low for the knees"), over_table, knees),
+    gauge(:toes, seated, ("toe room", "too shallow"), at(sketch.front + 250, row), toes),
+    feet(seated, sketch, sketch.knee_back - 100),
+  ]
+
+  // Armrests that are out of the way would only crowd the picture.
+  tip = table_edge + 25
+  arms: Line = :span(at(tip, sketch.chair.armrest_top()), at(tip, underside))
+  captions = ("armrest room", "too low for the armrests")
+  armrests = gauge(:armrests, seated, captions, at(over_table.x, over_table.y + 190), arms)
+  if armrests.status == Status.concern { found.push(armrests) }
+  found
+}
+
+fn door_marks(seated: Seated, sketch: Sketch) -> List<Mark> {
+  (jamb, side) = (sketch.size(:opening) / 2, sketch.width / 2)
+  (aside, top) = (min(max(jamb, side) + 420, 980), sketch.head_top() + 30)
+  opening: Line = :span(at(-jamb, top), at(jamb, top))
+  room: Line = :span(at(side, 530), at(jamb, 530))
+  [
+    length("clear opening", seated.amount(:opening), at(-aside, top - 60), opening),
+    width(seated, sketch, 0),
+    gauge(:doorway, seated, ("on each side", "too tight each side"), at(aside, 530), room),
+    gauge(:threshold, seated, ("threshold", "threshold"), at(aside, row), none),
+  ]
+}
+
+fn bed_marks(seated: Seated, sketch: Sketch) -> List<Mark> {
+  (side, top) = (sketch.bedside(), sketch.mattress())
+  step: Line = :span(at(side, sketch.seat), at(side, top))
+  mattress: Int? = if check(:transfer, seated) is not none { top } else { none }
+  [
+    level("seat", seated.seat_height(), at(side, sketch.seat), column),
+    level("mattress", mattress, at(side, top), side + bed_width + 230),
+    gauge(:transfer, seated, ("step to the bed", "step up to the bed"), at(side + 450, row), step),
+    Mark { ..feet(seated, sketch, 0), line: none },
+  ]
+}
+
+fn length(caption: Str, amount: Int?, place: Point, line: Line?) -> Mark {
+  known = amount
+    else return Mark { figure: "Unchecked", caption, place, line: none, status: :unchecked }
+  Mark { figure: "{known} mm", caption, place, line, status: none }
+}
+
+fn level(caption: Str, height: Int?, from: Point, label_x: Int) -> Mark {
+  end = if label_x < from.x { label_x + 140 } else { label_x - 140 }
+  length(caption, height, at(label_x, from.y), some(:level(from, at(end, from.y))))
+}
+
+fn width(seated: Seated, sketch: Sketch, middle: Int) -> Mark {
+  half = sketch.width / 2
+  line: Line = :span(at(middle - half, -30), at(middle + half, -30))
+  length("wide in use", seated.width(), at(middle, row), line)
+}
+
+fn amount_of(topic: Topic, seated: Seated) -> Int? {
+  if check(topic, seated) is some(:measured(found)) { found.amount } else { none }
+}
+
+// A check's amount. The second caption is for one that's below zero.
+fn gauge(topic: Topic, seated: Seated, captions: (Str, Str), place: Point, line: Line?) -> Mark {
+  amount = amount_of(topic, seated)
+  caption = if amount is some(known) and known < 0 { captions.1 } else { captions.0 }
+  status = Finding { topic, outcome: check(topic, seated) }.status()
+  Mark { ..length(caption, amount?.abs(), place, line), status }
+}
+
+fn feet(seated: Seated, sketch: Sketch, label_x: Int) -> Mark {
+  is_floor = Topic.floor.applies_to(seated)
+  topic = if is_floor { Topic.floor } else { Topic.plates }
+  (support, caption) = if is_floor {
+    (0, "feet off the floor")
+  } else {
+    (sketch.chair.plate_height, "feet off the plates")
+  }
+
+  ball = sketch.knee_back + 130
+  gap: Line = :span(at(ball, support), at(ball, sketch.sole))
+  mark = gauge(topic, seated, (caption, caption), at(label_x, row), gap)
+
+  amount = amount_of(topic, seated) else return Mark { ..mark, caption: "feet" }
+  if amount > 0 { return mark }
+  Mark { ..mark, figure: "Feet down", caption: "knees lifted {-amount} mm", line: none }
+}
+
+fn reach(seated: Seated, sketch: Sketch) -> Mark {
+  (x, palm) = (axle + 75, sketch.shoulder - sketch.size(:arm_length))
+  line: Line = :span(at(x, sketch.chair.rim_top()), at(x, palm))
+  gauge(:reach, seated, ("reach past the rim", "short of the rim"), at(axle - 60, row), line)
+}
