@@ -1,4 +1,6 @@
 @import "stet/look";
+@import "./styles/layout.css";
+@import "./styles/stage.css";
 @import "./styles/picture.css";
 
 @palette { color: #1f6f6b; gray: warm }
@@ -12,4 +14,21 @@
   [data-status="fine"] { --status: #7fd9a0 }
   [data-status="concern"] { --status: #ffa198 }
   [data-status="unchecked"] { --status: #f0cb6a }
+}
+
+.pills { display: flex; flex-wrap: wrap; gap: 0.2rem }
+
+.pill {
+  display: inline-flex;
+  align-items: center;
+  gap: 0.25rem;
+  padding: 0.1rem 0.5rem 0.1rem 0.35rem;
+  border-radius: 1rem;
+  background: color-mix(in srgb, var(--status) 12%, transparent);
+  color: var(--status);
+  font-size: 0.78rem;
+  font-weight: 600;
+  white-space: nowrap;
+
+  svg { width: 1.1em; height: 1.1em }
 }

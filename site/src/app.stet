@@ -1,14 +1,14 @@
-import ./drawing/marks { marks }
-import ./drawing/picture { Picture }
-import ./rules/example { example }
+import icons { Icon }
+import ./views/stage { Stage }
 
 view Page() {
-  <main class="flow">
-    <h1>"Wheelchair Fit Preview"</h1>
-    for scene in example().scenes() {
-      <div id="scene-{scene.id}">
-        <Picture scene={scene} marks={marks(scene.group, scene.seated)}/>
-      </div>
-    }
-  </main>
+  <div class="app">
+    <header class="masthead">
+      <h1><Icon name={icons.accessibility}/>"Wheelchair Fit Preview"</h1>
+    </header>
+    <main class="workspace">
+      <section class="panel"></section>
+      <Stage/>
+    </main>
+  </div>
 }

@@ -1,16 +1,44 @@
 import test_tabs { css, open_tab }
+import ./helpers { drawn, figures, finding, show_scene, verdicts }
 
-test "the cushion is drawn as the sitter compresses it" with test_tabs {
+with test_tabs
+
+test "the first screen marks each place in the example" {
   tab = open_tab("/")
-  expect tab.attribute(css("#scene-0 .side-view .cushion"), "y") == "400"
-  expect tab.attribute(css("#scene-0 .side-view .cushion"), "height") == "71"
+  expect tab.texts(css(".scene-title"))
+    == ["In the chair", "Dining table", "Bedroom door", "Garden door", "Bed"]
+  expect verdicts(tab) == ["1 concern", "Not usable", "Usable", "1 unchecked", "Usable"]
 }
 
-test "the furniture is drawn at its measured size" with test_tabs {
+// 62 kg sinks 29 mm into the 100 mm cushion, on a frame of 400 mm.
+test "the sitter is drawn and measured on the compressed cushion" {
   tab = open_tab("/")
-  expect tab.attribute(css("#scene-1 .apron"), "y") == "620"
-  expect tab.attribute(css("#scene-1 .apron"), "height") == "100"
-  expect tab.attribute(css("#scene-2 .jamb + .jamb"), "x") == "413"
-  expect tab.count(css(".guessed-furniture")) == 1
-    and tab.count(css("#scene-3 .guessed-furniture")) == 1
+  expect drawn(tab, ".side-view .cushion", "y") == "400"
+  expect drawn(tab, ".side-view .cushion", "height") == "71"
+  expect drawn(tab, ".side-view .shoe", "d").starts_with("M 480 41 h 250")
+  expect drawn(tab, ".hand", "cy") == "525"
+  expect figures(tab) == ["471 mm", "671 mm", "1011 mm", "616 mm", "41 mm", "690 mm", "104 mm"]
+  expect tab.texts(css(".checks h3")).first() == "Feet to the floor Concern"
+}
+
+test "the table is drawn at its measured size, with the gap over the knees" {
+  tab = open_tab("/")
+  show_scene(tab, "Dining table")
+  expect drawn(tab, ".apron", "y") == "620" and drawn(tab, ".apron", "height") == "100"
+  expect drawn(tab, ".thigh", "d") == "M 72 543 L 528 544"
+  expect figures(tab) == ["616 mm", "620 mm", "4 mm", "180 mm", "41 mm"]
+  expect finding(tab, "knees")
+    == "The knees are 4 mm below the underside. That's 16 mm short of your 20 mm clearance."
+}
+
+test "a door with a measurement missing is gray, and says what it needs" {
+  tab = open_tab("/")
+  show_scene(tab, "Bedroom door")
+  expect drawn(tab, ".jamb + .jamb", "x") == "413"
+  expect tab.count(css(".drawing .guessed-furniture")) == 0
+
+  show_scene(tab, "Garden door")
+  expect tab.count(css(".drawing .guessed-furniture")) == 1
+  expect figures(tab) == ["762 mm", "690 mm", "36 mm", "Unchecked"]
+  expect finding(tab, "threshold") == "Needs threshold."
 }

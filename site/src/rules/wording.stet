@@ -65,7 +65,8 @@ fn aim(topic: Topic, gauge: Gauge) -> Text {
     (some(least), some(most)) => aim_between(topic, least, most)
     (some(least), none) if gauge.excess() == 0 => "Your clearance is {least} mm"
     (some(least), none) => "That's {-gauge.excess()} mm short of your {least} mm clearance"
-    (none, some(most)) if topic is :cushion_load | :frame_load => "It's rated for {most} kg"
+    (none, some(most)) if topic == :cushion_load => "The cushion is rated for {most} kg"
+    (none, some(most)) if topic == :frame_load => "The frame is rated for {most} kg"
     (none, some(most)) => "The limit is {most} mm{if topic == :eating { " above" } else { "" }}"
     (none, none) => panic("every gauge has a limit")
   }

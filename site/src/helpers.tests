@@ -1,0 +1,20 @@
+import test_tabs { BrowserTab, css }
+
+pub fn show_scene(tab: BrowserTab, title: Str) { tab.click(css(".scene-title", text: title)) }
+
+// What each scene is marked with, in the order of their tabs.
+pub fn verdicts(tab: BrowserTab) -> List<Text> {
+  List.filled_by(tab.count(css(".scenes [role=tab]")), index => {
+    tab.texts(css(".scenes [role=tab]:nth-child({index + 1}) .pill")).join(", ")
+  })
+}
+
+pub fn figures(tab: BrowserTab) -> List<Text> { tab.texts(css(".drawing .figure")) }
+
+pub fn finding(tab: BrowserTab, topic: Str) -> Text {
+  tab.texts(css(".checks [data-topic={topic}] p")).join("")
+}
+
+pub fn drawn(tab: BrowserTab, selector: Str, attribute: Str) -> Text {
+  tab.attribute(css(".drawing {selector}"), attribute) else "absent"
+}

@@ -1,0 +1,60 @@
+// Every scene in small, and the chosen one in full with its checks.
+import extra/zoomable { Zoomable }
+import widgets/tabs
+import ../drawing/marks { marks }
+import ../drawing/picture { Picture }
+import ../rules/fitting { Scene }
+import ../rules/verdict { Status }
+import ../rules/wording { describe }
+import ../session
+import ./status { Pills, StatusIcon }
+
+pub view Stage() {
+  <section class="stage" aria-label="Preview">
+    <tabs.Tabs
+      id="scenes"
+      class="scenes"
+      aria-label="Scenes"
+      items={session.scenes.map(it => it.id)}
+      selected={session.scene.id}
+      on.select={session.show_scene(value)}
+    >
+      view label(id) {
+        if session.scenes.first_where(it => it.id == id) is some(scene) {
+          <Thumbnail scene={scene}/>
+        }
+      }
+    </tabs.Tabs>
+    <tabs.Panel id="scenes" class="scene">
+      <Zoomable key={session.scene.id} class="drawing" label="Drawing" most={4.0} fills>
+        <Picture scene={session.scene} marks={marks(session.scene.group, session.scene.seated)}/>
+      </Zoomable>
+      <Checks scene={session.scene}/>
+    </tabs.Panel>
+  </section>
+}
+
+view Thumbnail(scene: Scene) {
+  <span class="thumbnail" aria-hidden="true"><Picture scene={scene}/></span>
+  <span class="scene-title">{scene.title}</span>
+  <Pills scene={scene}/>
+}
+
+table urgency(status: Status) -> (Int, Str) {
+  :concern   => (0, "Concern")
+  :unchecked => (1, "Unchecked")
+  :fine      => (2, "Fine")
+}
+
+view Checks(scene: Scene) {
+  <ul class="checks" aria-label="Checks: {scene.title}">
+    for finding in scene.findings().sorted_by(it => urgency(it.status()).0) {
+      status = finding.status()
+      <li data-status={status.name} data-topic={finding.topic.name}>
+        <StatusIcon status={status}/>
+        <h3>"{finding.topic.label} " <span class="word">{urgency(status).1}</span></h3>
+        <p>{describe(finding, scene.seated)}</p>
+      </li>
+    }
+  </ul>
+}

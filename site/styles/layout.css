@@ -1,0 +1,37 @@
+/* The frame of the page. On a wide screen the form and the preview each scroll by themselves. */
+:root {
+  --radius: 10px;
+  --font-heading: "Iowan Old Style", Charter, "Bitstream Charter", Georgia, serif;
+}
+
+.app :where(h1, h2, h3, p, ul, dl, dd, fieldset) { margin: 0 }
+
+.masthead {
+  display: flex;
+  flex-wrap: wrap;
+  align-items: center;
+  gap: 0.5rem 2rem;
+  padding: 0.6rem 1.25rem;
+  border-bottom: 1px solid var(--border);
+  background: var(--card);
+
+  h1 { display: flex; align-items: center; gap: 0.6rem; font-size: 1.3rem; letter-spacing: 0 }
+
+  h1 svg {
+    width: 2rem;
+    height: 2rem;
+    padding: 0.3rem;
+    border-radius: 50%;
+    background: var(--primary);
+    color: var(--primary-foreground);
+  }
+}
+
+.panel { padding: 1.25rem; background: var(--card) }
+
+@media screen and (min-width: 60rem) {
+  .app { display: flex; flex-direction: column; height: 100dvh }
+  .workspace { flex: 1; min-height: 0; display: grid; grid-template: 100% / 25rem minmax(0, 1fr) }
+  .panel { border-inline-end: 1px solid var(--border) }
+  .panel, .stage { position: relative; overflow-y: auto }
+}

@@ -1,0 +1,76 @@
+/* The row of scenes, the large drawing and its checks. */
+.stage { padding: 1rem 1.25rem 1.5rem }
+
+.scenes {
+  display: flex;
+  gap: 0.5rem;
+  padding: 2px 2px 0.75rem;
+  overflow-x: auto;
+  border: 0;
+  box-shadow: none;
+
+  [role="tab"] {
+    flex: 1 0 11rem;
+    display: grid;
+    grid-template: 1fr 1fr / 4.25rem minmax(0, 1fr);
+    gap: 0.15rem 0.5rem;
+    max-width: 16rem;
+    height: auto;
+    margin: 0;
+    padding: 0.3rem;
+    border: 1px solid var(--border);
+    border-radius: var(--radius);
+    background: var(--card);
+    color: var(--foreground);
+    text-align: start;
+  }
+
+  [aria-selected="true"] { border-color: var(--primary); box-shadow: 0 0 0 1px var(--primary) }
+  .scene-title { align-self: end; overflow: hidden; text-overflow: ellipsis; font-weight: 600 }
+  .pills { align-self: start }
+}
+
+.thumbnail {
+  grid-row: span 2;
+  overflow: hidden;
+  border-radius: 6px;
+
+  /* It's wider than its box, which crops it to the sitter. */
+  .picture { width: 150%; max-width: none; height: 4rem; margin-inline-start: -25% }
+  .side-view + g > .front-view { display: none }
+}
+
+.scene { padding: 0 }
+
+.drawing {
+  height: clamp(18rem, 100dvh - 25rem, 44rem);
+  overflow: hidden;
+  border: 1px solid var(--border);
+  border-radius: var(--radius);
+
+  .picture { width: 100%; height: 100% }
+}
+
+.checks {
+  display: grid;
+  grid-template-columns: repeat(auto-fill, minmax(min(17rem, 100%), 1fr));
+  gap: 0.4rem;
+  margin: 0.75rem 0 0;
+  padding: 0;
+
+  li {
+    display: grid;
+    grid-template-columns: auto 1fr;
+    align-content: start;
+    gap: 0.1rem 0.5rem;
+    margin: 0;
+    padding: 0.5rem 0.65rem;
+    border-radius: var(--radius);
+  }
+
+  li:not([data-status="fine"]) { background: color-mix(in srgb, var(--status) 9%, transparent) }
+  svg { margin-top: 0.15rem; color: var(--status) }
+  h3 { font: 600 0.9rem / 1.4 var(--font-sans); letter-spacing: 0 }
+  .word { margin-inline-start: 0.2rem; color: var(--status); font-size: 0.75rem }
+  p { grid-column: 2; color: var(--muted-foreground); font-size: 0.83rem; line-height: 1.35 }
+}
