@@ -1,4 +1,5 @@
 import icons { Icon }
+import ./views/chair_form { ChairForm }
 import ./views/stage { Stage }
 
 view Page() {
@@ -7,7 +8,7 @@ view Page() {
       <h1><Icon name={icons.accessibility}/>"Wheelchair Fit Preview"</h1>
     </header>
     <main class="workspace">
-      <section class="panel"></section>
+      <section class="panel"><ChairForm/></section>
       <Stage/>
     </main>
   </div>

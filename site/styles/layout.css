@@ -27,7 +27,7 @@
   }
 }
 
-.panel { padding: 1.25rem; background: var(--card) }
+.panel { display: grid; align-content: start; gap: 1.25rem; padding: 1.25rem; background: var(--card) }
 
 @media screen and (min-width: 60rem) {
   .app { display: flex; flex-direction: column; height: 100dvh }

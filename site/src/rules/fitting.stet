@@ -86,3 +86,8 @@ pub fn total(scenes: [Scene]) -> Verdict {
   verdicts = scenes.map(scene => scene.verdict())
   Verdict { concerns: verdicts.sum(it => it.concerns), unchecked: verdicts.sum(it => it.unchecked) }
 }
+
+// How many concerns these scenes would have with another chair.
+pub fn concerns_with(chair: Chair, scenes: [Scene]) -> Int {
+  scenes.sum(scene => Int(verdict(scene.group, Seated { ..scene.seated, chair }).concerns))
+}

@@ -1,0 +1,44 @@
+import test_tabs { css, open_tab }
+import ./helpers { drawn, figures, finding, show_scene, verdicts }
+
+with test_tabs
+
+test "a thinner cushion puts the feet down, and frees the knees" {
+  tab = open_tab("/")
+  tab.click("Cushion: Standard foam")
+  expect drawn(tab, ".side-view .cushion", "height") == "28"
+  expect figures(tab) == ["428 mm", "628 mm", "968 mm", "575 mm", "Feet down", "690 mm", "147 mm"]
+  expect finding(tab, "elbows").starts_with("The armrests are 42 mm above the elbows.")
+
+  tab.type("Armrest height", "240")
+  expect verdicts(tab) == ["Fits", "Usable", "Usable", "1 unchecked", "Usable"]
+}
+
+test "an option says what it would do, and then does that" {
+  tab = open_tab("/")
+  expect tab.attribute("Frame height: 340 mm", "aria-description") == "Removes 2 concerns"
+  expect tab.attribute("Wheels: Cambered 24 in", "aria-description") == "Adds 1 concern"
+  expect tab.texts(css("label:has([aria-label='Frame height: 340 mm']) .effect")) == ["−2"]
+
+  tab.click("Wheels: Cambered 24 in")
+  expect verdicts(tab) == ["1 concern", "Not usable", "Usable", "Not usable, 1 unchecked", "Usable"]
+}
+
+test "footplates that are set too high push the knees into the table" {
+  tab = open_tab("/")
+  expect not tab.is_visible("Footplate height")
+  tab.click("Footrests: Swing-away plates")
+  tab.type(css("[aria-label='Footplate height']"), "100")
+  show_scene(tab, "Dining table")
+  expect finding(tab, "knees").starts_with("The knees are 55 mm above the underside.")
+  expect drawn(tab, ".plate", "y") == "84"
+}
+
+test "the chair is still there after a reload, and in another tab" {
+  (tab, other) = (open_tab("/"), open_tab("/"))
+  tab.click("Seat width: 470 mm")
+  other.click("Cushion: Gel and foam")
+  tab.reload()
+  expect tab.is_checked("Seat width: 470 mm") and tab.is_checked("Cushion: Gel and foam")
+  expect other.is_checked("Seat width: 470 mm")
+}

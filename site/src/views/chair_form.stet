@@ -1,0 +1,133 @@
+// The sample range. Each option says what it would do to the concerns before it's chosen.
+import ../rules/chair {
+  Armrests, Cushion, Footrests, Wheels, frame_heights, seat_depths, seat_widths,
+}
+import ../rules/choices { Choice }
+import ../rules/fitting { concerns_with }
+import ../session
+
+pub view ChairForm() {
+  live chair = session.current.chair
+
+  <p class="intro">
+    "Try an option and watch the figure move. A small number beside one is how many concerns it would add or remove."
+  </p>
+  <Options chosen={:cushion(@chair.cushion)} options={Cushion.all.map(it => Choice.cushion(it))}/>
+  <Sizes
+    chosen={:seat_width(@chair.seat_width)}
+    options={seat_widths.map(it => Choice.seat_width(it))}
+  />
+  <Sizes
+    chosen={:seat_depth(@chair.seat_depth)}
+    options={seat_depths.map(it => Choice.seat_depth(it))}
+  />
+  <Sizes
+    chosen={:frame_height(@chair.frame_height)}
+    options={frame_heights.map(it => Choice.frame_height(it))}
+  />
+  <Options chosen={:wheels(@chair.wheels)} options={Wheels.all.map(it => Choice.wheels(it))}/>
+  <Options
+    chosen={:armrests(@chair.armrests)}
+    options={Armrests.all.map(it => Choice.armrests(it))}
+  />
+  <Slider chosen={:armrest_height(@chair.armrest_height)}>
+    <input
+      type="range"
+      aria-label="Armrest height"
+      min="180"
+      max="360"
+      step="10"
+      value={@chair.armrest_height}
+      on.input={session.choose(:armrest_height(value))}
+    />
+  </Slider>
+  <Options
+    chosen={:footrests(@chair.footrests)}
+    options={Footrests.all.map(it => Choice.footrests(it))}
+  />
+  if @chair.footrests.has_plates {
+    <Slider chosen={:plate_height(@chair.plate_height)}>
+      <input
+        type="range"
+        aria-label="Footplate height"
+        min="50"
+        max="200"
+        step="10"
+        value={@chair.plate_height}
+        on.input={session.choose(:plate_height(value))}
+      />
+    </Slider>
+  }
+}
+
+fn detail(choice: Choice) -> Text {
+  choice.detail(session.current.chair, session.scene.seated.readings.get(:weight))
+}
+
+view Options(chosen: Choice, options: [Choice]) {
+  <fieldset class="options">
+    <legend>{chosen.part()}</legend>
+    for i, option in options key i {
+      <label>
+        <Radio option={option} chosen={chosen}/>
+        <span><b>{option.label()}</b><small>{detail(option)}</small></span>
+        <Effect option={option}/>
+      </label>
+    }
+  </fieldset>
+}
+
+view Sizes(chosen: Choice, options: [Choice]) {
+  <fieldset class="sizes">
+    <legend>"{chosen.part()} " <small>"{detail(chosen)}, in mm"</small></legend>
+    for i, option in options key i {
+      <label>
+        <Radio option={option} chosen={chosen}/>
+        {option.label().replace(" mm", "")}
+        <Effect option={option}/>
+      </label>
+    }
+  </fieldset>
+}
+
+view Radio(option: Choice, chosen: Choice) {
+  <input
+    type="radio"
+    name="part-{option.part()}"
+    aria-label="{option.part()}: {option.label()}"
+    aria-description={describe_effect(effect_of(option))}
+    checked={option == chosen}
+    on.change={session.choose(option)}
+  />
+}
+
+fn effect_of(option: Choice) -> Int {
+  concerns_with(option.applied_to(session.current.chair), session.scenes) - session.total.concerns
+}
+
+fn describe_effect(change: Int) -> Text? {
+  if change == 0 { return none }
+  "{if change > 0 { "Adds" } else { "Removes" }} {change.abs().with_noun("concern", "concerns")}"
+}
+
+view Effect(option: Choice) {
+  live change = effect_of(option)
+
+  if @change != 0 {
+    <span
+      class="effect"
+      data-status={if @change > 0 { "concern" } else { "fine" }}
+      title={describe_effect(@change)}
+    >
+      if @change > 0 { "+{@change}" } else { "−{-@change}" }
+    </span>
+  }
+}
+
+view Slider(chosen: Choice, children: view()) {
+  <div class="slider">
+    <p><b>{chosen.part()}</b><output>{chosen.label()}</output></p>
+    children()
+    <small>{detail(chosen)}</small>
+  </div>
+}

@@ -1,0 +1,68 @@
+/* The forms in the side panel. */
+.panel {
+  fieldset { min-width: 0; padding: 0; border: 0 }
+  legend { margin-bottom: 0.4rem; padding: 0; font-size: 0.95rem; font-weight: 600 }
+  small { color: var(--muted-foreground); font-size: 0.8rem; font-weight: 400 }
+  .intro { color: var(--muted-foreground); font-size: 0.9rem }
+}
+
+.options, .sizes {
+  label {
+    position: relative;
+    margin: 0;
+    border: 1px solid var(--border);
+    border-radius: 8px;
+    cursor: pointer;
+  }
+
+  label:hover { background: var(--muted) }
+  label:has(:focus-visible) { outline: 2px solid var(--ring); outline-offset: 1px }
+}
+
+.options {
+  display: grid;
+  gap: 0.3rem;
+
+  label { display: flex; align-items: center; gap: 0.65rem; padding: 0.35rem 0.65rem }
+  label > span:not(.effect) { flex: 1; display: grid; line-height: 1.3 }
+  b { font-weight: 500 }
+
+  label:has(:checked) {
+    border-color: var(--primary);
+    background: color-mix(in srgb, var(--primary) 9%, transparent);
+  }
+}
+
+.sizes {
+  display: flex;
+  flex-direction: row;
+  flex-wrap: nowrap;
+  gap: 0.2rem;
+
+  legend { margin-bottom: 0.75rem }
+  label { flex: 1; display: block; padding: 0.5rem 0; font-size: 0.85rem; text-align: center }
+  label:has(:checked) { border-color: var(--primary); background: var(--primary); color: var(--primary-foreground) }
+
+  /* The radio button is unseen, and covers its label. */
+  input { position: absolute; inset: 0; width: 100%; height: 100%; margin: 0; opacity: 0 }
+  .effect { position: absolute; top: -0.6rem; right: 0; pointer-events: none }
+}
+
+.effect {
+  padding: 0 0.3rem;
+  border-radius: 1rem;
+  background: color-mix(in srgb, var(--status) 14%, var(--card));
+  color: var(--status);
+  font-size: 0.72rem;
+  font-weight: 700;
+  line-height: 1.5;
+}
+
+.slider {
+  display: grid;
+  gap: 0.2rem;
+
+  p { display: flex; justify-content: space-between }
+  b { font-size: 0.95rem; font-weight: 600 }
+  input { width: 100% }
+}
