@@ -1,15 +1,35 @@
 import icons { Icon }
+import widgets/tabs
+import ./session { Step }
 import ./views/chair_form { ChairForm }
+import ./views/resident_form { ResidentForm }
 import ./views/stage { Stage }
 
 view Page() {
   <div class="app">
     <header class="masthead">
       <h1><Icon name={icons.accessibility}/>"Wheelchair Fit Preview"</h1>
+      <tabs.Tabs
+        id="steps"
+        class="steps"
+        aria-label="Steps"
+        items={Step.all}
+        selected={session.step}
+        on.select={session.go_to(value)}
+      >
+        view label(step) { {step.label} }
+      </tabs.Tabs>
     </header>
-    <main class="workspace">
-      <section class="panel"><ChairForm/></section>
-      <Stage/>
+    <main>
+      <tabs.Panel id="steps" class="workspace">
+        <section class="panel" key={session.step} aria-label={session.step.label}>
+          match session.step {
+            :resident => <ResidentForm/>
+            :chair => <ChairForm/>
+          }
+        </section>
+        <Stage/>
+      </tabs.Panel>
     </main>
   </div>
 }

@@ -3,6 +3,13 @@ import storage
 import ./rules/choices { Choice }
 import ./rules/example { example }
 import ./rules/fitting { Fitting, Scene, chair_scene }
+import ./rules/measures { Measure }
+import ./rules/seated { Mobility }
+
+pub table Step | label: Str {
+  resident     | "Resident"
+  chair        | "Chair"
+}
 
 live saved = storage.slot("fitting", example())
 
@@ -10,11 +17,19 @@ pub live current: Fitting = @saved.value
 pub live scenes = @current.scenes()
 pub live total = fitting.total(@scenes)
 
+pub var step = Step.chair
 var chosen_scene = chair_scene
 
 // The chosen place may have been removed, perhaps in another tab.
 pub live scene: Scene = @scenes.first_where(it => it.id == @chosen_scene) else @scenes[0]
 
+pub fn go_to(step: Step) { @step = step }
 pub fn show_scene(id: Int) { @chosen_scene = id }
 
 pub fn choose(choice: Choice) { @saved.change(it => it.chair = choice.applied_to(it.chair)) }
+
+pub fn set_name(name: Str) { @saved.change(it => it.name = name) }
+pub fn set_mobility(mobility: Mobility) { @saved.change(it => it.mobility = mobility) }
+
+// Keeps what was typed for the body or for a clearance.
+pub fn enter(measure: Measure, text: Str) { @saved.change(it => it.entries[measure] = text) }

@@ -66,3 +66,17 @@
   b { font-size: 0.95rem; font-weight: 600 }
   input { width: 100% }
 }
+
+.fields { display: grid; gap: 0.8rem }
+
+.field {
+  grid-template-columns: 1fr 6.5rem;
+  gap: 0 0.75rem;
+  margin: 0;
+
+  .field-name { display: flex; flex-wrap: wrap; align-items: center; gap: 0 0.4rem }
+  .input { grid-row: span 2; align-self: start; color: var(--muted-foreground) }
+  input { min-width: 0; color: var(--foreground); font-variant-numeric: tabular-nums; text-align: end }
+  small { line-height: 1.3 }
+  small.problem { color: var(--destructive); font-weight: 500 }
+}

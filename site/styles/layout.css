@@ -27,11 +27,35 @@
   }
 }
 
+.steps {
+  gap: 0.25rem;
+  border: 0;
+  box-shadow: none;
+  counter-reset: step;
+
+  [role="tab"] { gap: 0.45rem; margin: 0; padding: 0 0.8rem 0 0.45rem; border: 0; border-radius: 2rem; box-shadow: none }
+  [aria-selected="true"] { background: color-mix(in srgb, var(--primary) 13%, transparent) }
+
+  [role="tab"]::before {
+    counter-increment: step;
+    content: counter(step) / "";
+    width: 1.4rem;
+    border-radius: 50%;
+    background: var(--muted);
+    font-size: 0.78rem;
+    line-height: 1.4rem;
+  }
+
+  [aria-selected="true"]::before { background: var(--primary); color: var(--primary-foreground) }
+}
+
+.workspace { padding: 0 }
 .panel { display: grid; align-content: start; gap: 1.25rem; padding: 1.25rem; background: var(--card) }
 
 @media screen and (min-width: 60rem) {
   .app { display: flex; flex-direction: column; height: 100dvh }
-  .workspace { flex: 1; min-height: 0; display: grid; grid-template: 100% / 25rem minmax(0, 1fr) }
+  main { flex: 1; min-height: 0 }
+  .workspace { height: 100%; display: grid; grid-template: 100% / 25rem minmax(0, 1fr) }
   .panel { border-inline-end: 1px solid var(--border) }
   .panel, .stage { position: relative; overflow-y: auto }
 }
