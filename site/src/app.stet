@@ -1,7 +1,9 @@
 import icons { Icon }
+import widgets/dialog
 import widgets/tabs
 import ./session { Step }
 import ./views/chair_form { ChairForm }
+import ./views/home_form { HomeForm }
 import ./views/resident_form { ResidentForm }
 import ./views/stage { Stage }
 
@@ -25,11 +27,13 @@ view Page() {
         <section class="panel" key={session.step} aria-label={session.step.label}>
           match session.step {
             :resident => <ResidentForm/>
+            :home => <HomeForm/>
             :chair => <ChairForm/>
           }
         </section>
         <Stage/>
       </tabs.Panel>
     </main>
+    <dialog.ConfirmDialog/>
   </div>
 }

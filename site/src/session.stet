@@ -2,12 +2,13 @@
 import storage
 import ./rules/choices { Choice }
 import ./rules/example { example }
-import ./rules/fitting { Fitting, Scene, chair_scene }
+import ./rules/fitting { Fitting, Furniture, PlaceId, Scene, chair_scene }
 import ./rules/measures { Measure }
 import ./rules/seated { Mobility }
 
 pub table Step | label: Str {
   resident     | "Resident"
+  home         | "Home"
   chair        | "Chair"
 }
 
@@ -21,7 +22,9 @@ pub var step = Step.chair
 var chosen_scene = chair_scene
 
 // The chosen place may have been removed, perhaps in another tab.
-pub live scene: Scene = @scenes.first_where(it => it.id == @chosen_scene) else @scenes[0]
+pub live scene: Scene = scene_of(@chosen_scene) else @scenes[0]
+
+pub fn scene_of(id: Int) -> Scene? { @scenes.first_where(it => it.id == id) }
 
 pub fn go_to(step: Step) { @step = step }
 pub fn show_scene(id: Int) { @chosen_scene = id }
@@ -33,3 +36,17 @@ pub fn set_mobility(mobility: Mobility) { @saved.change(it => it.mobility = mobi
 
 // Keeps what was typed for the body or for a clearance.
 pub fn enter(measure: Measure, text: Str) { @saved.change(it => it.entries[measure] = text) }
+
+pub fn add_place(kind: Furniture) -> PlaceId { @saved.change(it => it.add_place(kind)) }
+
+pub fn remove_place(id: PlaceId) {
+  @saved.change(it => it.places.retain((other, _) => other != id))
+}
+
+pub fn rename_place(id: PlaceId, name: Str) {
+  @saved.change(it => if edit it.places.get(id) is some(place) { place.name = name })
+}
+
+pub fn enter_at(id: PlaceId, measure: Measure, text: Str) {
+  @saved.change(it => if edit it.places.get(id) is some(place) { place.entries[measure] = text })
+}

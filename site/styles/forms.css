@@ -70,13 +70,27 @@
 .fields { display: grid; gap: 0.8rem }
 
 .field {
+  display: grid;
   grid-template-columns: 1fr 6.5rem;
   gap: 0 0.75rem;
   margin: 0;
 
-  .field-name { display: flex; flex-wrap: wrap; align-items: center; gap: 0 0.4rem }
-  .input { grid-row: span 2; align-self: start; color: var(--muted-foreground) }
+  .field-name { grid-area: 1 / 1; display: flex; flex-wrap: wrap; align-items: center; gap: 0 0.4rem }
+  .input { grid-area: 1 / 2 / 3; align-self: start; padding-inline-end: 0.6rem; color: var(--muted-foreground) }
   input { min-width: 0; color: var(--foreground); font-variant-numeric: tabular-nums; text-align: end }
-  small { line-height: 1.3 }
+  small { grid-area: 2 / 1; line-height: 1.3 }
   small.problem { color: var(--destructive); font-weight: 500 }
+}
+
+.places { display: grid; gap: 0.75rem; outline: none }
+
+.place {
+  padding: 0.6rem 0.75rem 0.85rem;
+  border: 1px solid var(--border);
+  border-radius: var(--radius);
+
+  &.shown { border-color: var(--primary); box-shadow: 0 0 0 1px var(--primary) }
+  header { display: flex; align-items: center; gap: 0.4rem; margin-bottom: 0.75rem }
+  header input { flex: 1; width: 0; font-weight: 600 }
+  .pills { flex-direction: column; align-items: end }
 }

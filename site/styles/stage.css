@@ -12,9 +12,10 @@
   [role="tab"] {
     flex: 1 0 11rem;
     display: grid;
-    grid-template: 1fr 1fr / 4.25rem minmax(0, 1fr);
+    grid-template: auto auto / 4.25rem minmax(0, 1fr);
     gap: 0.15rem 0.5rem;
     max-width: 16rem;
+    min-height: 4.9rem;
     height: auto;
     margin: 0;
     padding: 0.3rem;

@@ -20,7 +20,7 @@ pub view Stage() {
       on.select={session.show_scene(value)}
     >
       view label(id) {
-        if session.scenes.first_where(it => it.id == id) is some(scene) {
+        if session.scene_of(id) is some(scene) {
           <Thumbnail scene={scene}/>
         }
       }

@@ -1,0 +1,86 @@
+import icons { Icon }
+import widgets/dialog
+import ../rules/fitting { Furniture, Place, PlaceId }
+import ../rules/measures { Group }
+import ../session
+import ./field { Field }
+import ./status { Pills }
+
+pub view HomeForm() {
+  <p class="intro">
+    "A table or a door is only marked usable if it leaves the clearance that you choose here."
+  </p>
+  <div class="fields">
+    for measure in Group.clearance.measures() {
+      <Field
+        measure={measure}
+        entries={session.current.entries}
+        on.enter={session.enter(measure, value)}
+      />
+    }
+  </div>
+  <div id="places" class="places" tabindex="-1">
+    for id, place in session.current.places { <PlaceCard id={id} place={place}/> }
+    if session.current.places.is_empty() {
+      <p class="intro">
+        "There's no furniture to check yet. Add the table, doors and bed that they use."
+      </p>
+    }
+  </div>
+  <div class="row">
+    for kind in Furniture.all {
+      <button on.click={Window.focus("place-{session.add_place(kind)}")}>
+        <Icon name={icons.plus}/>
+        "Add {kind.name}"
+      </button>
+    }
+  </div>
+}
+
+view PlaceCard(id: PlaceId, place: Place) {
+  action remove() {
+    skip if running
+
+    detail = "Its measurements will be lost."
+    if await dialog.confirm(
+      "Remove {place.title()}?",
+      detail: detail,
+      accept: "Remove",
+      is_destructive: true,
+    ) {
+      session.remove_place(id)
+    }
+  }
+
+  <section
+    class="place"
+    class.shown={session.scene.id == id}
+    aria-label={place.title()}
+    on.focusin={session.show_scene(id)}
+  >
+    <header>
+      <input
+        id="place-{id}"
+        aria-label="Name of {place.title()}"
+        autocomplete="off"
+        placeholder={place.title()}
+        value={place.name}
+        on.input={session.rename_place(id, value)}
+      />
+      if session.scene_of(id) is some(scene) { <Pills scene={scene}/> }
+      <button class="ghost icon" aria-label="Remove {place.title()}" on.click={remove()}>
+        <Icon name={icons.trash}/>
+      </button>
+    </header>
+    <div class="fields">
+      for measure in place.kind.group.measures() {
+        <Field
+          measure={measure}
+          entries={place.entries}
+          owner={place.title()}
+          on.enter={session.enter_at(id, measure, value)}
+        />
+      }
+    </div>
+  </section>
+}
