@@ -1,5 +1,5 @@
 import test_tabs { css, open_tab }
-import ./helpers { figures, finding, verdicts }
+import ./helpers { figures, finding, show_scene, verdicts }
 
 with test_tabs
 
@@ -44,4 +44,14 @@ test "someone who is pushed needs footrests, and no reach to the wheels" {
   expect finding(tab, "reach") == ""
   expect finding(tab, "feet_carried").starts_with("With no footrests")
   expect figures(tab).last() == "640 mm"
+}
+
+test "the figure shows where the tape goes, until the field is left" {
+  tab = open_tab("/")
+  show_scene(tab, "Bed")
+  tab.click("Resident")
+  tab.focus("Lower leg")
+  expect tab.texts(css(".drawing text")) == ["430 mm lower leg"]
+  tab.focus("Resident's name")
+  expect figures(tab).size == 7
 }

@@ -21,13 +21,19 @@ pub live total = fitting.total(@scenes)
 pub var step = Step.chair
 var chosen_scene = chair_scene
 
+// The body measurement whose field has the focus.
+pub var measuring: Measure? = none
+
 // The chosen place may have been removed, perhaps in another tab.
 pub live scene: Scene = scene_of(@chosen_scene) else @scenes[0]
 
 pub fn scene_of(id: Int) -> Scene? { @scenes.first_where(it => it.id == id) }
 
-pub fn go_to(step: Step) { @step = step }
+pub fn go_to(step: Step) { (@step, @measuring) = (step, none) }
 pub fn show_scene(id: Int) { @chosen_scene = id }
+
+pub fn start_measuring(measure: Measure) { (@measuring, @chosen_scene) = (measure, chair_scene) }
+pub fn stop_measuring() { @measuring = none }
 
 pub fn choose(choice: Choice) { @saved.change(it => it.chair = choice.applied_to(it.chair)) }
 

@@ -76,6 +76,11 @@
     .caption { font-size: 0.8em }
   }
 
+  /* The chair fades, to show the tape on the body. */
+  &.measuring :is(.side-view, .front-view) > :not(.sitter) { opacity: 0.22 }
+  &.measuring .span { stroke-width: 11 }
+  &.measuring .halo { stroke-width: 24; opacity: 1 }
+
   /* Whatever is partly guessed loses its color. */
   &.guessed-body .sitter, &.guessed-furniture .furniture { filter: grayscale(1); opacity: 0.55 }
 }

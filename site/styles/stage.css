@@ -44,12 +44,23 @@
 .scene { padding: 0 }
 
 .drawing {
+  position: relative;
   height: clamp(18rem, 100dvh - 25rem, 44rem);
   overflow: hidden;
   border: 1px solid var(--border);
   border-radius: var(--radius);
 
   .picture { width: 100%; height: 100% }
+}
+
+.guess-note {
+  position: absolute;
+  inset: 0.4rem 0.4rem auto auto;
+  padding: 0.1rem 0.6rem;
+  border-radius: 1rem;
+  background: var(--card);
+  color: var(--muted-foreground);
+  font-size: 0.78rem;
 }
 
 .checks {

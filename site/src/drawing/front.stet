@@ -2,9 +2,9 @@
 // drawn once and mirrored.
 import ../rules/chair { Chair }
 import ../rules/seated { knuckle_width }
-import ./sketch { Sketch }
+import ./sketch { Point, Sketch }
 
-pub view FrontView(sketch: Sketch) {
+pub view FrontView(sketch: Sketch, hand: Point) {
   half = sketch.chair.seat_width / 2
   frame = sketch.chair.frame_height
   back_height = sketch.seat - frame + sketch.size(:shoulder_height) * 3 / 4
@@ -26,7 +26,7 @@ pub view FrontView(sketch: Sketch) {
     />
     <g class="sitter">
       <Mirrored>
-        <Arm sketch={sketch}/>
+        <Arm sketch={sketch} hand={hand}/>
         <Leg sketch={sketch}/>
       </Mirrored>
     </g>
@@ -101,10 +101,11 @@ view Head(sketch: Sketch) {
   </g>
 }
 
-view Arm(sketch: Sketch) {
-  arm = sketch.arm_to(sketch.hand_target())
+view Arm(sketch: Sketch, hand: Point) {
+  arm = sketch.arm_to(hand)
   elbow_x = sketch.size(:elbow_width) / 2 - 38
-  hand_x = if sketch.is_pushing {
+  is_at_wheel = hand != sketch.resting_hand()
+  hand_x = if is_at_wheel {
     sketch.chair.overall_width() / 2 + knuckle_width - 34
   } else {
     sketch.size(:hip_width) / 3

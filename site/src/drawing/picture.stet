@@ -1,23 +1,31 @@
 // One scene, drawn to scale. A unit of the picture is a millimeter.
 import ../rules/checks { table_edge }
 import ../rules/fitting { Scene }
-import ../rules/measures { Group }
+import ../rules/measures { Group, Measure }
 import ../rules/seated { Seated }
 import ./dimension { Dimension }
 import ./front { FrontView }
 import ./furniture { Bed, Door, Table }
+import ./guide { hand_for }
 import ./marks { Mark }
 import ./side { SideView }
-import ./sketch { Sketch, at, front_offset }
+import ./sketch { Point, Sketch, at, front_offset }
 
 // The strip under the floor line, which has room for two lines of a label.
 const floor_depth = 210
 
-pub view Picture(scene: Scene, marks: [Mark] = []) {
+// `measuring` is the length on the body to pose for, if there is one.
+pub view Picture(scene: Scene, marks: [Mark] = [], measuring: Measure? = none) {
   live sketch = Sketch(scene.seated)
+  live hand = if measuring is some(measure) {
+    hand_for(measure, @sketch)
+  } else {
+    @sketch.hand_target()
+  }
 
   <svg
     class="picture"
+    class.measuring={measuring is not none}
     class.guessed-body={is_guessed(:body, scene.seated)}
     class.guessed-furniture={is_guessed(scene.group, scene.seated)}
     viewBox={view_box(scene.group, @sketch)}
@@ -26,13 +34,13 @@ pub view Picture(scene: Scene, marks: [Mark] = []) {
   >
     <g transform="scale(1 -1)">
       <rect class="floor" x="-9000" y="-2000" width="18000" height="2000"/>
-      <Shapes group={scene.group} sketch={@sketch}/>
+      <Shapes group={scene.group} sketch={@sketch} hand={@hand}/>
     </g>
     for i, mark in marks key i { <Dimension mark={mark}/> }
   </svg>
 }
 
-view Shapes(group: Group, sketch: Sketch) {
+view Shapes(group: Group, sketch: Sketch, hand: Point) {
   match group {
     :table => {
       <SideView sketch={sketch} hand={at(table_edge + 70, sketch.table_top() + 34)}/>
@@ -40,20 +48,20 @@ view Shapes(group: Group, sketch: Sketch) {
     }
     :door => {
       <g class="furniture"><Door sketch={sketch}/></g>
-      <FrontView sketch={sketch}/>
+      <FrontView sketch={sketch} hand={hand}/>
     }
     :bed => {
       <g class="furniture"><Bed sketch={sketch}/></g>
-      <FrontView sketch={sketch}/>
+      <FrontView sketch={sketch} hand={hand}/>
     }
     :body | :clearance => {
-      <SideView sketch={sketch} hand={sketch.hand_target()}/>
-      <g transform="translate({front_offset} 0)"><FrontView sketch={sketch}/></g>
+      <SideView sketch={sketch} hand={hand}/>
+      <g transform="translate({front_offset} 0)"><FrontView sketch={sketch} hand={hand}/></g>
     }
   }
 }
 
-fn is_guessed(group: Group, seated: Seated) -> Bool {
+pub fn is_guessed(group: Group, seated: Seated) -> Bool {
   group.measures().any(measure => not seated.readings.has(measure))
 }
 

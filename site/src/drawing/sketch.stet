@@ -92,8 +92,10 @@ pub fn Sketch.mattress(self) -> Int { max(@size(:bed_lowest), min(@seat, @size(:
 
 // The hand is on top of the push rim, or else resting in front of the elbow.
 pub fn Sketch.hand_target(self) -> Point {
-  if @is_pushing { at(axle, @chair.rim_top()) } else { at(380, @elbow + 30) }
+  if @is_pushing { at(axle, @chair.rim_top()) } else { @resting_hand() }
 }
+
+pub fn Sketch.resting_hand(self) -> Point { at(380, @elbow + 30) }
 
 pub data Arm { shoulder: Point, elbow: Point, hand: Point }
 

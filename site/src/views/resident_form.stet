@@ -23,6 +23,8 @@ pub view ResidentForm() {
         measure={measure}
         entries={session.current.entries}
         on.enter={session.enter(measure, value)}
+        on.focusin={session.start_measuring(measure)}
+        on.focusout={session.stop_measuring()}
       />
     }
   </div>

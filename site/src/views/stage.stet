@@ -1,8 +1,9 @@
 // Every scene in small, and the chosen one in full with its checks.
 import extra/zoomable { Zoomable }
 import widgets/tabs
+import ../drawing/guide { guide }
 import ../drawing/marks { marks }
-import ../drawing/picture { Picture }
+import ../drawing/picture { Picture, is_guessed }
 import ../rules/fitting { Scene }
 import ../rules/verdict { Status }
 import ../rules/wording { describe }
@@ -26,12 +27,28 @@ pub view Stage() {
       }
     </tabs.Tabs>
     <tabs.Panel id="scenes" class="scene">
-      <Zoomable key={session.scene.id} class="drawing" label="Drawing" most={4.0} fills>
-        <Picture scene={session.scene} marks={marks(session.scene.group, session.scene.seated)}/>
-      </Zoomable>
+      <Drawing key={session.scene.id} scene={session.scene}/>
       <Checks scene={session.scene}/>
     </tabs.Panel>
   </section>
+}
+
+view Drawing(scene: Scene) {
+  live measuring = if scene.group == :body { session.measuring } else { none }
+  live tape = if @measuring is some(measure) { guide(measure, scene.seated) } else { none }
+
+  <div class="drawing">
+    <Zoomable label="Drawing" most={4.0} fills>
+      if @tape is some(tape) {
+        <Picture scene={scene} marks={[tape]} measuring={@measuring}/>
+      } else {
+        <Picture scene={scene} marks={marks(scene.group, scene.seated)}/>
+      }
+    </Zoomable>
+    if is_guessed(:body, scene.seated) or is_guessed(scene.group, scene.seated) {
+      <p class="guess-note">"Gray means not fully measured"</p>
+    }
+  </div>
 }
 
 view Thumbnail(scene: Scene) {
