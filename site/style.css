@@ -33,3 +33,21 @@
 
   svg { width: 1.1em; height: 1.1em }
 }
+
+/* A list in which each row has a name on one side and a value on the other. */
+.pairs {
+  padding: 0;
+  list-style: none;
+
+  li {
+    display: flex;
+    justify-content: space-between;
+    gap: 1rem;
+    margin: 0;
+    padding: 0.35rem 0;
+    border-bottom: 1px solid var(--border);
+    overflow-wrap: anywhere;
+  }
+
+  li > :last-child { justify-content: end; text-align: end }
+}

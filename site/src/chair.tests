@@ -42,3 +42,28 @@ test "the chair is still there after a reload, and in another tab" {
   expect tab.is_checked("Seat width: 470 mm") and tab.is_checked("Cushion: Gel and foam")
   expect other.is_checked("Seat width: 470 mm")
 }
+
+test "a suggestion is shown first, and changes nothing until it's accepted" {
+  tab = open_tab("/")
+  tab.click("Suggest a fit with this cushion")
+  expect tab.texts(css(".changes li")) == ["Frame height 400 mm → 340 mm"]
+  expect tab.texts(css(".outcome .pill")) == ["Fits", "Usable", "Usable", "1 unchecked", "Usable"]
+  tab.press("escape")
+  expect tab.is_checked("Frame height: 400 mm")
+
+  tab.click("Suggest a fit with this cushion")
+  tab.click("Use this chair")
+  expect tab.is_checked("Frame height: 340 mm") and tab.is_checked("Cushion: Deep air cell")
+  expect verdicts(tab) == ["Fits", "Usable", "Usable", "1 unchecked", "Usable"]
+  expect tab.is_disabled("No concerns to solve")
+}
+
+test "when no chair helps, it says so" {
+  tab = open_tab("/")
+  tab.click("Frame height: 340 mm")
+  tab.click("Home")
+  tab.type("Garden door: Threshold", "40")
+  tab.click("Chair")
+  tab.click("Suggest a fit with this cushion")
+  expect tab.is_visible("No better chair was found")
+}

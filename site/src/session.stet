@@ -1,5 +1,6 @@
 // The fitting that's open, which is saved in the browser at each change, and what's on the screen.
 import storage
+import ./rules/chair { Chair }
 import ./rules/choices { Choice }
 import ./rules/example { example }
 import ./rules/fitting { Fitting, Furniture, PlaceId, Scene, chair_scene }
@@ -36,6 +37,8 @@ pub fn start_measuring(measure: Measure) { (@measuring, @chosen_scene) = (measur
 pub fn stop_measuring() { @measuring = none }
 
 pub fn choose(choice: Choice) { @saved.change(it => it.chair = choice.applied_to(it.chair)) }
+
+pub fn set_chair(chair: Chair) { @saved.change(it => it.chair = chair) }
 
 pub fn set_name(name: Str) { @saved.change(it => it.name = name) }
 pub fn set_mobility(mobility: Mobility) { @saved.change(it => it.mobility = mobility) }

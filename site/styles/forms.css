@@ -94,3 +94,10 @@
   header input { flex: 1; width: 0; font-weight: 600 }
   .pills { flex-direction: column; align-items: end }
 }
+
+.suggest:enabled { border-color: var(--primary); color: var(--primary-text) }
+
+.suggestion {
+  h2, .pairs, p { margin-bottom: 1rem }
+  h3 { font-size: 1rem }
+}

@@ -89,5 +89,5 @@ pub fn total(scenes: [Scene]) -> Verdict {
 
 // How many concerns these scenes would have with another chair.
 pub fn concerns_with(chair: Chair, scenes: [Scene]) -> Int {
-  scenes.sum(scene => Int(verdict(scene.group, Seated { ..scene.seated, chair }).concerns))
+  scenes.sum(scene => Int(verdict(scene.group, scene.seated.in_chair(chair)).concerns))
 }

@@ -5,6 +5,7 @@ import ../rules/chair {
 import ../rules/choices { Choice }
 import ../rules/fitting { concerns_with }
 import ../session
+import ./suggester { Suggester }
 
 pub view ChairForm() {
   live chair = session.current.chair
@@ -12,6 +13,7 @@ pub view ChairForm() {
   <p class="intro">
     "Try an option and watch the figure move. A small number beside one is how many concerns it would add or remove."
   </p>
+  <Suggester/>
   <Options chosen={:cushion(@chair.cushion)} options={Cushion.all.map(it => Choice.cushion(it))}/>
   <Sizes
     chosen={:seat_width(@chair.seat_width)}

@@ -1,0 +1,73 @@
+// Offers a better chair, and shows what would change before anything does.
+import icons { Icon }
+import widgets/dialog
+import ../rules/chair { Chair }
+import ../rules/choices { choices }
+import ../rules/fitting { Fitting }
+import ../rules/suggestion { changes, suggest }
+import ../session
+import ./status { Pills }
+
+pub view Suggester() {
+  var is_open = false
+
+  <button class="suggest" disabled={session.total.concerns == 0} on.click={@is_open = true}>
+    <Icon name={icons.sparkles}/>
+    if session.total.concerns == 0 {
+      "No concerns to solve"
+    } else {
+      "Suggest a fit with this cushion"
+    }
+  </button>
+  if @is_open {
+    <dialog.Dialog class="suggestion" aria-label="Suggestion" on.close={@is_open = false}>
+      <Suggestion on.close={@is_open = false}/>
+    </dialog.Dialog>
+  }
+}
+
+view Suggestion(on.close) {
+  live chair = suggest(session.current.seated(), session.scenes)
+
+  fn accept() {
+    session.set_chair(@chair)
+    on.close()
+  }
+
+  if @chair == session.current.chair {
+    <h2>"No better chair was found"</h2>
+    <p>
+      "You could try another cushion, or other furniture. The concerns that are left are on the supplier's list."
+    </p>
+    <footer><button on.click={on.close()}>"Close"</button></footer>
+  } else {
+    <h2>"The same cushion, with these changes"</h2>
+    <Comparison from={session.current.chair} to={@chair}/>
+    <footer>
+      <button on.click={on.close()}>"Leave it as it is"</button>
+      <button class="primary" on.click={accept()}>"Use this chair"</button>
+    </footer>
+  }
+}
+
+view Comparison(from: Chair, to: Chair) {
+  <ul class="pairs changes">
+    for i, change in changes(from, to) key i {
+      <li>
+        "{change.part()} "
+        <span>
+          if choices(from).first_where(it => it.part() == change.part()) is some(before) {
+            "{before.label()} → "
+          }
+          <b>{change.label()}</b>
+        </span>
+      </li>
+    }
+  </ul>
+  <h3>"How it would fit"</h3>
+  <ul class="pairs outcome">
+    for scene in (Fitting { ..session.current, chair: to }).scenes() {
+      <li>"{scene.title} " <Pills scene={scene}/></li>
+    }
+  </ul>
+}
