@@ -1,0 +1,122 @@
+// The list to take to the supplier. The page and the copied text are both made from one Report.
+import fields
+import ./choices { choices }
+import ./fitting { Fitting, Scene }
+import ./measures { Group }
+import ./seated { Seated }
+import ./verdict { Status }
+import ./wording { describe, labels }
+
+pub data Option { part: Text, choice: Text, detail: Text }
+
+pub Option is fields.Fields
+
+// A concern, or a check that couldn't be made.
+pub data OpenPoint { place: Text, topic: Text, text: Text }
+
+pub data Figure { key name: Text, amount: Text }
+
+pub data Report {
+  title: Text,
+  mobility: Text,
+  warning: Text?,
+  options: List<Option>,
+  concerns: List<OpenPoint>,
+  unchecked: List<OpenPoint>,
+  body: List<Figure>,
+  in_chair: List<Figure>,
+  clearances: List<Figure>,
+  scenes: List<Scene>,
+  notes: Text,
+}
+
+pub const small_print = "The parts are from a sample range, and the cushion's compression is estimated from the weight. Doors are checked for a straight approach. Confirm everything with a therapist, in a trial chair."
+
+pub fn Report.new(fitting: Fitting) -> Report {
+  (seated, scenes) = (fitting.seated(), fitting.scenes())
+  weight = seated.readings.get(:weight)
+  Report {
+    title: if fitting.name.is_blank() {
+      "Wheelchair fitting"
+    } else {
+      "Wheelchair for {fitting.name.trim()}"
+    },
+    mobility: "How they move the chair: {fitting.mobility.label.lower_ascii()}.",
+    warning: if fitting.is_example {
+      "This began as the example, so some measurements may be made up."
+    } else {
+      none
+    },
+    options: choices(fitting.chair).map(choice => {
+      Option {
+        part: choice.part(),
+        choice: choice.label(),
+        detail: choice.detail(fitting.chair, weight),
+      }
+    }),
+    concerns: open_points(scenes, :concern),
+    unchecked: open_points(scenes, :unchecked),
+    body: figures(:body, seated),
+    in_chair: [
+      figure("Seat height, sat on", seated.seat_height()),
+      figure("Knee height", seated.knee_top()),
+      figure("Elbow, from the floor", seated.elbow()),
+      figure("Width in use", seated.width()),
+    ],
+    clearances: figures(:clearance, seated),
+    scenes,
+    notes: fitting.notes.trim(),
+  }
+}
+
+fn open_points(scenes: [Scene], status: Status) -> List<OpenPoint> {
+  scenes.flat_map(scene => {
+    scene.findings().filter(it => it.status() == status).map(finding => {
+      OpenPoint {
+        place: scene.title,
+        topic: finding.topic.label,
+        text: describe(finding, scene.seated),
+      }
+    })
+  })
+}
+
+fn figure(name: Str, amount: Int?, unit: Str = "mm") -> Figure {
+  Figure { name, amount: if amount is some(known) { "{known} {unit}" } else { "Unchecked" } }
+}
+
+pub fn figures(group: Group, seated: Seated) -> List<Figure> {
+  group.measures()
+    .map(measure => figure(measure.label, seated.amount(measure), unit: measure.unit()))
+}
+
+pub fn Report.places(self) -> List<Scene> { @scenes.filter(scene => scene.group != :body) }
+
+pub fn Report.plain_text(self) -> Text {
+  var parts: List<Text> = ["{@title}\n{@mobility}"]
+  if @warning is some(warning) { parts.push(warning) }
+  parts.push(section("Options", @options.map(it => "{it.part}: {it.choice} ({it.detail})")))
+  parts.push(section("Open concerns", @concerns.map(point_line)))
+  parts.push(section("Unchecked", @unchecked.map(point_line)))
+  parts.push(section("Resident", @body.map(figure_line)))
+  parts.push(section("In this chair", @in_chair.map(figure_line)))
+  parts.push(section("Home", @clearances.map(figure_line) + @places().map(place_line)))
+  if not @notes.is_empty() { parts.push("Notes\n{@notes}") }
+  parts.push(small_print)
+  parts.join("\n\n")
+}
+
+fn section(heading: Str, lines: [Text]) -> Text {
+  if lines.is_empty() { "{heading}\nNone." } else { "{heading}\n- {lines.join("\n- ")}" }
+}
+
+fn point_line(point: OpenPoint) -> Text {
+  "{point.place}, {point.topic.lower_ascii()}: {point.text}"
+}
+
+fn figure_line(figure: Figure) -> Text { "{figure.name}: {figure.amount}" }
+
+fn place_line(scene: Scene) -> Text {
+  marked = labels(scene.group, scene.verdict()).map(it => copy it.text).join(", ")
+  "{scene.title}: {marked} ({figures(scene.group, scene.seated).map(figure_line).join("; ")})"
+}

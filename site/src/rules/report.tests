@@ -1,0 +1,73 @@
+import ./chair { Chair }
+import ./example { example }
+import ./fitting { total }
+import ./measures { Measure }
+import ./seated { Mobility }
+
+test "the example's list, in full" {
+  expect Report(Fitting { ..example(), notes: " Ask about a lap belt. " }).plain_text() == """
+    Wheelchair for Margaret
+    How they move the chair: with hands and feet.
+
+    This began as the example, so some measurements may be made up.
+
+    Options
+    - Cushion: Deep air cell (100 mm thick, 71 mm when sat on)
+    - Seat width: 440 mm (Between the armrests)
+    - Seat depth: 440 mm (From the backrest to the front edge)
+    - Frame height: 400 mm (From the floor, without the cushion)
+    - Wheels: Self-propel 22 in (560 mm across, for a chair 640 mm wide)
+    - Armrests: Desk length, flip-back (250 mm long)
+    - Armrest height: 270 mm (Above the frame, so 670 mm from the floor)
+    - Footrests: No footrests (The feet go on the floor)
+
+    Open concerns
+    - In the chair, feet to the floor: The feet hang 41 mm above the floor. They should touch, and lift the knees by 30 mm at most.
+    - Dining table, knees under the table: The knees are 4 mm below the underside. That's 16 mm short of your 20 mm clearance.
+
+    Unchecked
+    - Garden door, over the threshold: Needs threshold.
+
+    Resident
+    - Weight: 62 kg
+    - Hip width: 400 mm
+    - Width across elbows: 500 mm
+    - Thigh length: 480 mm
+    - Thigh thickness: 145 mm
+    - Lower leg: 430 mm
+    - Shoe length: 250 mm
+    - Elbow height: 200 mm
+    - Shoulder height: 540 mm
+    - Arm length: 590 mm
+
+    In this chair
+    - Seat height, sat on: 471 mm
+    - Knee height: 616 mm
+    - Elbow, from the floor: 671 mm
+    - Width in use: 690 mm
+
+    Home
+    - Table clearance: 20 mm
+    - Door clearance: 25 mm
+    - Dining table: Not usable (Underside height: 620 mm; Top height: 720 mm; Gap between legs: 880 mm; Free depth: 560 mm)
+    - Bedroom door: Usable (Clear opening: 826 mm; Threshold: 0 mm)
+    - Garden door: 1 unchecked (Clear opening: 762 mm; Threshold: Unchecked)
+    - Bed: Usable (Lowest height: 380 mm; Highest height: 780 mm)
+
+    Notes
+    Ask about a lap belt.
+
+    {small_print}
+    """
+}
+
+test "no concern or unchecked point is left off the list" (
+  chair: Chair,
+  mobility: Mobility,
+  blanks: List<Measure>,
+) {
+  var fitting = Fitting { ..example(), chair, mobility }
+  for measure in blanks { fitting.entries[measure] = "" }
+  (report, counted) = (Report(fitting), total(fitting.scenes()))
+  expect report.concerns.size == counted.concerns and report.unchecked.size == counted.unchecked
+}
