@@ -2,6 +2,7 @@
 @import "./styles/layout.css";
 @import "./styles/forms.css";
 @import "./styles/stage.css";
+@import "./styles/sheet.css";
 @import "./styles/picture.css";
 
 @palette { color: #1f6f6b; gray: warm }

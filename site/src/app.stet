@@ -1,10 +1,12 @@
 import icons { Icon }
 import widgets/dialog
 import widgets/tabs
+import widgets/toasts
 import ./session { Step }
 import ./views/chair_form { ChairForm }
 import ./views/home_form { HomeForm }
 import ./views/resident_form { ResidentForm }
+import ./views/sheet { SupplierList }
 import ./views/stage { Stage }
 
 view Page() {
@@ -23,17 +25,24 @@ view Page() {
       </tabs.Tabs>
     </header>
     <main>
-      <tabs.Panel id="steps" class="workspace">
-        <section class="panel" key={session.step} aria-label={session.step.label}>
-          match session.step {
-            :resident => <ResidentForm/>
-            :home => <HomeForm/>
-            :chair => <ChairForm/>
-          }
-        </section>
-        <Stage/>
+      <tabs.Panel id="steps" class="step">
+        if session.step == :list { <SupplierList/> } else { <Workspace/> }
       </tabs.Panel>
     </main>
     <dialog.ConfirmDialog/>
+    <toasts.ToastList/>
+  </div>
+}
+
+view Workspace() {
+  <div class="workspace">
+    <section class="panel" key={session.step} aria-label={session.step.label}>
+      match session.step {
+        :resident => <ResidentForm/>
+        :home => <HomeForm/>
+        :chair | :list => <ChairForm/>
+      }
+    </section>
+    <Stage/>
   </div>
 }

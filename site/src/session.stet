@@ -11,6 +11,7 @@ pub table Step | label: Str {
   resident     | "Resident"
   home         | "Home"
   chair        | "Chair"
+  list         | "Supplier list"
 }
 
 live saved = storage.slot("fitting", example())
@@ -41,6 +42,7 @@ pub fn choose(choice: Choice) { @saved.change(it => it.chair = choice.applied_to
 pub fn set_chair(chair: Chair) { @saved.change(it => it.chair = chair) }
 
 pub fn set_name(name: Str) { @saved.change(it => it.name = name) }
+pub fn set_notes(notes: Str) { @saved.change(it => it.notes = notes) }
 pub fn set_mobility(mobility: Mobility) { @saved.change(it => it.mobility = mobility) }
 
 // Keeps what was typed for the body or for a clearance.

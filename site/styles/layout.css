@@ -4,7 +4,7 @@
   --font-heading: "Iowan Old Style", Charter, "Bitstream Charter", Georgia, serif;
 }
 
-.app :where(h1, h2, h3, p, ul, dl, dd, fieldset) { margin: 0 }
+.app :where(h1, h2, h3, h4, p, ul, dl, dd, fieldset) { margin: 0 }
 
 .masthead {
   display: flex;
@@ -49,13 +49,14 @@
   [aria-selected="true"]::before { background: var(--primary); color: var(--primary-foreground) }
 }
 
-.workspace { padding: 0 }
+.step { padding: 0 }
 .panel { display: grid; align-content: start; gap: 1.25rem; padding: 1.25rem; background: var(--card) }
 
 @media screen and (min-width: 60rem) {
   .app { display: flex; flex-direction: column; height: 100dvh }
   main { flex: 1; min-height: 0 }
-  .workspace { height: 100%; display: grid; grid-template: 100% / 25rem minmax(0, 1fr) }
+  .step, .workspace, .desk { height: 100% }
+  .workspace { display: grid; grid-template: 100% / 25rem minmax(0, 1fr) }
   .panel { border-inline-end: 1px solid var(--border) }
-  .panel, .stage { position: relative; overflow-y: auto }
+  .panel, .stage, .desk { position: relative; overflow-y: auto }
 }

@@ -1,0 +1,52 @@
+import test_tabs { css, open_tab }
+
+with test_tabs
+
+test "the list has the open concerns, and what's unchecked" {
+  tab = open_tab("/")
+  tab.click("Supplier list")
+  expect tab.texts(css(".points h3")) == ["Open concerns (2)", "Unchecked (1)"]
+  expect tab.texts(css(".points b")) == [
+    "In the chair · Feet to the floor.",
+    "Dining table · Knees under the table.",
+    "Garden door · Over the threshold.",
+  ]
+  expect tab.texts(css(".sheet-place h4"))
+    == ["Dining table Not usable", "Bedroom door Usable", "Garden door 1 unchecked", "Bed Usable"]
+  expect tab.texts(css(".sheet-place b")) == [
+    "620 mm", "720 mm", "880 mm", "560 mm", "826 mm", "0 mm", "762 mm", "Unchecked", "380 mm",
+    "780 mm",
+  ]
+  expect tab.texts(css(".body-figures li"))[..2] == ["Weight 62 kg", "Hip width 400 mm"]
+}
+
+test "the list follows the chair that was chosen" {
+  tab = open_tab("/")
+  tab.click("Cushion: Gel and foam")
+  tab.click("Footrests: Swing-away plates")
+  tab.click("Supplier list")
+  expect tab.texts(css("tbody td:nth-child(2)")) == [
+    "Gel and foam",
+    "440 mm",
+    "440 mm",
+    "400 mm",
+    "Self-propel 22 in",
+    "Desk length, flip-back",
+    "270 mm",
+    "Swing-away plates",
+    "70 mm",
+  ]
+  expect tab.is_visible("From the floor, so 330 mm below the frame")
+  expect tab.texts(css(".chair-figures b")) == ["447 mm", "645 mm", "647 mm", "690 mm"]
+}
+
+test "notes are kept, and copied with the rest" {
+  tab = open_tab("/")
+  tab.click("Supplier list")
+  tab.type("Notes", "Ask about a lap belt.")
+  tab.reload()
+  tab.click("Supplier list")
+  tab.click("Copy as text")
+  copied = tab.copied() else ""
+  expect copied.contains("Notes\nAsk about a lap belt.") and copied.contains("16 mm short")
+}

@@ -1,0 +1,131 @@
+// The supplier's list, laid out as it prints.
+import icons { Icon }
+import extra/data_table
+import widgets/toasts
+import ../drawing/marks { marks }
+import ../drawing/picture { Picture }
+import ../rules/fitting { Scene }
+import ../rules/report { Figure, OpenPoint, Option, Report, figures, small_print }
+import ../rules/verdict { Status }
+import ../session
+import ./status { Pills, StatusIcon }
+
+pub view SupplierList() {
+  live report = Report(session.current)
+
+  action copy_text() {
+    skip if running
+
+    if await Clipboard.write(@report.plain_text()) {
+      toasts.show("The list was copied.", kind: :success)
+    } else {
+      toasts.show("This browser wouldn't copy it. You can still print it.", kind: :error)
+    }
+  }
+
+  <div class="desk">
+    <div class="row sheet-tools">
+      <p class="muted">"Take this to the supplier, on paper or in an email."</p>
+      <button class="end" on.click={copy_text()}>
+        <Icon name={icons.clipboard}/>"Copy as text"
+      </button>
+      <button class="primary" on.click={Window.print()}><Icon name={icons.printer}/>"Print"</button>
+    </div>
+    <Sheet report={@report}/>
+  </div>
+}
+
+view Sheet(report: Report) {
+  <article class="sheet">
+    <header>
+      <h2>{report.title}</h2>
+      <p class="muted">{report.mobility}</p>
+      if report.warning is some(warning) { <p class="alert warning">{warning}</p> }
+    </header>
+    <OpenPoints
+      heading="Open concerns"
+      status={:concern}
+      points={report.concerns}
+      if_none="None in what was checked."
+    />
+    <OpenPoints
+      heading="Unchecked"
+      status={:unchecked}
+      points={report.unchecked}
+      if_none="Every check was made."
+    />
+    <section><h3>"Options"</h3><Options options={report.options}/></section>
+    <section class="halves">
+      <div class="body-figures"><h3>"Resident"</h3><Figures figures={report.body}/></div>
+      <div class="chair-figures">
+        <h3>"In this chair"</h3>
+        <Drawn scene={report.scenes[0]}/>
+        <Figures figures={report.in_chair}/>
+      </div>
+    </section>
+    <Home report={report}/>
+    <section class="notes" class.unwritten={report.notes.is_empty()}>
+      <h3>"Notes"</h3>
+      <textarea
+        aria-label="Notes"
+        placeholder="Anything else to raise with the supplier"
+        value={session.current.notes}
+        on.input={session.set_notes(value)}
+      ></textarea>
+      <p>{report.notes}</p>
+    </section>
+    <small class="muted">{small_print}</small>
+  </article>
+}
+
+view OpenPoints(heading: Str, status: Status, points: [OpenPoint], if_none: Str) {
+  <section class="points" data-status={status.name}>
+    <h3>"{heading} ({points.size})"</h3>
+    if points.is_empty() { <p class="muted">{if_none}</p> }
+    <ul>
+      for i, point in points key i {
+        <li>
+          <StatusIcon status={status}/><p><b>"{point.place} · {point.topic}. "</b>{point.text}</p>
+        </li>
+      }
+    </ul>
+  </section>
+}
+
+view Options(options: List<Option>) {
+  live columns = [
+    data_table.column("part", "Part", sortable: false),
+    data_table.column("choice", "Choice", sortable: false),
+    data_table.column("detail", "Detail", sortable: false),
+  ]
+  live table = data_table.table(options, option => option.part, @columns)
+
+  <data_table.Table table={@table} label="Options"/>
+}
+
+view Home(report: Report) {
+  <section class="home">
+    <h3>"Home"</h3>
+    <div class="halves">
+      for figure in report.clearances { <Figures figures={[figure]}/> }
+      for scene in report.places() {
+        <div class="sheet-place">
+          <h4>"{scene.title} " <Pills scene={scene}/></h4>
+          <Drawn scene={scene}/>
+          <Figures figures={figures(scene.group, scene.seated)}/>
+        </div>
+      }
+    </div>
+    if report.places().is_empty() { <p class="muted">"No furniture was checked."</p> }
+  </section>
+}
+
+view Drawn(scene: Scene) {
+  <Picture scene={scene} marks={marks(scene.group, scene.seated)}/>
+}
+
+view Figures(figures: [Figure]) {
+  <ul class="pairs">
+    for figure in figures { <li>"{figure.name} " <b>{figure.amount}</b></li> }
+  </ul>
+}
