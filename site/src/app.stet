@@ -4,6 +4,7 @@ import widgets/tabs
 import widgets/toasts
 import ./session { Step }
 import ./views/chair_form { ChairForm }
+import ./views/files { ExampleNotice, FileButtons }
 import ./views/home_form { HomeForm }
 import ./views/resident_form { ResidentForm }
 import ./views/sheet { SupplierList }
@@ -23,7 +24,9 @@ view Page() {
       >
         view label(step) { {step.label} }
       </tabs.Tabs>
+      <FileButtons/>
     </header>
+    <ExampleNotice/>
     <main>
       <tabs.Panel id="steps" class="step">
         if session.step == :list { <SupplierList/> } else { <Workspace/> }

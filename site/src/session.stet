@@ -17,6 +17,7 @@ pub table Step | label: Str {
 live saved = storage.slot("fitting", example())
 
 pub live current: Fitting = @saved.value
+pub live is_unreadable = @saved.is_unreadable
 pub live scenes = @current.scenes()
 pub live total = fitting.total(@scenes)
 
@@ -36,6 +37,11 @@ pub fn show_scene(id: Int) { @chosen_scene = id }
 
 pub fn start_measuring(measure: Measure) { (@measuring, @chosen_scene) = (measure, chair_scene) }
 pub fn stop_measuring() { @measuring = none }
+
+pub fn replace_with(replacement: Fitting) {
+  @saved.set(replacement)
+  @chosen_scene = chair_scene
+}
 
 pub fn choose(choice: Choice) { @saved.change(it => it.chair = choice.applied_to(it.chair)) }
 

@@ -49,6 +49,21 @@
   [aria-selected="true"]::before { background: var(--primary); color: var(--primary-foreground) }
 }
 
+.files { --gap: 0.1rem }
+
+.notice {
+  display: flex;
+  align-items: center;
+  justify-content: center;
+  gap: 0.9rem;
+  padding: 0.4rem 1.25rem;
+  border-bottom: 1px solid var(--border);
+  background: color-mix(in srgb, #f0b43c 20%, var(--card));
+  font-size: 0.9rem;
+
+  button { flex: none }
+}
+
 .step { padding: 0 }
 .panel { display: grid; align-content: start; gap: 1.25rem; padding: 1.25rem; background: var(--card) }
 

@@ -39,7 +39,7 @@
 .notes p { display: none; white-space: pre-wrap }
 
 @media print {
-  .masthead, .sheet-tools, .notes textarea, .sheet .notes.unwritten { display: none }
+  .masthead, .notice, .sheet-tools, .notes textarea, .sheet .notes.unwritten { display: none }
   .notes p { display: block }
   .desk, .sheet { padding: 0; border: 0; box-shadow: none }
   .sheet .halves > *, .points li { break-inside: avoid }

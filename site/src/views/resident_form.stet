@@ -9,7 +9,12 @@ pub view ResidentForm() {
   </p>
   <label>
     "Resident's name"
-    <input autocomplete="off" value={session.current.name} on.input={session.set_name(value)}/>
+    <input
+      id="resident-name"
+      autocomplete="off"
+      value={session.current.name}
+      on.input={session.set_name(value)}
+    />
   </label>
   <label>
     "How they move the chair"

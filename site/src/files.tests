@@ -1,0 +1,73 @@
+import json
+import test_tabs { BrowserTab, css, open_tab }
+import ./helpers { figures, verdicts }
+import ./rules/example { example }
+
+with test_tabs
+
+fn open_file(tab: BrowserTab, text: Str) {
+  tab.add_file("fitting.json", "application/json", text.bytes)
+  tab.type(css("input[type=file]"), "fitting.json")
+}
+
+test "a new fitting keeps nothing of the example, and is all unchecked" {
+  tab = open_tab("/")
+  tab.click("Start your own")
+  expect tab.is_focused("Resident's name") and tab.value("Weight") == ""
+  expect tab.count(css(".notice")) == 0
+  expect verdicts(tab) == ["7 unchecked", "5 unchecked", "2 unchecked", "1 unchecked"]
+  expect figures(tab).all(it => it == "Unchecked")
+}
+
+test "work isn't replaced without asking" {
+  tab = open_tab("/")
+  tab.click("New")
+  tab.type("Weight", "80")
+  tab.click("New")
+  tab.click("Cancel")
+  open_file(tab, json.encode(example()))
+  tab.press("escape")
+  expect tab.value("Weight") == "80"
+
+  tab.click("New")
+  tab.click("Start a new one")
+  expect tab.value("Weight") == ""
+}
+
+test "a saved file opens in someone else's browser" {
+  tab = open_tab("/")
+  tab.click("Frame height: 340 mm")
+  tab.click("Save file")
+  [saved] = tab.downloads() else panic("there should be one download")
+  expect saved.name == "Wheelchair for Margaret.json"
+
+  other = open_tab("/", browser: "therapist")
+  open_file(other, saved.text())
+  expect verdicts(other) == ["Fits", "Usable", "Usable", "1 unchecked", "Usable"]
+}
+
+test "a file that isn't a fitting changes nothing" {
+  off_the_range = json.encode(example()).replace(`"seat_width":440`, `"seat_width":445`)
+  for text in ["", `{}`, "Dear supplier", off_the_range] {
+    tab = open_tab("/")
+    tab.click("Frame height: 340 mm")
+    open_file(tab, text)
+    expect tab.has_text(css(".toast"), "That isn't a fitting")
+    expect tab.is_checked("Frame height: 340 mm")
+  }
+}
+
+test "damaged storage is reported" {
+  tab = open_tab("/")
+  tab.store(:local, "fitting", "damaged")
+  tab.reload()
+  expect tab.has_text(css(".notice"), "couldn't be read")
+}
+
+test "with no room to save, the checks still follow the fields" {
+  tab = open_tab("/")
+  tab.set_storage_full(true)
+  tab.click("Home")
+  tab.type("Bedroom door: Clear opening", "700")
+  expect tab.value("Bedroom door: Clear opening") == "700" and verdicts(tab)[2] == "Not usable"
+}

@@ -1,0 +1,95 @@
+// Starting afresh, and passing a fitting between relatives and the therapist as a file.
+import browser
+import icons { Icon }
+import json
+import uploads
+import widgets/dialog
+import widgets/toasts
+import ../rules/example { example }
+import ../rules/fitting { Fitting }
+import ../session
+
+// A fitting is a few kilobytes, so anything over this is some other file.
+const largest_file = 1_000_000
+
+pub view FileButtons() {
+  <div class="row end files">
+    <button class="ghost" on.click={start_blank()}>
+      <Icon name={icons.file_plus}/><span>"New"</span>
+    </button>
+    <uploads.FileButton
+      class="ghost"
+      accept=".json,application/json"
+      multiple={false}
+      on.files={for file in value { open_file(file) }}
+    >
+      <Icon name={icons.folder_open}/><span>"Open file"</span>
+    </uploads.FileButton>
+    <button class="ghost" on.click={save_file()}>
+      <Icon name={icons.download}/><span>"Save file"</span>
+    </button>
+  </div>
+}
+
+pub view ExampleNotice() {
+  if session.is_unreadable {
+    <p class="notice" role="alert">
+      "The fitting that was saved in this browser couldn't be read, so this is the example."
+    </p>
+  } else if session.current.is_example {
+    <p class="notice">
+      <span>
+        <b>"This is an example. "</b>
+        "See whether a wheelchair fits someone, and their care home, before it's ordered."
+      </span>
+      <button class="small primary" on.click={start_blank()}>"Start your own"</button>
+    </p>
+  }
+}
+
+// Asks first, unless there's no work to lose.
+fn may_replace(accept: Str) -> Bool {
+  if session.current == example() or session.current == Fitting.blank() { return true }
+
+  detail = "Its measurements and choices will be lost, unless you've saved them to a file."
+  await dialog.confirm(
+    "Replace this fitting?",
+    detail: detail,
+    accept: accept,
+    is_destructive: true,
+  )
+}
+
+action start_blank() {
+  skip if running
+
+  if await may_replace("Start a new one") {
+    session.replace_with(Fitting.blank())
+    session.go_to(:resident)
+    Window.focus("resident-name")
+  }
+}
+
+action open_file(file: File) {
+  queue if running
+
+  text = if Files.size(file) <= largest_file { await Files.read_text(file) } else { none }
+  opened = json.try_decode<Fitting>(text else "") else {
+    toasts.show(
+      "That isn't a fitting that was saved from this page. Nothing has changed.",
+      kind: :error,
+    )
+    return
+  }
+
+  if await may_replace("Open the file") {
+    session.replace_with(opened)
+    toasts.show("The fitting was opened.", kind: :success)
+  }
+}
+
+fn save_file() {
+  name = session.current.name.trim()
+  file_name = if name.is_empty() { "Wheelchair fitting.json" } else { "Wheelchair for {name}.json" }
+  Files.download(File([json.encode(session.current)], file_name))
+}
