@@ -71,7 +71,22 @@
   .app { display: flex; flex-direction: column; height: 100dvh }
   main { flex: 1; min-height: 0 }
   .step, .workspace, .desk { height: 100% }
-  .workspace { display: grid; grid-template: 100% / 25rem minmax(0, 1fr) }
+  .workspace { display: grid; grid-template: 100% / clamp(23rem, 28vw, 26rem) minmax(0, 1fr) }
   .panel { border-inline-end: 1px solid var(--border) }
   .panel, .stage, .desk { position: relative; overflow-y: auto }
+}
+
+/* On a narrow screen the preview comes first, and its drawing stays in view above the form. */
+@media screen and (width < 60rem) {
+  html { scroll-padding-top: min(64vw, 36dvh) }
+  .masthead { gap: 0.4rem 0; padding: 0.5rem 0.75rem }
+  .masthead h1 { font-size: 1.05rem }
+  .steps { order: 1; width: 100%; justify-content: space-between; gap: 0 }
+  .steps [role="tab"] { gap: 0.3rem; padding: 0 0.5rem 0 0.3rem; font-size: 0.85rem }
+  .files button { padding-inline: 0.5rem }
+  .files span { position: absolute; clip-path: inset(50%); width: 1px; overflow: hidden }
+  .notice { padding-inline: 0.75rem; font-size: 0.8rem }
+
+  .workspace { display: flex; flex-direction: column }
+  .panel { order: 1; border-top: 1px solid var(--border) }
 }

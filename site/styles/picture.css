@@ -35,14 +35,14 @@
   .hub { fill: var(--steel) }
 
   .skin { fill: var(--skin) }
-  .ear { fill: #c9987a }
+  .ear { fill: var(--skin); filter: brightness(0.9) }
   .hair { fill: #cfcdd2 }
   .face { fill: none; stroke: #5b4640; stroke-width: 5 }
   .eye { fill: #3d302c }
   .cardigan { fill: var(--cardigan) }
   .placket { stroke: #f6e7d2; stroke-width: 15; stroke-dasharray: 0 75 }
   .trousers { fill: var(--trousers) }
-  .trousers.far { fill: #475b7f }
+  .trousers.far { filter: brightness(0.82) }
   .shoe { fill: var(--shoe) }
   .limb { fill: none }
   .thigh { stroke: var(--trousers) }
@@ -82,7 +82,8 @@
   &.measuring .halo { stroke-width: 24; opacity: 1 }
 
   /* Whatever is partly guessed loses its color. */
-  &.guessed-body .sitter, &.guessed-furniture .furniture { filter: grayscale(1); opacity: 0.55 }
+  &.guessed-body .sitter { --skin: #cfcfcc; --cardigan: #b4b4b2; --sleeve: #a2a2a0; --trousers: #949492; --shoe: #787876 }
+  &.guessed-furniture .furniture { filter: grayscale(1); opacity: 0.55 }
 }
 
 @media screen and (prefers-color-scheme: dark) {
@@ -95,5 +96,13 @@
     --rubber: #0e0f10;
     --steel: #879294;
     --shoe: #96705c;
+  }
+}
+
+/* The figure eases into its new place, which shows what a change has moved. */
+@media (prefers-reduced-motion: no-preference) {
+  .drawing :is(.side-view, .front-view) * {
+    transition: 0.25s ease-out;
+    transition-property: d, x, y, cx, cy, r, width, height, transform, opacity;
   }
 }

@@ -10,9 +10,9 @@
   box-shadow: none;
 
   [role="tab"] {
-    flex: 1 0 11rem;
+    flex: 1 0 10.4rem;
     display: grid;
-    grid-template: auto auto / 4.25rem minmax(0, 1fr);
+    grid-template: auto auto / minmax(2rem, 4.25rem) minmax(6.9rem, 1fr);
     gap: 0.15rem 0.5rem;
     max-width: 16rem;
     min-height: 4.9rem;
@@ -37,7 +37,7 @@
   border-radius: 6px;
 
   /* It's wider than its box, which crops it to the sitter. */
-  .picture { width: 150%; max-width: none; height: 4rem; margin-inline-start: -25% }
+  .picture { width: 6.4rem; max-width: none; height: 4rem; margin-inline-start: calc(50% - 3.2rem) }
   .side-view + g > .front-view { display: none }
 }
 
@@ -45,7 +45,7 @@
 
 .drawing {
   position: relative;
-  height: clamp(18rem, 100dvh - 25rem, 44rem);
+  height: clamp(24rem, 100dvh - 27rem, 44rem);
   overflow: hidden;
   border: 1px solid var(--border);
   border-radius: var(--radius);
@@ -85,4 +85,28 @@
   h3 { font: 600 0.9rem / 1.4 var(--font-sans); letter-spacing: 0 }
   .word { margin-inline-start: 0.2rem; color: var(--status); font-size: 0.75rem }
   p { grid-column: 2; color: var(--muted-foreground); font-size: 0.83rem; line-height: 1.35 }
+}
+
+@media screen and (width < 60rem) {
+  .stage, .scene { display: contents }
+  .scenes { padding: 0.6rem 0.75rem }
+  .scenes [role="tab"] { flex-shrink: 0; flex-basis: 11rem }
+
+  .drawing {
+    position: sticky;
+    top: 0;
+    z-index: 2;
+    height: min(62.5vw, 34dvh);
+    border-width: 1px 0;
+    border-radius: 0;
+
+    .picture .mark { font-size: 74px }
+
+    /* The corner that they're usually in has a label. */
+    .zoomable-buttons { inset: 0.25rem auto auto 0.25rem }
+    .zoomable-buttons [aria-disabled="true"] { display: none }
+  }
+
+  .checks { display: flex; margin: 0; padding: 0.6rem 0.75rem; overflow-x: auto }
+  .checks li { flex: 0 0 17rem }
 }
