@@ -117,22 +117,26 @@ fn gauge(topic: Topic, seated: Seated, captions: (Str, Str), place: Point, line:
   Mark { ..length(caption, amount?.abs(), place, line), status }
 }
 
+// The feet are measured to what they stand on, unless they have to reach the floor and don't.
 fn feet(seated: Seated, sketch: Sketch, label_x: Int) -> Mark {
-  is_floor = Topic.floor.applies_to(seated)
-  topic = if is_floor { Topic.floor } else { Topic.plates }
-  (support, caption) = if is_floor {
-    (0, "feet off the floor")
+  has_plates = seated.chair.footrests.has_plates
+  misses_floor = seated.mobility.uses_feet and amount_of(:floor, seated) is some(gap) and gap > 0
+  (topic, support, caption) = if not has_plates {
+    (Topic.floor, 0, "feet off the floor")
+  } else if misses_floor {
+    (Topic.floor, 0, "short of the floor")
   } else {
-    (sketch.chair.plate_height, "feet off the plates")
+    (Topic.plates, sketch.chair.foot_support(), "feet off the plates")
+  }
+
+  mark = gauge(topic, seated, (caption, caption), at(label_x, row), none)
+  amount = amount_of(topic, seated) else return Mark { ..mark, caption: "feet" }
+  if amount <= 0 {
+    return Mark { ..mark, figure: "Feet down", caption: "knees lifted {-amount} mm" }
   }
 
   ball = sketch.knee_back + 130
-  gap: Line = :span(at(ball, support), at(ball, sketch.sole))
-  mark = gauge(topic, seated, (caption, caption), at(label_x, row), gap)
-
-  amount = amount_of(topic, seated) else return Mark { ..mark, caption: "feet" }
-  if amount > 0 { return mark }
-  Mark { ..mark, figure: "Feet down", caption: "knees lifted {-amount} mm", line: none }
+  Mark { ..mark, line: some(:span(at(ball, support), at(ball, support + amount))) }
 }
 
 fn reach(seated: Seated, sketch: Sketch) -> Mark {

@@ -1,5 +1,6 @@
 import ../rules/chair { Chair }
 import ../rules/helpers { sitter }
+import ../rules/seated { Mobility }
 
 fn written(group: Group, seated: Seated) -> List<Text> {
   marks(group, seated).map(mark => "{mark.figure} {mark.caption}")
@@ -33,4 +34,17 @@ test "a guessed measurement is never written down" (group: Group, chair: Chair) 
   for mark in marks(group, Seated { chair, mobility: :both, readings: Map() }) {
     expect mark.figure == "Unchecked" and mark.line is none and mark.status == Status.unchecked
   }
+}
+
+test "every span is as long as its label says" (group: Group, chair: Chair, mobility: Mobility) {
+  for mark in marks(group, sitter(chair: chair, mobility: mobility)) {
+    some(:span(from, to)) = mark.line else continue
+    expect mark.figure == "{(to.x - from.x).abs() + (to.y - from.y).abs()} mm"
+  }
+}
+
+test "feet on plates are measured to the floor, if they have to push" {
+  expect written(:body, sitter(mobility: :feet)).has("65 mm short of the floor")
+  low = sitter(chair: Chair { frame_height: 380 }, mobility: :feet)
+  expect written(:body, low).has("Feet down knees lifted 85 mm")
 }
