@@ -39,13 +39,32 @@ view Page() {
 
 view Workspace() {
   <div class="workspace">
-    <section class="panel" key={session.step} aria-label={session.step.label}>
+    <section
+      id="panel"
+      class="panel"
+      tabindex="-1"
+      key={session.step}
+      aria-label={session.step.label}
+    >
       match session.step {
         :resident => <ResidentForm/>
         :home => <HomeForm/>
         :chair | :list => <ChairForm/>
       }
+      if Step.all.get(Int(session.step) + 1) is some(next) { <NextButton next={next}/> }
+      <small>"What you enter stays in this browser. To share it, save it as a file."</small>
     </section>
     <Stage/>
   </div>
+}
+
+view NextButton(next: Step) {
+  fn go_on() {
+    session.go_to(next)
+    top = if next == :list { "desk" } else { "panel" }
+    Window.focus(top)
+    Window.scroll_to(top)
+  }
+
+  <button on.click={go_on()}>"Next: {next.label}" <Icon name={icons.arrow_right}/></button>
 }

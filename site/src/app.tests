@@ -42,3 +42,35 @@ test "a door with a measurement missing is gray, and says what it needs" {
   expect figures(tab) == ["762 mm", "690 mm", "36 mm", "Unchecked"]
   expect finding(tab, "threshold") == "Needs threshold."
 }
+
+test "a tall resident is taken from a blank page to the supplier's list" {
+  tab = open_tab("/")
+  tab.click("Start your own")
+  tab.type("Resident's name", "Tom")
+  body = [
+    ("Weight", 90), ("Hip width", 440), ("Width across elbows", 560), ("Thigh length", 540),
+    ("Thigh thickness", 160), ("Lower leg", 470), ("Shoe length", 300), ("Elbow height", 240),
+    ("Shoulder height", 620), ("Arm length", 700),
+  ]
+  for (label, amount) in body { tab.type(label, "{amount}") }
+  tab.click("Next: Home")
+  tab.type("Door: Clear opening", "762")
+  tab.type("Door: Threshold", "0")
+  expect verdicts(tab)[2] == "Usable"
+
+  // The seat that fits him is 30 mm wider, and then the door is 4 mm too tight on each side.
+  tab.click("Next: Chair")
+  tab.click("Seat width: 470 mm")
+  tab.click("Next: Supplier list")
+  expect tab.is_visible("Wheelchair for Tom")
+  expect tab.has_text(
+    css(".points[data-status=concern]"),
+    "That's 4 mm short of your 25 mm clearance.",
+  )
+  expect tab.texts(css(".points h3"))[1] == "Unchecked (6)"
+}
+
+test "no series of steps breaks the page" {
+  set_time_limit(120s)
+  open_tab("/").run_random_steps(150)
+}

@@ -65,6 +65,7 @@
 }
 
 .step { padding: 0 }
+.panel, .desk { outline: none }
 .panel { display: grid; align-content: start; gap: 1.25rem; padding: 1.25rem; background: var(--card) }
 
 @media screen and (min-width: 60rem) {

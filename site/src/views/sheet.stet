@@ -23,7 +23,7 @@ pub view SupplierList() {
     }
   }
 
-  <div class="desk">
+  <div id="desk" class="desk" tabindex="-1">
     <div class="row sheet-tools">
       <p class="muted">"Take this to the supplier, on paper or in an email."</p>
       <button class="end" on.click={copy_text()}>
