@@ -46,8 +46,7 @@ pub type Entry = blank | not_whole | out_of_range | contradicts(Measure) | valid
 
 fn parse(entries: Entries, measure: Measure) -> Entry {
   text = entries.get(measure) else return :blank
-  if text.is_blank() { return :blank }
-  number = text.trim().to_int() else return :not_whole
+  number = text.trim().to_int() else return if text.is_blank() { :blank } else { :not_whole }
   if measure.least <= number <= measure.most { :valid(number) } else { :out_of_range }
 }
 
@@ -61,8 +60,13 @@ table pair_of(measure: Measure) -> (Measure, Measure)? {
 
 // If a pair is the wrong way round, there's no telling which is the slip, so neither is used.
 pub fn read_entry(entries: Entries, measure: Measure) -> Entry {
+  spec number = entries.get(measure)?.trim().to_int()
   claim if result is :valid(amount) {
-    entries.get(measure) is some(text) and text.trim().to_int() == some(Int(amount))
+    number == some(Int(amount)) and measure.least <= amount <= measure.most
+  }
+
+  claim if number is some(typed) and measure.least <= typed <= measure.most {
+    result is :valid(_) or (result is :contradicts(_) and pair_of(measure) is not none)
   }
 
   (lower, upper) = pair_of(measure) else return parse(entries, measure)
