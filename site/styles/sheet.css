@@ -39,6 +39,7 @@
 .notes p { display: none; white-space: pre-wrap }
 
 @media print {
+  :root { color-scheme: light }
   .masthead, .notice, .sheet-tools, .notes textarea, .sheet .notes.unwritten { display: none }
   .notes p { display: block }
   .desk, .sheet { padding: 0; border: 0; box-shadow: none }

@@ -37,7 +37,7 @@
   border-radius: 6px;
 
   /* It's wider than its box, which crops it to the sitter. */
-  .picture { width: 6.4rem; max-width: none; height: 4rem; margin-inline-start: calc(50% - 3.2rem) }
+  .picture { width: 170%; max-width: none; height: 4rem; margin-inline-start: -25% }
   .side-view + g > .front-view { display: none }
 }
 
@@ -107,6 +107,7 @@
     .zoomable-buttons [aria-disabled="true"] { display: none }
   }
 
+  .guess-note { display: none }
   .checks { display: flex; margin: 0; padding: 0.6rem 0.75rem; overflow-x: auto }
   .checks li { flex: 0 0 17rem }
 }

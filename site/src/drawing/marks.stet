@@ -13,7 +13,7 @@ pub type Line = level(Point, Point) | span(Point, Point)
 pub data Mark { figure: Text, caption: Text, place: Point, line: Line?, status: Status? }
 
 // Most labels go in a column to the left of the chair, or in a row under the floor line.
-const column = -570
+const column = -540
 const row = -115
 
 pub fn marks(group: Group, seated: Seated) -> List<Mark> {
