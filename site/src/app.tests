@@ -41,6 +41,8 @@ test "a door with a measurement missing is gray, and says what it needs" {
   expect tab.count(css(".drawing .guessed-furniture")) == 1
   expect figures(tab) == ["762 mm", "690 mm", "36 mm", "Unchecked"]
   expect finding(tab, "threshold") == "Needs threshold."
+  expect tab.texts(css(".checks h3"))
+    == ["Over the threshold Unchecked", "Through the opening Fine"]
 }
 
 test "a tall resident is taken from a blank page to the supplier's list" {

@@ -67,3 +67,14 @@ test "when no chair helps, it says so" {
   tab.click("Suggest a fit with this cushion")
   expect tab.is_visible("No better chair was found")
 }
+
+test "each cushion is listed at its thickness under this sitter" {
+  tab = open_tab("/")
+  expect tab.texts(css(".options small"))[..5] == [
+    "25 mm thick, 14 mm when sat on",
+    "50 mm thick, 28 mm when sat on",
+    "65 mm thick, 47 mm when sat on",
+    "80 mm thick, 57 mm when sat on",
+    "100 mm thick, 71 mm when sat on",
+  ]
+}

@@ -82,3 +82,9 @@ test "an empty home says what to do" {
 
   expect tab.has_text(css(".places"), "There's no furniture to check yet.")
 }
+
+test "each card is marked with its own verdict" {
+  tab = open_tab("/")
+  tab.click("Home")
+  expect tab.texts(css(".place header .pill")) == ["Not usable", "Usable", "1 unchecked", "Usable"]
+}

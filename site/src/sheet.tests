@@ -17,6 +17,7 @@ test "the list has the open concerns, and what's unchecked" {
     "620 mm", "720 mm", "880 mm", "560 mm", "826 mm", "0 mm", "762 mm", "Unchecked", "380 mm",
     "780 mm",
   ]
+  expect tab.texts(css(".home .halves > ul")) == ["Table clearance 20 mm", "Door clearance 25 mm"]
   expect tab.texts(css(".body-figures li"))[..2] == ["Weight 62 kg", "Hip width 400 mm"]
 }
 

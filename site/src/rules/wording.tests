@@ -46,3 +46,25 @@ test "a scene's labels leave nothing out" {
   texts = labels(:door, Verdict { concerns: 1, unchecked: 1 }).map(it => copy it.text)
   expect texts == ["Not usable", "1 unchecked"]
 }
+
+test "each amount is said the right way round" {
+  said = Topic.all.filter(it => not needs(it).is_empty()).map(it => say(it, sitter()))
+  expect said == [
+    "The feet hang 65 mm above the floor. They should touch, and lift the knees by 30 mm at most.",
+    "The feet rest on the footplates, which lifts the knees 5 mm. They should touch, and lift the knees by 30 mm at most.",
+    "A hanging palm is 150 mm below the top of the push rim. Aim for 70 to 200 mm below.",
+    "The seat is 40 mm wider than the hips. Aim for 20 to 60 mm wider.",
+    "The seat ends 40 mm behind the back of the knees. Aim for 25 to 75 mm behind.",
+    "The armrests are 5 mm above the elbows. Aim for 10 mm below to 30 mm above.",
+    "The sitter weighs 70 kg. The cushion is rated for 100 kg.",
+    "The sitter weighs 70 kg. The frame is rated for 125 kg.",
+    "The knees are 90 mm below the underside. Your clearance is 20 mm.",
+    "The armrests are 20 mm below the underside. Your clearance is 20 mm.",
+    "There's 105 mm to spare on each side. Your clearance is 20 mm.",
+    "There's 210 mm to spare in front. Your clearance is 20 mm.",
+    "The top is 65 mm above the elbows. The limit is 120 mm above.",
+    "There's 55 mm to spare on each side. Your clearance is 30 mm.",
+    "The threshold is 5 mm high. The limit is 15 mm.",
+    "The mattress can be level with the seat. Aim for 25 mm below to 25 mm above.",
+  ]
+}
