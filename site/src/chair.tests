@@ -55,7 +55,7 @@ test "a suggestion is shown first, and changes nothing until it's accepted" {
   tab.click("Use this chair")
   expect tab.is_checked("Frame height: 340 mm") and tab.is_checked("Cushion: Deep air cell")
   expect verdicts(tab) == ["Fits", "Usable", "Usable", "1 unchecked", "Usable"]
-  expect tab.is_disabled("No concerns to solve")
+  expect tab.is_disabled("No concerns in what's been checked")
 }
 
 test "when no chair helps, it says so" {

@@ -65,9 +65,7 @@ pub fn Sketch.new(seated: Seated) -> Sketch {
 
 fn known(amount: Int?) -> Int { amount else panic("a sketch has every measurement") }
 
-pub fn Sketch.size(self, measure: Measure) -> Int {
-  @filled.readings.get(measure) else typical(measure)
-}
+pub fn Sketch.size(self, measure: Measure) -> Int { known(@filled.amount(measure)) }
 
 // The big wheel's axle is this far in front of the backrest.
 pub const axle = 60

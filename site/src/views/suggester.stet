@@ -14,7 +14,7 @@ pub view Suggester() {
   <button class="suggest" disabled={session.total.concerns == 0} on.click={@is_open = true}>
     <Icon name={icons.sparkles}/>
     if session.total.concerns == 0 {
-      "No concerns to solve"
+      "No concerns in what's been checked"
     } else {
       "Suggest a fit with this cushion"
     }
