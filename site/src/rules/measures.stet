@@ -58,6 +58,28 @@ table pair_of(measure: Measure) -> (Measure, Measure)? {
   else                              => none
 }
 
+// The number that a field stands for, if it's one to rely on. The claims are stated with this, so
+// it uses neither `parse` nor `pair_of`.
+pub spec fn number_typed(entries: Entries, measure: Measure) -> Int? {
+  is_in_doubt = is_swapped(entries, measure, :underside, :table_top)
+    or is_swapped(entries, measure, :bed_lowest, :bed_highest)
+    or is_swapped(entries, measure, :elbow_height, :shoulder_height)
+  if is_in_doubt { none } else { number_in_limits(entries, measure) }
+}
+
+spec fn number_in_limits(entries: Entries, measure: Measure) -> Int? {
+  number = try (try entries.get(measure)).trim().to_int()
+  if measure.least <= number <= measure.most { number } else { none }
+}
+
+// Whether the measure is one of this pair, and the pair is the wrong way round.
+spec fn is_swapped(entries: Entries, measure: Measure, lower: Measure, upper: Measure) -> Bool {
+  (measure == lower or measure == upper)
+    and number_in_limits(entries, lower) is some(low)
+    and number_in_limits(entries, upper) is some(high)
+    and low > high
+}
+
 // If a pair is the wrong way round, there's no telling which is the slip, so neither is used.
 pub fn read_entry(entries: Entries, measure: Measure) -> Entry {
   spec number = entries.get(measure)?.trim().to_int()
@@ -68,6 +90,9 @@ pub fn read_entry(entries: Entries, measure: Measure) -> Entry {
   claim if number is some(typed) and measure.least <= typed <= measure.most {
     result is :valid(_) or (result is :contradicts(_) and pair_of(measure) is not none)
   }
+
+  // So a field is marked unchecked just when the checks go without it.
+  claim (result is :valid(_)) == (number_typed(entries, measure) is not none)
 
   (lower, upper) = pair_of(measure) else return parse(entries, measure)
   if parse(entries, lower) is :valid(low) and parse(entries, upper) is :valid(high) and low > high {
@@ -82,6 +107,9 @@ pub type Readings = Map<Measure, Amount>
 
 // `shared` has the body and the clearances, and `own` has one piece of furniture.
 pub fn read_amount(shared: Entries, own: Entries, measure: Measure) -> Amount? {
+  spec fields = if measure.group is :table | :door | :bed { own } else { shared }
+  claim result == number_typed(fields, measure)
+
   is_shared = measure.group is :body | :clearance
   entry = if is_shared { read_entry(shared, measure) } else { read_entry(own, measure) }
   if entry is :valid(amount) { amount } else { none }
@@ -89,6 +117,12 @@ pub fn read_amount(shared: Entries, own: Entries, measure: Measure) -> Amount? {
 
 pub fn read_all(shared: Entries, own: Entries) -> Readings {
   claim every measure: Measure { result.get(measure) == read_amount(shared, own, measure) }
+
+  // Nothing stands in for a field that's blank, mistyped or out of range, and no good one is lost.
+  claim every measure: Measure {
+    fields = if measure.group is :table | :door | :bed { own } else { shared }
+    result.get(measure) == number_typed(fields, measure)
+  }
 
   var readings = Readings()
   for at, measure in Measure.all {
