@@ -1,7 +1,7 @@
 // One resident's fitting: everything that's been entered, and all that gets saved.
 import json { Json }
 import ./chair { Chair }
-import ./measures { Entries, Group, read_all }
+import ./measures { Entries, Group, Measure, number_typed, read_all }
 import ./seated { Mobility, Seated }
 import ./verdict { Finding, Verdict, findings, verdict }
 
@@ -14,6 +14,8 @@ pub table Furniture | group: Group | label: Str {
 pub data Place { kind: Furniture, name: Text, entries: Entries = Entries() }
 
 pub fn Place.title(self) -> Text {
+  claim if not @name.is_blank() { result == @name.trim() }
+
   if @name.is_blank() { "Unnamed {@kind.name}" } else { @name.trim() }
 }
 
@@ -36,6 +38,9 @@ pub Fitting is Json
 
 // A new fitting has a clearance to start from, but not one measurement.
 pub fn Fitting.blank() -> Fitting {
+  claim every measure, _ in result.entries { measure is :table_clearance | :door_clearance }
+  claim every _, place in result.places { place.entries.is_empty() }
+
   var entries = Entries()
   entries[:table_clearance] = "20"
   entries[:door_clearance] = "25"
@@ -46,6 +51,12 @@ pub fn Fitting.blank() -> Fitting {
 }
 
 pub fn Fitting.add_place(edit self, kind: Furniture) -> PlaceId {
+  // The new place has no measurements, and doesn't take the spot of another.
+  claim @places.get(result) is some(added) and added.kind == kind and added.entries.is_empty()
+  claim not (old @places).has(result) and @places.size == old @places.size + 1
+  claim every id, place in old @places { @places.get(id) == place }
+  claim identical(self, Fitting { ..old self, places: @places })
+
   var name: Text = kind.label, number = 1
   while @places.any((_, place) => place.title() == name) {
     number += 1
@@ -57,12 +68,26 @@ pub fn Fitting.add_place(edit self, kind: Furniture) -> PlaceId {
   id
 }
 
+// Whether this is the fitting's sitter in its chair, at the furniture whose fields are `own`.
+pub spec fn Fitting.is_seated_as(self, own: Entries, seated: Seated) -> Bool {
+  seated.chair == @chair and seated.mobility == @mobility and every measure: Measure {
+    fields = if measure.group is :table | :door | :bed { own } else { @entries }
+    seated.readings.get(measure) == number_typed(fields, measure)
+  }
+}
+
 // `own` has the measurements of one piece of furniture.
 pub fn Fitting.seated_at(self, own: Entries) -> Seated {
+  claim @is_seated_as(own, result)
+
   Seated { chair: @chair, mobility: @mobility, readings: read_all(@entries, own) }
 }
 
-pub fn Fitting.seated(self) -> Seated { @seated_at(Entries()) }
+pub fn Fitting.seated(self) -> Seated {
+  claim @is_seated_as(Entries(), result)
+
+  @seated_at(Entries())
+}
 
 // The sitter in the chair, either alone or at a piece of furniture. `id` is that place's.
 pub data Scene { key id: Int, title: Text, group: Group, seated: Seated }
@@ -72,8 +97,34 @@ pub const chair_scene = 0
 pub fn Scene.findings(self) -> List<Finding> { findings(@group, @seated) }
 pub fn Scene.verdict(self) -> Verdict { verdict(@group, @seated) }
 
-// The chair's own scene comes first.
+// Whether the scene has the place's name, the checks for its kind and its own measurements.
+pub spec fn Fitting.is_scene_of(self, place: Place, scene: Scene) -> Bool {
+  group: Group = match place.kind {
+    :table => :table
+    :door => :door
+    :bed => :bed
+  }
+
+  scene.title == place.title()
+    and scene.group == group
+    and @is_seated_as(place.entries, scene.seated)
+}
+
+// The chair's own scene comes first, and then there's one for each place, in their order.
 pub fn Fitting.scenes(self) -> List<Scene> {
+  claim result.size == 1 + @places.size
+  claim result[0].id == chair_scene and result[0].group == :body
+  claim @is_seated_as(Entries(), result[0].seated)
+  claim every at, id in @places.keys() {
+    result[at + 1].id == id and @is_scene_of(@places[id], result[at + 1])
+  }
+
+  // No place drops out, and none can be shown with another's verdict.
+  claim every id, _ in @places { result.any(scene => scene.id == id) }
+  claim every later in 0..result.size {
+    every earlier in 0..later { result[earlier].id != result[later].id }
+  }
+
   alone = Scene { id: chair_scene, title: "In the chair", group: :body, seated: @seated() }
   at_places = @places.map((id, place) => {
     Scene { id, title: place.title(), group: place.kind.group, seated: @seated_at(place.entries) }
