@@ -19,6 +19,25 @@ spec fn cushion_top(seated: Seated) -> Int {
   seated.chair.frame_height + cushion.thickness - sinking
 }
 
+// Whether the check is made just when these measurements are there, and then gives this amount, and
+// passes just when the amount is from `least` to `most`. A limit that's none doesn't apply.
+spec fn gauges(
+  topic: Topic,
+  seated: Seated,
+  needed: [Measure],
+  amount: Int,
+  least: Int?,
+  most: Int?,
+) -> Bool {
+  outcome = check(topic, seated) else return not has_all(seated, needed)
+  has_all(seated, needed)
+    and outcome is :measured(gauge)
+    and gauge.amount == amount
+    and gauge.least == least
+    and gauge.most == most
+    and outcome.is_fine() == ((least else amount) <= amount <= (most else amount))
+}
+
 // Whether the chair and all of its sitter have the clearance on both sides of them.
 spec fn passes_between(seated: Seated, gap: Measure, clearance: Measure) -> Bool {
   room = taken(seated, gap) - 2 * taken(seated, clearance)
@@ -43,6 +62,55 @@ pub proof fn heights_include_the_compressed_cushion(seated: Seated) {
   claim if seated.knee_top() is some(height) {
     support = if seated.chair.footrests.has_plates { seated.chair.plate_height } else { 0 }
     height == max(seat, support + taken(seated, :lower_leg)) + taken(seated, :thigh_thickness)
+  }
+}
+
+pub proof fn checks_in_the_chair_use_the_compressed_cushion(seated: Seated) {
+  spec chair = seated.chair
+  spec sole = cushion_top(seated) - taken(seated, :lower_leg)
+  spec elbow = cushion_top(seated) + taken(seated, :elbow_height)
+  spec palm = cushion_top(seated) + taken(seated, :shoulder_height) - taken(seated, :arm_length)
+  spec armrest = chair.frame_height + chair.armrest_height
+  spec rim = chair.wheels.diameter - 35
+
+  claim gauges(:floor, seated, [:weight, :lower_leg], sole, -30, 0)
+  claim gauges(:plates, seated, [:weight, :lower_leg], sole - chair.plate_height, -30, 0)
+  claim gauges(:elbows, seated, [:weight, :elbow_height], armrest - elbow, -10, 30)
+  claim gauges(:reach, seated, [:weight, :shoulder_height, :arm_length], rim - palm, 70, 200)
+}
+
+pub proof fn checks_at_a_table_use_the_compressed_cushion(seated: Seated) {
+  spec support = if seated.chair.footrests.has_plates { seated.chair.plate_height } else { 0 }
+  spec under_thigh = max(cushion_top(seated), support + taken(seated, :lower_leg))
+  spec over_knees = taken(seated, :underside) - under_thigh - taken(seated, :thigh_thickness)
+  spec over_elbows = taken(seated, :table_top) - cushion_top(seated) - taken(seated, :elbow_height)
+
+  claim gauges(
+    :knees,
+    seated,
+    [:weight, :lower_leg, :thigh_thickness, :underside, :table_clearance],
+    over_knees,
+    taken(seated, :table_clearance),
+    none,
+  )
+  claim gauges(:eating, seated, [:weight, :elbow_height, :table_top], over_elbows, none, 120)
+}
+
+pub proof fn the_check_at_a_bed_uses_the_compressed_cushion(seated: Seated) {
+  spec seat = cushion_top(seated)
+  spec lowest = taken(seated, :bed_lowest)
+  spec highest = taken(seated, :bed_highest)
+  spec step = if seat < lowest {
+    seat - lowest
+  } else if seat > highest {
+    seat - highest
+  } else {
+    0
+  }
+
+  // A pair that's the wrong way round is never read, so the condition leaves out no fitting.
+  claim if lowest <= highest or not has_all(seated, [:bed_lowest, :bed_highest]) {
+    gauges(:transfer, seated, [:weight, :bed_lowest, :bed_highest], step, -25, 25)
   }
 }
 
