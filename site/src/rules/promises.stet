@@ -49,6 +49,68 @@ spec fn passes_between(seated: Seated, gap: Measure, clearance: Measure) -> Bool
     and taken(seated, :hip_width) <= room
 }
 
+// The proofs use this to take a verdict apart into its checks. No claim does.
+spec fn passes(topic: Topic, seated: Seated) -> Bool {
+  not topic.applies_to(seated) or (check(topic, seated) is some(outcome) and outcome.is_fine())
+}
+
+spec fn suits_door(seated: Seated) -> Bool {
+  passes_between(seated, :opening, :door_clearance)
+    and seated.readings.has(:threshold)
+    and taken(seated, :threshold) <= 15
+}
+
+spec fn suits_table(seated: Seated) -> Bool {
+  chair = seated.chair
+  clearance = taken(seated, :table_clearance)
+  ceiling = taken(seated, :underside) - clearance
+  far_end = 350 + taken(seated, :free_depth) - clearance
+  support = if chair.footrests.has_plates { chair.plate_height } else { 0 }
+  has_all(seated, [:weight, :lower_leg, :thigh_thickness, :thigh_length, :shoe_length])
+    and has_all(seated, [:elbow_height, :underside, :table_top, :free_depth, :table_clearance])
+    and cushion_top(seated) + taken(seated, :thigh_thickness) <= ceiling
+    and support + taken(seated, :lower_leg) + taken(seated, :thigh_thickness) <= ceiling
+    and (chair.frame_height + chair.armrest_height <= ceiling
+      or chair.armrests.length + clearance <= 350)
+    and taken(seated, :thigh_length) + taken(seated, :shoe_length) <= far_end
+    and chair.seat_depth + taken(seated, :shoe_length) <= far_end
+    and (not chair.footrests.has_plates or chair.seat_depth + 200 <= far_end)
+    and passes_between(seated, :leg_gap, :table_clearance)
+    and taken(seated, :table_top) <= cushion_top(seated) + taken(seated, :elbow_height) + 120
+}
+
+spec fn suits_bed(seated: Seated) -> Bool {
+  has_all(seated, [:weight, :bed_lowest, :bed_highest])
+    and taken(seated, :bed_lowest) - 25 <= cushion_top(seated) <= taken(seated, :bed_highest) + 25
+    and seated.chair.armrests != :fixed
+    and seated.chair.footrests != :footboard
+}
+
+spec fn suits_sitter(seated: Seated) -> Bool {
+  chair = seated.chair
+  seat = cushion_top(seated)
+  sole = seat - taken(seated, :lower_leg)
+  elbow = seat + taken(seated, :elbow_height)
+  palm = seat + taken(seated, :shoulder_height) - taken(seated, :arm_length)
+  feet_are_placed = if seated.mobility is :feet | :both {
+    -30 <= sole <= 0 and chair.footrests == :without
+  } else {
+    -30 <= sole - chair.plate_height <= 0 and chair.footrests != :without
+  }
+
+  hands_reach = chair.wheels != :transit
+    and has_all(seated, [:shoulder_height, :arm_length])
+    and 70 <= chair.wheels.diameter - 35 - palm <= 200
+  has_all(seated, [:weight, :lower_leg, :elbow_height, :hip_width, :thigh_length])
+    and feet_are_placed
+    and (hands_reach or seated.mobility is :feet | :pushed)
+    and 20 <= chair.seat_width - taken(seated, :hip_width) <= 60
+    and 25 <= taken(seated, :thigh_length) - chair.seat_depth <= 75
+    and -10 <= chair.frame_height + chair.armrest_height - elbow <= 30
+    and taken(seated, :weight) <= chair.cushion.rated_load
+    and taken(seated, :weight) <= if chair.seat_width >= 500 { 160 } else { 125 }
+}
+
 pub proof fn heights_include_the_compressed_cushion(seated: Seated) {
   spec seat = cushion_top(seated)
   claim if seated.seat_height() is some(height) { height == seat }
@@ -114,11 +176,113 @@ pub proof fn the_check_at_a_bed_uses_the_compressed_cushion(seated: Seated) {
   }
 }
 
+pub proof fn sizes_and_loads_are_checked_as_measured(seated: Seated) {
+  spec chair = seated.chair
+  spec beside_hips = chair.seat_width - taken(seated, :hip_width)
+  spec behind_knees = taken(seated, :thigh_length) - chair.seat_depth
+  spec weight = taken(seated, :weight)
+  spec frame_rating = if chair.seat_width >= 500 { 160 } else { 125 }
+
+  claim gauges(:hips, seated, [:hip_width], beside_hips, 20, 60)
+  claim gauges(:thighs, seated, [:thigh_length], behind_knees, 25, 75)
+  claim gauges(:cushion_load, seated, [:weight], weight, none, chair.cushion.rated_load)
+  claim gauges(:frame_load, seated, [:weight], weight, none, frame_rating)
+  claim gauges(:threshold, seated, [:threshold], taken(seated, :threshold), none, 15)
+}
+
+pub proof fn gaps_are_checked_against_the_chosen_clearance(seated: Seated) {
+  spec chair = seated.chair
+  spec hands = if seated.mobility.uses_hands and chair.wheels.has_rims { 50 } else { 0 }
+  spec body = max(taken(seated, :elbow_width), taken(seated, :hip_width))
+  spec width = max(chair.seat_width + chair.wheels.adds + hands, body)
+  spec toes = max(taken(seated, :thigh_length), chair.seat_depth) + taken(seated, :shoe_length)
+  spec plates = if chair.footrests.has_plates { chair.seat_depth + 200 } else { 0 }
+  spec over_arms = taken(seated, :underside) - chair.frame_height - chair.armrest_height
+
+  claim gauges(
+    :doorway,
+    seated,
+    [:hip_width, :elbow_width, :opening, :door_clearance],
+    (taken(seated, :opening) - width).floor_div(2),
+    taken(seated, :door_clearance),
+    none,
+  )
+  claim gauges(
+    :table_legs,
+    seated,
+    [:hip_width, :elbow_width, :leg_gap, :table_clearance],
+    (taken(seated, :leg_gap) - width).floor_div(2),
+    taken(seated, :table_clearance),
+    none,
+  )
+  claim gauges(
+    :toes,
+    seated,
+    [:thigh_length, :shoe_length, :free_depth, :table_clearance],
+    350 + taken(seated, :free_depth) - max(toes, plates),
+    taken(seated, :table_clearance),
+    none,
+  )
+  claim gauges(
+    :armrests,
+    seated,
+    [:underside, :table_clearance],
+    if chair.armrests.length < 350 {
+      max(over_arms, 350 - chair.armrests.length)
+    } else {
+      over_arms
+    },
+    taken(seated, :table_clearance),
+    none,
+  )
+}
+
 pub proof fn a_door_is_usable_just_when_it_has_the_clearance(seated: Seated) {
-  claim verdict(:door, seated).is_clear()
-    == (passes_between(seated, :opening, :door_clearance)
-      and seated.readings.has(:threshold)
-      and taken(seated, :threshold) <= 15)
+  claim verdict(:door, seated).is_clear() == suits_door(seated)
+
+  prove verdict(:door, seated).is_clear()
+    == (passes(:doorway, seated) and passes(:threshold, seated))
+}
+
+pub proof fn a_table_is_usable_just_when_it_has_the_clearance(seated: Seated) {
+  claim verdict(:table, seated).is_clear() == suits_table(seated)
+
+  prove verdict(:table, seated).is_clear()
+    == (passes(:knees, seated)
+      and passes(:armrests, seated)
+      and passes(:table_legs, seated)
+      and passes(:toes, seated)
+      and passes(:eating, seated))
+
+  checks_at_a_table_use_the_compressed_cushion(seated)
+  gaps_are_checked_against_the_chosen_clearance(seated)
+}
+
+pub proof fn a_bed_is_usable_just_when_the_way_across_is_level_and_clear(seated: Seated) {
+  claim if taken(seated, :bed_lowest) <= taken(seated, :bed_highest)
+      or not seated.readings.has(:bed_highest) {
+    verdict(:bed, seated).is_clear() == suits_bed(seated)
+  }
+}
+
+pub proof fn a_chair_fits_just_when_it_suits_the_sitter(seated: Seated) {
+  claim verdict(:body, seated).is_clear() == suits_sitter(seated)
+
+  prove verdict(:body, seated).is_clear()
+    == (passes(:floor, seated)
+      and passes(:plates, seated)
+      and passes(:feet_free, seated)
+      and passes(:feet_carried, seated)
+      and passes(:rims, seated)
+      and passes(:reach, seated)
+      and passes(:hips, seated)
+      and passes(:thighs, seated)
+      and passes(:elbows, seated)
+      and passes(:cushion_load, seated)
+      and passes(:frame_load, seated))
+
+  checks_in_the_chair_use_the_compressed_cushion(seated)
+  sizes_and_loads_are_checked_as_measured(seated)
 }
 
 pub proof fn nothing_is_jammed_at_a_usable_table(seated: Seated) {
