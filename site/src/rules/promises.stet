@@ -4,7 +4,7 @@
 import ./checks { Topic, check }
 import ./measures { Group, Measure }
 import ./seated { Seated }
-import ./verdict { verdict }
+import ./verdict { Finding, findings, verdict }
 
 // Each claim that uses this also says that the measurement is there.
 spec fn taken(seated: Seated, measure: Measure) -> Int { seated.readings.get(measure) else 0 }
@@ -36,6 +36,11 @@ spec fn gauges(
     and gauge.least == least
     and gauge.most == most
     and outcome.is_fine() == ((least else amount) <= amount <= (most else amount))
+}
+
+// Whether the check is always made, and passes just when the chair has the right part.
+spec fn finds_part(topic: Topic, seated: Seated, is_right: Bool) -> Bool {
+  check(topic, seated) is some(outcome) and outcome.is_fine() == is_right
 }
 
 // Whether the chair and all of its sitter have the clearance on both sides of them.
@@ -235,6 +240,41 @@ pub proof fn gaps_are_checked_against_the_chosen_clearance(seated: Seated) {
     taken(seated, :table_clearance),
     none,
   )
+}
+
+// A verdict can't show this, since one concern is enough to make it right while another is lost.
+pub proof fn no_check_is_left_out(seated: Seated, topic: Topic) {
+  spec uses_feet = seated.mobility is :feet | :both
+  spec uses_hands = seated.mobility is :hands | :both
+  spec has_plates = seated.chair.footrests != :without
+  spec has_rims = seated.chair.wheels != :transit
+  spec matters = match topic {
+    :floor => uses_feet or not has_plates
+    :plates => has_plates
+    :feet_free => uses_feet and has_plates
+    :feet_carried => not uses_feet and not has_plates
+    :rims => uses_hands and not has_rims
+    :reach => uses_hands and has_rims
+    else => true
+  }
+
+  spec group = match topic {
+    :knees | :armrests | :table_legs | :toes | :eating => Group.table
+    :doorway | :threshold => Group.door
+    :transfer | :armrest_away | :footrest_away => Group.bed
+    else => Group.body
+  }
+
+  claim findings(group, seated).has(Finding { topic, outcome: check(topic, seated) }) == matters
+}
+
+pub proof fn a_part_that_is_missing_or_in_the_way_is_a_concern(seated: Seated) {
+  spec chair = seated.chair
+  claim finds_part(:rims, seated, chair.wheels != :transit)
+  claim finds_part(:feet_carried, seated, chair.footrests != :without)
+  claim finds_part(:feet_free, seated, chair.footrests != :footboard)
+  claim finds_part(:footrest_away, seated, chair.footrests != :footboard)
+  claim finds_part(:armrest_away, seated, chair.armrests != :fixed)
 }
 
 pub proof fn a_door_is_usable_just_when_it_has_the_clearance(seated: Seated) {

@@ -8,6 +8,9 @@ pub type Status = fine | concern | unchecked
 pub data Finding { key topic: Topic, outcome: Outcome? }
 
 pub fn Finding.status(self) -> Status {
+  claim (result == :unchecked) == (@outcome is none)
+  claim (result == :fine) == (@outcome is some(made) and made.is_fine())
+
   outcome = @outcome else return :unchecked
   if outcome.is_fine() { :fine } else { :concern }
 }
@@ -20,6 +23,8 @@ pub fn findings(group: Group, seated: Seated) -> List<Finding> {
   claim every found in result {
     is_listed(found.topic, group, seated) and found.outcome == check(found.topic, seated)
   }
+
+  claim result.size == Topic.all.count(topic => is_listed(topic, group, seated))
 
   topics = Topic.all.filter(topic => is_listed(topic, group, seated))
   topics.map(topic => Finding { topic, outcome: check(topic, seated) })
@@ -44,6 +49,9 @@ pub fn verdict(group: Group, seated: Seated) -> Verdict {
       check(topic, seated) is some(outcome) and outcome.is_fine()
     }
   }
+
+  claim result.concerns == findings(group, seated).count(it => it.status() == :concern)
+  claim result.unchecked == findings(group, seated).count(it => it.status() == :unchecked)
 
   found = findings(group, seated)
   Verdict {

@@ -106,6 +106,12 @@ pub fn labels(group: Group, verdict: Verdict) -> List<Label> {
   claim result.any(it => it.status == :concern) == (verdict.concerns > 0)
   claim result.any(it => it.status == :unchecked) == (verdict.unchecked > 0)
 
+  // People go by the words, so those are held to the verdict too.
+  claim result.any(it => it.text == "Usable") == (group != :body and verdict.is_clear())
+  claim result.any(it => it.text == "Fits") == (group == :body and verdict.is_clear())
+  claim result.any(it => it.text == "Not usable") == (group != :body and verdict.concerns > 0)
+  claim if verdict.unchecked > 0 { result.any(it => it.text == "{verdict.unchecked} unchecked") }
+
   is_chair = group == :body
   var found = List<Label>()
   if verdict.is_clear() {
