@@ -36,7 +36,11 @@ pub fn Measure.unit(self) -> Str {
   if self == :weight { "kg" } else { "mm" }
 }
 
-pub fn Group.measures(self) -> List<Measure> { Measure.all.filter(it => it.group == self) }
+pub fn Group.measures(self) -> List<Measure> {
+  claim every measure: Measure { result.has(measure) == (measure.group == self) }
+
+  Measure.all.filter(it => it.group == self)
+}
 
 // What's in each field, exactly as it was typed. Keeping the text, and not the last good number,
 // means that a check can never go on using a value that's no longer on the screen.

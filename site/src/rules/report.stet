@@ -4,7 +4,7 @@ import ./choices { choices }
 import ./fitting { Fitting, Scene }
 import ./measures { Group }
 import ./seated { Seated }
-import ./verdict { Status }
+import ./verdict { Finding, Status }
 import ./wording { describe, labels }
 
 pub data Option { part: Text, choice: Text, detail: Text }
@@ -13,6 +13,17 @@ pub Option is fields.Fields
 
 // A concern, or a check that couldn't be made.
 pub data OpenPoint { place: Text, topic: Text, text: Text }
+
+fn OpenPoint.new(scene: Scene, finding: Finding) -> OpenPoint {
+  claim result.place == scene.title and result.topic == finding.topic.label
+  claim result.text == describe(finding, scene.seated)
+
+  OpenPoint {
+    place: scene.title,
+    topic: finding.topic.label,
+    text: describe(finding, scene.seated),
+  }
+}
 
 pub data Figure { key name: Text, amount: Text }
 
@@ -32,7 +43,23 @@ pub data Report {
 
 pub const small_print = "The parts are from a sample range, and the cushion's compression is estimated from the weight. Doors are checked for a straight approach. Confirm everything with a therapist, in a trial chair."
 
+// Whether the points have every finding with this status, in every scene, and no more than those.
+spec fn lists_all(points: [OpenPoint], scenes: [Scene], status: Status) -> Bool {
+  points.size == scenes.sum(scene => scene.findings().count(it => it.status() == status))
+    and every scene in scenes {
+      every finding in scene.findings() {
+        if finding.status() == status { points.has(OpenPoint(scene, finding)) }
+      }
+    }
+}
+
 pub fn Report.new(fitting: Fitting) -> Report {
+  claim result.scenes == fitting.scenes()
+  claim lists_all(result.concerns, result.scenes, :concern)
+  claim lists_all(result.unchecked, result.scenes, :unchecked)
+  claim result.body == figures(:body, fitting.seated())
+  claim result.clearances == figures(:clearance, fitting.seated())
+
   (seated, scenes) = (fitting.seated(), fitting.scenes())
   weight = seated.readings.get(:weight)
   Report {
@@ -70,29 +97,58 @@ pub fn Report.new(fitting: Fitting) -> Report {
 }
 
 fn open_points(scenes: [Scene], status: Status) -> List<OpenPoint> {
-  scenes.flat_map(scene => {
-    scene.findings().filter(it => it.status() == status).map(finding => {
-      OpenPoint {
-        place: scene.title,
-        topic: finding.topic.label,
-        text: describe(finding, scene.seated),
-      }
-    })
-  })
+  claim lists_all(result, scenes, status)
+
+  var points = List<OpenPoint>()
+  for at, scene in scenes {
+    invariant lists_all(points, scenes[..at], status)
+
+    points.extend(points_in(scene, status))
+  }
+
+  points
+}
+
+fn points_in(scene: Scene, status: Status) -> List<OpenPoint> {
+  claim result.size == scene.findings().count(it => it.status() == status)
+  claim every finding in scene.findings() {
+    if finding.status() == status { result.has(OpenPoint(scene, finding)) }
+  }
+
+  scene.findings().filter(it => it.status() == status).map(finding => OpenPoint(scene, finding))
 }
 
 fn figure(name: Str, amount: Int?, unit: Str = "mm") -> Figure {
+  claim result.name == name
+  claim if amount is some(known) {
+    result.amount == "{known} {unit}"
+  } else {
+    result.amount == "Unchecked"
+  }
+
   Figure { name, amount: if amount is some(known) { "{known} {unit}" } else { "Unchecked" } }
 }
 
 pub fn figures(group: Group, seated: Seated) -> List<Figure> {
+  claim every measure in group.measures() {
+    result.has(figure(measure.label, seated.amount(measure), unit: measure.unit()))
+  }
+
   group.measures()
     .map(measure => figure(measure.label, seated.amount(measure), unit: measure.unit()))
 }
 
-pub fn Report.places(self) -> List<Scene> { @scenes.filter(scene => scene.group != :body) }
+pub fn Report.places(self) -> List<Scene> {
+  claim every scene in @scenes { result.has(scene) == (scene.group != :body) }
+
+  @scenes.filter(scene => scene.group != :body)
+}
 
 pub fn Report.plain_text(self) -> Text {
+  claim result.contains(section("Open concerns", @concerns.map(point_line)))
+  claim result.contains(section("Unchecked", @unchecked.map(point_line)))
+  claim result.contains(section("Home", @clearances.map(figure_line) + @places().map(place_line)))
+
   var parts: List<Text> = ["{@title}\n{@mobility}"]
   if @warning is some(warning) { parts.push(warning) }
   parts.push(section("Options", @options.map(it => "{it.part}: {it.choice} ({it.detail})")))
@@ -107,10 +163,15 @@ pub fn Report.plain_text(self) -> Text {
 }
 
 fn section(heading: Str, lines: [Text]) -> Text {
+  claim result.starts_with(heading)
+  claim every line in lines { result.contains(line) }
+
   if lines.is_empty() { "{heading}\nNone." } else { "{heading}\n- {lines.join("\n- ")}" }
 }
 
 fn point_line(point: OpenPoint) -> Text {
+  claim result.starts_with(point.place) and result.ends_with(point.text)
+
   "{point.place}, {point.topic.lower_ascii()}: {point.text}"
 }
 

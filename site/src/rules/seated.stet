@@ -20,7 +20,11 @@ pub data Seated { chair: Chair, mobility: Mobility, readings: Readings }
 
 pub fn Seated.in_chair(self, chair: Chair) -> Seated { Seated { ..self, chair } }
 
-pub fn Seated.amount(self, measure: Measure) -> Int? { Int(try @readings.get(measure)) }
+pub fn Seated.amount(self, measure: Measure) -> Int? {
+  claim result == @readings.get(measure)
+
+  Int(try @readings.get(measure))
+}
 
 // Every other height of the body is built on this one, which is how each includes the cushion.
 pub fn Seated.seat_height(self) -> Int? {
