@@ -2,7 +2,8 @@
 // range's own figures, and use none of the sums in seated.stet or checks.stet, so that a slip there
 // can't hide here.
 import ./checks { Topic, check }
-import ./measures { Group, Measure }
+import ./fitting { Fitting }
+import ./measures { Group, Measure, number_typed }
 import ./seated { Seated }
 import ./verdict { Finding, findings, verdict }
 
@@ -366,4 +367,44 @@ pub proof fn feet_never_dangle_in_a_chair_that_fits(seated: Seated) {
 pub proof fn unmeasured_furniture_is_unchecked(seated: Seated, measure: Measure) {
   require measure.group is :table | :door | :bed and not seated.readings.has(measure)
   claim verdict(measure.group, seated).unchecked > 0
+}
+
+pub proof fn a_missing_clearance_leaves_tables_or_doors_unchecked(seated: Seated) {
+  claim if not seated.readings.has(:table_clearance) { verdict(:table, seated).unchecked > 0 }
+  claim if not seated.readings.has(:door_clearance) { verdict(:door, seated).unchecked > 0 }
+}
+
+// The last two go the whole way, from the text in a place's fields to its scene's verdict.
+pub proof fn a_place_with_a_bad_field_is_unchecked(fitting: Fitting, at: Size, measure: Measure) {
+  require at < fitting.places.size
+
+  spec place = fitting.places[fitting.places.keys()[at]]
+  spec scene = fitting.scenes()[at + 1]
+
+  claim if measure.group == place.kind.group and number_typed(place.entries, measure) is none {
+    scene.verdict().unchecked > 0
+  }
+
+  if measure.group == place.kind.group and not scene.seated.readings.has(measure) {
+    unmeasured_furniture_is_unchecked(scene.seated, measure)
+  }
+}
+
+pub proof fn nobody_is_sent_through_a_door_that_is_too_narrow(fitting: Fitting, at: Size) {
+  require at < fitting.places.size
+
+  spec place = fitting.places[fitting.places.keys()[at]]
+  spec scene = fitting.scenes()[at + 1]
+  spec wheels = fitting.chair.seat_width + fitting.chair.wheels.adds
+
+  claim if place.kind == :door and scene.verdict().is_clear() {
+    number_typed(place.entries, :opening) is some(opening)
+      and number_typed(fitting.entries, :door_clearance) is some(clearance)
+      and number_typed(fitting.entries, :elbow_width) is some(elbows)
+      and number_typed(fitting.entries, :hip_width) is some(hips)
+      and max(wheels, max(elbows, hips)) + 2 * clearance <= opening
+  }
+
+  prove fitting.is_scene_of(place, scene)
+  a_door_is_usable_just_when_it_has_the_clearance(scene.seated)
 }
