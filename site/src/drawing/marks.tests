@@ -1,5 +1,6 @@
 import ../rules/chair { Chair }
 import ../rules/helpers { sitter }
+import ../rules/measures { Measure }
 import ../rules/seated { Mobility }
 
 fn written(group: Group, seated: Seated) -> List<Text> {
@@ -48,3 +49,45 @@ test "feet on plates are measured to the floor, if they have to push" {
   low = sitter(chair: Chair { frame_height: 380 }, mobility: :feet)
   expect written(:body, low).has("Feet down knees lifted 85 mm")
 }
+
+// If a number came from the typical size that's drawn, it couldn't be right at both extremes.
+test "a number that's written is right whatever a missing measurement turns out to be" (
+  group: Group,
+  chair: Chair,
+  mobility: Mobility,
+  missing: Measure,
+) {
+  without = sitter(chair: chair, mobility: mobility, missing: [missing])
+  for amount in [missing.least, missing.most] {
+    known = written(group, sitter(chair: chair, mobility: mobility, changes: [(missing, amount)]))
+    for text in written(group, without) { expect text.starts_with("Unchecked") or known.has(text) }
+  }
+}
+
+test "each missing measurement takes the numbers that need it off the pictures" {
+  for (missing, group, captions) in unknowns {
+    unchecked = marks(group, sitter(missing: [missing])).filter(it => it.figure == "Unchecked")
+    expect unchecked.map(it => copy it.caption).join(", ") == captions
+  }
+}
+
+const unknowns: List<(Measure, Group, Text)> = [
+  (:hip_width, :body, "wide in use"),
+  (:elbow_width, :body, "wide in use"),
+  (:thigh_thickness, :body, "knee height"),
+  (:lower_leg, :body, "knee height, feet"),
+  (:elbow_height, :body, "elbow"),
+  (:shoulder_height, :body, "shoulder, reach past the rim"),
+  (:arm_length, :body, "reach past the rim"),
+  (:thigh_length, :table, "toe room"),
+  (:shoe_length, :table, "toe room"),
+  (:free_depth, :table, "toe room"),
+  (:underside, :table, "underside, over the knees"),
+  (:table_clearance, :table, "over the knees, toe room"),
+  (:opening, :door, "clear opening, on each side"),
+  (:door_clearance, :door, "on each side"),
+  (:threshold, :door, "threshold"),
+  (:weight, :bed, "seat, mattress, step to the bed, feet"),
+  (:bed_lowest, :bed, "mattress, step to the bed"),
+  (:bed_highest, :bed, "mattress, step to the bed"),
+]

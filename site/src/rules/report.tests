@@ -71,3 +71,16 @@ test "no concern or unchecked point is left off the list" (
   (report, counted) = (Report(fitting), total(fitting.scenes()))
   expect report.concerns.size == counted.concerns and report.unchecked.size == counted.unchecked
 }
+
+test "without the weight, the list gives no height on the cushion" {
+  var fitting = example()
+  fitting.entries[:weight] = "6 2"
+  report = Report(fitting)
+  expect report.in_chair.map(figure_line) == [
+    "Seat height, sat on: Unchecked",
+    "Knee height: Unchecked",
+    "Elbow, from the floor: Unchecked",
+    "Width in use: 690 mm",
+  ]
+  expect report.options[0].detail == "100 mm thick, unchecked when sat on"
+}
