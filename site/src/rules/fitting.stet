@@ -134,11 +134,18 @@ pub fn Fitting.scenes(self) -> List<Scene> {
 }
 
 pub fn total(scenes: [Scene]) -> Verdict {
+  claim result.concerns == scenes.sum(scene => scene.verdict().concerns)
+  claim result.unchecked == scenes.sum(scene => scene.verdict().unchecked)
+
   verdicts = scenes.map(scene => scene.verdict())
   Verdict { concerns: verdicts.sum(it => it.concerns), unchecked: verdicts.sum(it => it.unchecked) }
 }
 
 // How many concerns these scenes would have with another chair.
 pub fn concerns_with(chair: Chair, scenes: [Scene]) -> Int {
+  // A suggestion's claims are stated with this, so it has one of its own.
+  claim result
+    == scenes.sum(scene => verdict(scene.group, Seated { ..scene.seated, chair }).concerns)
+
   scenes.sum(scene => Int(verdict(scene.group, scene.seated.in_chair(chair)).concerns))
 }

@@ -30,6 +30,8 @@ pub fn changes(from: Chair, to: Chair) -> List<Choice> {
 }
 
 fn seating_concerns(chair: Chair, now: Seated) -> Int {
+  claim result == verdict(:body, Seated { ..now, chair }).concerns
+
   verdict(:body, now.in_chair(chair)).concerns
 }
 
