@@ -76,3 +76,43 @@ test "no series of steps breaks the page" {
   set_time_limit(120s)
   open_tab("/").run_random_steps(150)
 }
+
+test "each scene lists every one of its checks, with the worst first" {
+  tab = open_tab("/")
+  expect tab.texts(css(".checks h3")) == [
+    "Feet to the floor Concern", "Reach to the wheels Fine", "Seat width Fine", "Seat depth Fine",
+    "Armrest height Fine", "Cushion load Fine", "Frame load Fine",
+  ]
+
+  tab.click("Home")
+  tab.type("Dining table: Free depth", "")
+  show_scene(tab, "Dining table")
+  expect tab.texts(css(".checks h3")) == [
+    "Knees under the table Concern", "Room for the toes Unchecked", "Armrests at the table Fine",
+    "Between the table legs Fine", "Height for eating Fine",
+  ]
+
+  show_scene(tab, "Bed")
+  expect tab.texts(css(".checks h3")) == [
+    "Level with the mattress Fine",
+    "Armrest out of the way Fine",
+    "Footrests out of the way Fine",
+  ]
+}
+
+// The style sheet takes each color from data-status.
+test "a status has its own color and shape, as well as its words" {
+  tab = open_tab("/")
+  expect tab.texts(css(".scenes .pill[data-status=concern]")) == ["1 concern", "Not usable"]
+  expect tab.texts(css(".scenes .pill[data-status=unchecked]")) == ["1 unchecked"]
+  expect tab.texts(css(".scenes .pill[data-status=fine]")) == ["Usable", "Usable"]
+  expect tab.texts(css(".checks [data-status=concern] h3")) == ["Feet to the floor Concern"]
+
+  show_scene(tab, "Garden door")
+  expect tab.texts(css(".checks [data-status=unchecked] h3")) == ["Over the threshold Unchecked"]
+
+  // The dining table, the bedroom door and the garden door have one status each.
+  shapes =
+    [2, 3, 4].map(it => tab.attribute(css(".scenes [role=tab]:nth-child({it}) .pill path"), "d"))
+  expect Set.of(shapes).size == 3
+}

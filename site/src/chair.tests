@@ -78,3 +78,24 @@ test "each cushion is listed at its thickness under this sitter" {
     "100 mm thick, 71 mm when sat on",
   ]
 }
+
+test "a suggestion takes account of the last place in the home" {
+  tab = open_tab("/")
+  tab.click("Frame height: 340 mm")
+  tab.click("Resident")
+
+  // Then 24 in wheels suit her, and only the new door is against them.
+  tab.type("Arm length", "570")
+  tab.click("Home")
+  tab.click("Add door")
+  tab.type("Door: Clear opening", "750")
+  tab.type("Door: Threshold", "0")
+  tab.type("Garden door: Clear opening", "900")
+  tab.click("Chair")
+  tab.click("Wheels: Cambered 24 in")
+  expect verdicts(tab) == ["Fits", "Usable", "Usable", "1 unchecked", "Usable", "Not usable"]
+
+  tab.click("Suggest a fit with this cushion")
+  tab.click("Use this chair")
+  expect verdicts(tab) == ["Fits", "Usable", "Usable", "1 unchecked", "Usable", "Usable"]
+}

@@ -38,3 +38,11 @@ test "the mattress is drawn as near to the seat as the bed goes" {
   expect tab.texts(css(".drawing text"))[..3]
     == ["471 mm seat", "420 mm mattress", "51 mm step to the bed"]
 }
+
+test "the cushion is drawn compressed at every piece of furniture" {
+  tab = open_tab("/")
+  for title in ["Dining table", "Bedroom door", "Bed"] {
+    show_scene(tab, title)
+    expect drawn(tab, ".cushion", "y") == "400" and drawn(tab, ".cushion", "height") == "71"
+  }
+}

@@ -51,3 +51,39 @@ test "notes are kept, and copied with the rest" {
   copied = tab.copied() else ""
   expect copied.contains("Notes\nAsk about a lap belt.") and copied.contains("16 mm short")
 }
+
+test "a blank fitting's list has every check and every measurement as unchecked" {
+  tab = open_tab("/")
+  tab.click("Start your own")
+  tab.click("Supplier list")
+  expect tab.texts(css(".points[data-status=unchecked] b")) == [
+    "In the chair · Feet on the footplates.", "In the chair · Reach to the wheels.",
+    "In the chair · Seat width.", "In the chair · Seat depth.", "In the chair · Armrest height.",
+    "In the chair · Cushion load.", "In the chair · Frame load.", "Table · Knees under the table.",
+    "Table · Armrests at the table.", "Table · Between the table legs.",
+    "Table · Room for the toes.", "Table · Height for eating.", "Door · Through the opening.",
+    "Door · Over the threshold.", "Bed · Level with the mattress.",
+  ]
+  expect tab.texts(css(".body-figures b")) == List.filled(10, "Unchecked")
+  expect tab.texts(css(".chair-figures b")) == List.filled(4, "Unchecked")
+  expect tab.texts(css(".sheet-place b")) == List.filled(8, "Unchecked")
+  expect tab.texts(css(".points .muted")) == ["None in what was checked."]
+}
+
+test "the list only says that every check was made once it has been" {
+  tab = open_tab("/")
+  tab.click("Supplier list")
+  expect tab.texts(css(".points .muted")).is_empty()
+
+  tab.click("Home")
+  tab.type("Garden door: Threshold", "0")
+  tab.click("Supplier list")
+  expect tab.texts(css(".points .muted")) == ["Every check was made."]
+}
+
+test "each place on the list has its own drawing" {
+  tab = open_tab("/")
+  tab.click("Supplier list")
+  expect tab.texts(css(".sheet-place .picture > g:nth-of-type(2) text"))
+    == ["616 mm knees", "826 mm clear opening", "762 mm clear opening", "471 mm seat"]
+}

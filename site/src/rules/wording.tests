@@ -68,3 +68,17 @@ test "each amount is said the right way round" {
     "The mattress can be level with the seat. Aim for 25 mm below to 25 mm above.",
   ]
 }
+
+test "a part that's missing or in the way is never said to be fine" {
+  topics = Topic.all.filter(it => needs(it).is_empty())
+  awkward = Chair { wheels: :transit, armrests: :fixed, footrests: :footboard }
+  expect topics.filter(it => it != :feet_carried).map(it => say(it, sitter(chair: awkward))) == [
+    "A fixed footboard is in the way of pushing with the feet.",
+    "Transit wheels have no push rims, so the hands can't drive them.",
+    "A fixed armrest is in the way of moving across.",
+    "A fixed footboard is in the way of putting the feet down.",
+  ]
+  expect say(:feet_free, sitter()) == "The footrests swing out of the way."
+  expect say(:armrest_away, sitter()) == "The armrest flips back, for moving across."
+  expect say(:footrest_away, sitter()) == "Nothing is in the way of the feet."
+}
