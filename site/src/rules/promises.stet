@@ -345,6 +345,9 @@ pub proof fn nothing_is_jammed_at_a_usable_table(seated: Seated) {
   claim chair.seat_depth + taken(seated, :shoe_length) <= far_end
   claim if chair.footrests.has_plates { chair.seat_depth + 200 <= far_end }
   claim passes_between(seated, :leg_gap, :table_clearance)
+
+  // Without this step, the search takes half a minute after any change to the rules.
+  a_table_is_usable_just_when_it_has_the_clearance(seated)
 }
 
 pub proof fn knees_pass_just_when_they_have_the_clearance(seated: Seated) {
@@ -362,6 +365,8 @@ pub proof fn feet_never_dangle_in_a_chair_that_fits(seated: Seated) {
   claim has_all(seated, [:weight, :lower_leg])
   claim sole <= if seated.chair.footrests.has_plates { seated.chair.plate_height } else { 0 }
   claim if seated.mobility.uses_feet { sole <= 0 }
+
+  a_chair_fits_just_when_it_suits_the_sitter(seated)
 }
 
 pub proof fn unmeasured_furniture_is_unchecked(seated: Seated, measure: Measure) {
