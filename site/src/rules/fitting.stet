@@ -94,8 +94,18 @@ pub data Scene { key id: Int, title: Text, group: Group, seated: Seated }
 
 pub const chair_scene = 0
 
-pub fn Scene.findings(self) -> List<Finding> { findings(@group, @seated) }
-pub fn Scene.verdict(self) -> Verdict { verdict(@group, @seated) }
+// Other claims are stated with these two, so a slip in one would otherwise be on both sides.
+pub fn Scene.findings(self) -> List<Finding> {
+  claim result == findings(@group, @seated)
+
+  findings(@group, @seated)
+}
+
+pub fn Scene.verdict(self) -> Verdict {
+  claim result == verdict(@group, @seated)
+
+  verdict(@group, @seated)
+}
 
 // Whether the scene has the place's name, the checks for its kind and its own measurements.
 pub spec fn Fitting.is_scene_of(self, place: Place, scene: Scene) -> Bool {
