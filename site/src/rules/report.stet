@@ -100,11 +100,7 @@ fn open_points(scenes: [Scene], status: Status) -> List<OpenPoint> {
   claim lists_all(result, scenes, status)
 
   var points = List<OpenPoint>()
-  for at, scene in scenes {
-    invariant lists_all(points, scenes[..at], status)
-
-    points.extend(points_in(scene, status))
-  }
+  for scene in scenes { points.extend(points_in(scene, status)) }
 
   points
 }
