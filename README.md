@@ -32,22 +32,30 @@ The brief gives no figures, so these were chosen for the page, and no clinician 
 
 ## The rules that it keeps
 
-These are proved for every chair in the range and every measurement, as statements about the model above. Most of the claims are in site/src/rules/promises.stet, which starts again from the raw measurements.
+These are proved for every chair in the range and every measurement, as statements about the model above. The claims about checks and verdicts are in site/src/rules/promises.stet, which starts again from the raw measurements. The others are beside their functions.
 
-**Every height includes the cushion as compressed by the sitter.** The seat, soles, knees, elbows, shoulders and hanging palm are each proved to be worked out from the top of the compressed cushion. Armrests and footplates are fixed to the frame, so the body moves against them. A chair that's marked "Fits" never leaves the feet dangling.
+**Every height includes the cushion as compressed by the sitter.** The seat, soles, knees, elbows, shoulders and hanging palm are worked out from the top of the compressed cushion. So are the checks of the feet, the armrest height, the reach, the knees, the eating height and the bed. Armrests and footplates are fixed to the frame, so the body moves against them. A chair that's marked "Fits" never leaves the feet dangling.
 
-**A door or a table is usable only with the chosen clearance, to the millimeter.** A door is usable exactly when the wheels, hands, elbows and hips all have the clearance on both sides, and its threshold is low enough. At a usable table, the knees, armrests, sides, toes and footplates all have it. That a table with enough room is then marked usable is proved for its knee check, and only tested for the rest.
+**A door or a table is usable only with the chosen clearance, to the millimeter.** A door is usable exactly when the wheels, hands, elbows and hips all have the clearance on both sides, and its threshold is low enough. A table is usable exactly when the knees, armrests, sides, toes and footplates all have it, and its top is low enough to eat at. When a bed is usable, and when a chair fits, are proved both ways too. Each check is made whenever it applies, and is held to its amount and its limits.
 
-**A missing measurement shows as unchecked.** A check has no answer exactly when a measurement that it needs is missing, and a place with such a check is always labeled unchecked, even if it also has a concern. Any missing measurement of a table, door or bed leaves it unchecked. A number is only used if it's the one in the field, and within its limits.
+**A missing measurement shows as unchecked.** The checks use a number exactly when it's the whole number in that field, it's within the field's limits, and it isn't one of a pair that's the wrong way round. Nothing stands in for any other. A check has no answer exactly when a measurement that it needs is missing, and a place with such a check is always labeled unchecked, even if it also has a concern. Any missing measurement of a table, door or bed leaves it unchecked, as a missing clearance does each table or door.
+
+**No place and no open point is left out.** However many places there are, each has one scene, with its own name and measurements. A new one has no measurements, and replaces no other. The supplier's list has every concern and every unchecked point of every scene, and no others, and the text that's copied has them all.
 
 **A suggestion never changes the cushion,** since that's chosen to protect the skin. It has fewer concerns than the present chair, and no more about how the person sits. The search isn't proved, and may miss a better chair: its answer is checked on every call, and dropped if it's no better.
 
+### Where the proofs stop
+
+They begin at a fitting, with the text of its fields, and end at the labels, the supplier's list and its copied text. No claim covers a handler or what a view draws. They take the range's figures and each field's limits from their tables, and the sentence for each point from the code that writes it. They say nothing about a call that panics or runs out of memory.
+
 ## What's only tested
 
-- All that the page shows: the drawings, the sentences, the numbers beside the options, and that the supplier's list leaves nothing out.
-- That each field's text reaches the right place's checks, and that a blank or mistyped field is itself marked unchecked. That mark also covers a measurement that no check needs, such as the arm length of someone who is pushed.
-- The limits for reach, seat size, armrest height, load, eating height and the bed, each at the last value that passes and the first that doesn't.
-- Saving, files, two tabs at once, and fitting a phone's width.
+- That what's typed reaches the right field of the right place, also from two tabs at once, and that a blank or mistyped field is itself marked unchecked. That mark also covers a measurement that no check needs, such as the arm length of someone who is pushed.
+- That the screens show every scene, check and point that they're given, with the right color and shape. One home in the tests has forty doors.
+- The drawings, the numbers on them and beside the options, and the wording of each point.
+- The rest of the supplier's list: the options, the heights under "In this chair", and each place's line under "Home".
+- The range's figures and each field's limits.
+- Saving, files, and fitting a phone's width.
 
 A drawing needs every size, so it uses a typical one for any that's missing. That figure or furniture turns gray, and no number is written from the guess.
 
