@@ -27,3 +27,35 @@ test "the seat isn't squeezed to get through a door" {
   fitting.places[3].entries[:opening] = "720"
   expect suggested(fitting) == fitting.chair
 }
+
+// Only a seat of 500 mm or more has the frame for 140 kg, and that's too wide for the garden door.
+test "a frame that carries the sitter isn't given up for a door" {
+  var fitting = example()
+  fitting.entries[:weight] = "140"
+  fitting.chair.seat_width = 500
+  expect suggested(fitting).seat_width == 500
+}
+
+// No wheel is within easy reach of these arms, and only transit wheels get through the door.
+test "someone who pushes with their hands keeps their push rims" {
+  var fitting = Fitting { ..example(), chair: suggested(example()) }
+  fitting.entries[:arm_length] = "400"
+  fitting.places[3].entries[:opening] = "720"
+  expect suggested(fitting).wheels != :transit
+}
+
+// These feet miss the floor on every frame, and the bed suits only a high one.
+test "feet that can't reach the floor aren't lifted further to suit the bed" {
+  var fitting = Fitting { ..example(), chair: suggested(example()) }
+  fitting.entries[:lower_leg] = "400"
+  fitting.places[4].entries[:bed_lowest] = "470"
+  expect suggested(fitting).frame_height == 340
+}
+
+// A seat of 470 mm takes these hips too, but its frame is only rated for 125 kg.
+test "a heavy sitter is offered the wider seat, if that also suits their hips" {
+  var fitting = example()
+  fitting.entries[:weight] = "140"
+  fitting.entries[:hip_width] = "445"
+  expect suggested(fitting).seat_width == 500
+}
