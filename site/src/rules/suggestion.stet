@@ -4,10 +4,11 @@ import ./chair {
   ArmrestHeight, Armrests, Chair, Footrests, PlateHeight, Wheels, frame_heights, seat_depths,
   seat_widths,
 }
+import ./checks { Topic, check }
 import ./choices { Choice, choices }
 import ./fitting { Scene, concerns_with }
 import ./seated { Seated }
-import ./verdict { verdict }
+import ./verdict { Finding, verdict }
 
 // Returns the chair that's there now if it finds nothing better.
 pub fn suggest(now: Seated, scenes: [Scene]) -> Chair {
@@ -16,6 +17,23 @@ pub fn suggest(now: Seated, scenes: [Scene]) -> Chair {
 
   // A table or a door is never gained at the cost of more concerns about how they sit.
   claim seating_concerns(result, now) <= seating_concerns(now.chair, now)
+
+  // Nor is one such concern traded for another, or made any larger.
+  claim every topic: Topic {
+    if topic.group == :body {
+      misfit(topic, Seated { ..now, chair: result }) <= misfit(topic, now)
+    }
+  }
+
+  // Nobody loses a frame that carries them, the rims that they push, or the rest for their feet.
+  claim if now.readings.get(:weight) is some(weight) and weight > result.rated_load() {
+    result.rated_load() >= now.chair.rated_load()
+  }
+
+  claim if now.mobility.uses_hands and now.chair.wheels.has_rims { result.wheels.has_rims }
+  claim if not now.mobility.uses_feet and now.chair.footrests.has_plates {
+    result.footrests.has_plates
+  }
 
   found = Chair { ..search(now, scenes), cushion: now.chair.cushion }
   has_fewer = concerns_with(found, scenes) < concerns_with(now.chair, scenes)
@@ -33,6 +51,19 @@ fn seating_concerns(chair: Chair, now: Seated) -> Int {
   claim result == verdict(:body, Seated { ..now, chair }).concerns
 
   verdict(:body, now.in_chair(chair)).concerns
+}
+
+// How far a check is outside its limits. A missing part counts as 1.
+fn misfit(topic: Topic, seated: Seated) -> Int {
+  spec status = Finding { topic, outcome: check(topic, seated) }.status()
+  claim result >= 0 and (result > 0) == (topic.applies_to(seated) and status == :concern)
+
+  if not topic.applies_to(seated) { return 0 }
+  match check(topic, seated) {
+    some(:measured(gauge)) => gauge.excess().abs()
+    some(:lacks_part) => 1
+    some(:has_part) | none => 0
+  }
 }
 
 // Lower is better, and sitting well comes before the furniture.
