@@ -42,7 +42,7 @@ These are proved for every chair in the range and every measurement, as statemen
 
 **No place and no open point is left out.** However many places there are, each has one scene, with its own name and measurements. A new one has no measurements, and replaces no other. The supplier's list has every concern and every unchecked point of every scene, and no others, and the text that's copied has them all.
 
-**A suggestion never changes the cushion,** since that's chosen to protect the skin. It has fewer concerns than the present chair, and no more about how the person sits. The search isn't proved, and may miss a better chair: its answer is checked on every call, and dropped if it's no better.
+**A suggestion never changes the cushion,** since that's chosen to protect the skin. It has fewer concerns than the present chair, and no concern about how the person sits is new or larger. So it never gives up a frame that carries them, or the rims that they push. It may give up a door, a table or a bed to seat them better, and shows that first. The search isn't proved, and may miss a better chair: its answer is checked on every call, and dropped if it breaks these rules.
 
 ### Where the proofs stop
 

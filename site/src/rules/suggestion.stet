@@ -38,7 +38,7 @@ pub fn suggest(now: Seated, scenes: [Scene]) -> Chair {
   found = Chair { ..search(now, scenes), cushion: now.chair.cushion }
   has_fewer = concerns_with(found, scenes) < concerns_with(now.chair, scenes)
   sits_as_well = seating_concerns(found, now) <= seating_concerns(now.chair, now)
-  if has_fewer and sits_as_well { found } else { now.chair }
+  if has_fewer and sits_as_well and not sits_worse(found, now) { found } else { now.chair }
 }
 
 // The choices in `to` that `from` doesn't have.
@@ -66,27 +66,44 @@ fn misfit(topic: Topic, seated: Seated) -> Int {
   }
 }
 
-// Lower is better, and sitting well comes before the furniture.
-fn score(chair: Chair, now: Seated, scenes: [Scene]) -> (Int, Int) {
-  (seating_concerns(chair, now), concerns_with(chair, scenes))
+fn sits_worse(chair: Chair, now: Seated) -> Bool {
+  then = now.in_chair(chair)
+  Topic.all.any(topic => topic.group == :body and misfit(topic, then) > misfit(topic, now))
+}
+
+// Lower is better. A chair that can't be offered comes last, and sitting well comes before the
+// furniture.
+fn score(chair: Chair, now: Seated, scenes: [Scene], concerns_now: Int) -> (Bool, Int, Int) {
+  concerns = concerns_with(chair, scenes)
+  (concerns >= concerns_now or sits_worse(chair, now), seating_concerns(chair, now), concerns)
 }
 
 fn search(now: Seated, scenes: [Scene]) -> Chair {
-  ranked = candidates(now).min_by(it => (score(it, now, scenes), changes(now.chair, it).size))
+  concerns_now = concerns_with(now.chair, scenes)
+
+  // The seat that suits the sitter may cost too many doors, so the present width is tried too.
+  base = sized(now)
+  var found = candidates(base, now)
+  if base.seat_width != now.chair.seat_width {
+    found.extend(candidates(Chair { ..base, seat_width: now.chair.seat_width }, now))
+  }
+
+  ranked = found.min_by(it => (score(it, now, scenes, concerns_now), changes(now.chair, it).size))
   var best = ranked else now.chair
 
   // Whatever didn't need to change is put back.
   for choice in choices(now.chair) {
     restored = choice.applied_to(best)
-    if score(restored, now, scenes) <= score(best, now, scenes) { best = restored }
+    if score(restored, now, scenes, concerns_now) <= score(best, now, scenes, concerns_now) {
+      best = restored
+    }
   }
 
   best
 }
 
-// Every frame with every kind of part, in the sitter's size, and adjusted to them.
-fn candidates(now: Seated) -> List<Chair> {
-  base = sized(now)
+// Every frame with every kind of part, under this seat, and adjusted to the sitter.
+fn candidates(base: Chair, now: Seated) -> List<Chair> {
   var found = List<Chair>()
   for frame_height in frame_heights {
     framed = adjusted(now.in_chair(Chair { ..base, frame_height }))
@@ -105,11 +122,13 @@ fn candidates(now: Seated) -> List<Chair> {
   found
 }
 
-// The narrowest seat that takes the hips, and the deepest that stays clear of the knees.
+// The narrowest seat that best suits the hips and the weight, since the width decides the frame,
+// and the deepest that stays clear of the knees.
 fn sized(now: Seated) -> Chair {
   var chair = now.chair
-  if now.amount(:hip_width) is some(hips) {
-    chair.seat_width = seat_widths.first_where(it => it >= hips + 20) else chair.seat_width
+  if now.readings.has(:hip_width) {
+    widths = seat_widths.map(seat_width => Chair { ..now.chair, seat_width })
+    chair = widths.min_by(it => (sits_worse(it, now), seating_concerns(it, now))) else now.chair
   }
 
   if now.amount(:thigh_length) is some(thigh) {
