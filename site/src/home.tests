@@ -88,3 +88,32 @@ test "each card is marked with its own verdict" {
   tab.click("Home")
   expect tab.texts(css(".place header .pill")) == ["Not usable", "Usable", "1 unchecked", "Usable"]
 }
+
+test "a late answer doesn't remove a place that was added since the question" {
+  (tab, other) = (open_tab("/"), open_tab("/"))
+  tab.click("Home")
+  tab.click("Remove Bed")
+
+  other.click("Home")
+  other.click("Remove Bed")
+  other.click("Remove")
+  other.click("Add door")
+  other.type("Door: Clear opening", "900")
+
+  tab.click("Remove")
+  expect other.texts(css(".scene-title")).last() == "Door"
+  expect other.value("Door: Clear opening") == "900"
+}
+
+test "a late answer doesn't remove a place from another resident's fitting" {
+  (tab, other) = (open_tab("/"), open_tab("/"))
+  tab.click("Home")
+  tab.click("Remove Bedroom door")
+
+  other.click("New")
+  other.click("Home")
+  other.type("Name of Door", "Lift")
+
+  tab.click("Remove")
+  expect other.texts(css(".scene-title")) == ["In the chair", "Table", "Lift", "Bed"]
+}
