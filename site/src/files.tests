@@ -1,14 +1,9 @@
 import json
-import test_tabs { BrowserTab, css, open_tab }
-import ./helpers { figures, verdicts }
+import test_tabs { css, open_tab }
+import ./helpers { figures, open_file, verdicts }
 import ./rules/example { example }
 
 with test_tabs
-
-fn open_file(tab: BrowserTab, text: Str) {
-  tab.add_file("fitting.json", "application/json", text.bytes)
-  tab.type(css("input[type=file]"), "fitting.json")
-}
 
 test "a new fitting keeps nothing of the example, and is all unchecked" {
   tab = open_tab("/")

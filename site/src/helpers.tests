@@ -18,3 +18,8 @@ pub fn finding(tab: BrowserTab, topic: Str) -> Text {
 pub fn drawn(tab: BrowserTab, selector: Str, attribute: Str) -> Text {
   tab.attribute(css(".drawing {selector}"), attribute) else "absent"
 }
+
+pub fn open_file(tab: BrowserTab, text: Str) {
+  tab.add_file("fitting.json", "application/json", text.bytes)
+  tab.type(css("input[type=file]"), "fitting.json")
+}
