@@ -9,7 +9,7 @@ It opens on an example, in which a deep cushion leaves Margaret's feet off the f
 3. **Chair.** Choose the cushion, seat, wheels, armrests and footrests. Each option shows how many concerns it would add or remove, and the page can suggest a chair.
 4. **Supplier list.** Print or copy the options, the open concerns and whatever is unchecked.
 
-**Save file** and **Open file** pass a fitting between relatives and the therapist.
+**Save file** and **Open file** pass a fitting between relatives and the therapist. Every tab shows the same fitting. The page asks before it removes a place or replaces a fitting, and does neither if another tab has changed it since it asked.
 
 It's written in Stet, whose pages are experimental, and has been tried only in Chromium.
 
@@ -55,7 +55,7 @@ They begin at a fitting, with the text of its fields, and end at the labels, the
 - The drawings, the numbers on them and beside the options, and the wording of each point.
 - The rest of the supplier's list: the options, the heights under "In this chair", and each place's line under "Home".
 - The range's figures and each field's limits.
-- Saving, files, and fitting a phone's width.
+- Saving, files, the questions before work is lost, and fitting a phone's width.
 
 A drawing needs every size, so it uses a typical one for any that's missing. That figure or furniture turns gray, and no number is written from the guess.
 

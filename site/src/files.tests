@@ -66,3 +66,17 @@ test "with no room to save, the checks still follow the fields" {
   tab.type("Bedroom door: Clear opening", "700")
   expect tab.value("Bedroom door: Clear opening") == "700" and verdicts(tab)[2] == "Not usable"
 }
+
+test "a fitting can be replaced when storage is damaged or full" {
+  tab = open_tab("/")
+  tab.store(:local, "fitting", "damaged")
+  tab.reload()
+  tab.click("New")
+  expect tab.value("Weight") == "" and tab.stored(:local, "fitting.unread") == "damaged"
+
+  tab.set_storage_full(true)
+  tab.type("Weight", "80")
+  open_file(tab, json.encode(example()))
+  tab.click("Open the file")
+  expect tab.value("Weight") == "62"
+}

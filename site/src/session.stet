@@ -3,7 +3,7 @@ import storage
 import ./rules/chair { Chair }
 import ./rules/choices { Choice }
 import ./rules/example { example }
-import ./rules/fitting { Fitting, Furniture, PlaceId, Scene, chair_scene }
+import ./rules/fitting { Fitting, Furniture, Place, PlaceId, Scene, chair_scene }
 import ./rules/measures { Measure }
 import ./rules/seated { Mobility }
 
@@ -38,9 +38,24 @@ pub fn show_scene(id: Int) { @chosen_scene = id }
 pub fn start_measuring(measure: Measure) { (@measuring, @chosen_scene) = (measure, chair_scene) }
 pub fn stop_measuring() { @measuring = none }
 
-pub fn replace_with(replacement: Fitting) {
-  @saved.set(replacement)
-  @chosen_scene = chair_scene
+// A question can stay open while another tab works. So whatever destroys work is given what the
+// person agreed to lose, and returns false, having done nothing, if that's no longer what's there.
+pub fn replace_with(replacement: Fitting, agreed: Fitting) -> Bool {
+  is_replaced = @saved.change(it => {
+    if it != agreed { return false }
+    it = replacement
+    true
+  })
+  if is_replaced { @chosen_scene = chair_scene }
+  is_replaced
+}
+
+pub fn remove_place(id: PlaceId, agreed: Place) -> Bool {
+  @saved.change(it => {
+    if it.places.get(id) != agreed { return false }
+    it.places.retain((other, _) => other != id)
+    true
+  })
 }
 
 pub fn choose(choice: Choice) { @saved.change(it => it.chair = choice.applied_to(it.chair)) }
@@ -55,10 +70,6 @@ pub fn set_mobility(mobility: Mobility) { @saved.change(it => it.mobility = mobi
 pub fn enter(measure: Measure, text: Str) { @saved.change(it => it.entries[measure] = text) }
 
 pub fn add_place(kind: Furniture) -> PlaceId { @saved.change(it => it.add_place(kind)) }
-
-pub fn remove_place(id: PlaceId) {
-  @saved.change(it => it.places.retain((other, _) => other != id))
-}
 
 pub fn rename_place(id: PlaceId, name: Str) {
   @saved.change(it => if edit it.places.get(id) is some(place) { place.name = name })

@@ -48,8 +48,8 @@ pub view ExampleNotice() {
 }
 
 // Asks first, unless there's no work to lose.
-fn may_replace(accept: Str) -> Bool {
-  if session.current == example() or session.current == Fitting.blank() { return true }
+fn may_replace(fitting: Fitting, accept: Str) -> Bool {
+  if fitting == example() or fitting == Fitting.blank() { return true }
 
   detail = "Its measurements and choices will be lost, unless you've saved them to a file."
   await dialog.confirm(
@@ -60,11 +60,20 @@ fn may_replace(accept: Str) -> Bool {
   )
 }
 
+// Returns whether the fitting was replaced.
+fn offer_to_replace(replacement: Fitting, accept: Str) -> Bool {
+  asked_about = copy session.current
+  if not await may_replace(asked_about, accept) { return false }
+  if session.replace_with(replacement, asked_about) { return true }
+
+  toasts.show("The fitting was changed in another tab, so it wasn't replaced.", kind: :error)
+  false
+}
+
 action start_blank() {
   skip if running
 
-  if await may_replace("Start a new one") {
-    session.replace_with(Fitting.blank())
+  if await offer_to_replace(Fitting.blank(), "Start a new one") {
     session.go_to(:resident)
     Window.focus("resident-name")
   }
@@ -82,8 +91,7 @@ action open_file(file: File) {
     return
   }
 
-  if await may_replace("Open the file") {
-    session.replace_with(opened)
+  if await offer_to_replace(opened, "Open the file") {
     toasts.show("The fitting was opened.", kind: :success)
   }
 }

@@ -1,5 +1,6 @@
 import icons { Icon }
 import widgets/dialog
+import widgets/toasts
 import ../rules/fitting { Furniture, Place, PlaceId }
 import ../rules/measures { Group }
 import ../session
@@ -41,14 +42,15 @@ view PlaceCard(id: PlaceId, place: Place) {
   action remove() {
     skip if running
 
-    detail = "Its measurements will be lost."
-    if await dialog.confirm(
-      "Remove {place.title()}?",
-      detail: detail,
+    asked_about = copy place
+    is_agreed = await dialog.confirm(
+      "Remove {asked_about.title()}?",
+      detail: "Its measurements will be lost.",
       accept: "Remove",
       is_destructive: true,
-    ) {
-      session.remove_place(id)
+    )
+    if is_agreed and not session.remove_place(id, asked_about) {
+      toasts.show("That was changed in another tab, so nothing was removed.", kind: :error)
     }
   }
 
