@@ -87,3 +87,18 @@ test "each place on the list has its own drawing" {
   expect tab.texts(css(".sheet-place .picture > g:nth-of-type(2) text"))
     == ["616 mm knees", "826 mm clear opening", "762 mm clear opening", "471 mm seat"]
 }
+
+test "a missing measurement is listed as unchecked, even if no check needs it" {
+  tab = open_tab("/")
+  tab.click("Home")
+  tab.type("Garden door: Threshold", "0")
+  tab.click("Resident")
+  tab.type("How they move the chair", "Someone pushes")
+  tab.type("Arm length", "59")
+  tab.click("Supplier list")
+  expect tab.texts(css(".points[data-status=unchecked] :is(h3, p)"))
+    == ["Unchecked (1)", "Resident · Arm length. It's missing, though no check here needs it."]
+
+  tab.click("Copy as text")
+  expect (tab.copied() else "").contains("Unchecked\n- Resident, arm length: It's missing")
+}
