@@ -2,7 +2,7 @@
 import fields
 import ./choices { choices }
 import ./fitting { Fitting, Scene }
-import ./measures { Group }
+import ./measures { Group, Measure, number_typed }
 import ./seated { Seated }
 import ./verdict { Finding, Status }
 import ./wording { describe, labels }
@@ -59,6 +59,13 @@ pub fn Report.new(fitting: Fitting) -> Report {
   claim lists_all(result.unchecked, result.scenes, :unchecked)
   claim result.body == figures(:body, fitting.seated())
   claim result.clearances == figures(:clearance, fitting.seated())
+
+  // The list never passes for complete while a field of the body or a clearance is missing.
+  claim every measure: Measure {
+    if measure.group is :body | :clearance and number_typed(fitting.entries, measure) is none {
+      not result.unchecked.is_empty()
+    }
+  }
 
   (seated, scenes) = (fitting.seated(), fitting.scenes())
   weight = seated.readings.get(:weight)

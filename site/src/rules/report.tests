@@ -1,7 +1,7 @@
+import unicode
 import ./chair { Chair }
 import ./example { example }
-import ./fitting { total }
-import ./measures { Measure }
+import ./fitting { Furniture, total }
 import ./seated { Mobility }
 
 test "the example's list, in full" {
@@ -83,4 +83,31 @@ test "without the weight, the list gives no height on the cushion" {
     "Width in use: 690 mm",
   ]
   expect report.options[0].detail == "100 mm thick, unchecked when sat on"
+}
+
+test "the unchecked points name every missing measurement, and no other" (
+  chair: Chair,
+  mobility: Mobility,
+  kinds: Set<Furniture>,
+  blanks: Set<Measure>,
+) {
+  var fitting = Fitting { ..example(), chair, mobility }
+  fitting.places[3].entries[:threshold] = "0"
+  fitting.places.retain((_, place) => kinds.has(place.kind))
+  for measure in blanks {
+    fitting.entries[measure] = ""
+    for _, edit place in fitting.places { place.entries[measure] = "" }
+  }
+
+  said = unicode.lower(
+    Report(fitting).unchecked
+      .map(it => {
+        if it.text.starts_with("Needs ") { copy it.text } else { copy it.topic }
+      })
+      .join("\n")
+  )
+  for measure in Measure.all {
+    has_field = measure.group is :body | :clearance or kinds.any(it => it.group == measure.group)
+    expect said.contains(unicode.lower(measure.label)) == (has_field and blanks.has(measure))
+  }
 }
