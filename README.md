@@ -38,9 +38,9 @@ These are proved for every chair in the range and every measurement, as statemen
 
 **A door or a table is usable only with the chosen clearance, to the millimeter.** A door is usable exactly when the wheels, hands, elbows and hips all have the clearance on both sides, and its threshold is low enough. A table is usable exactly when the knees, armrests, sides, toes and footplates all have it, and its top is low enough to eat at. When a bed is usable, and when a chair fits, are proved both ways too. Each check is made whenever it applies, and is held to its amount and its limits.
 
-**A missing measurement shows as unchecked.** The checks use a number exactly when it's the whole number in that field, it's within the field's limits, and it isn't one of a pair that's the wrong way round. Nothing stands in for any other. A check has no answer exactly when a measurement that it needs is missing, and a place with such a check is always labeled unchecked, even if it also has a concern. Any missing measurement of a table, door or bed leaves it unchecked, as a missing clearance does each table or door.
+**A missing measurement shows as unchecked.** The checks use a number exactly when it's the whole number in that field, it's within the field's limits, and it isn't one of a pair that's the wrong way round. Nothing stands in for any other. A check has no answer exactly when a measurement that it needs is missing, and a place with such a check is always labeled unchecked, even if it also has a concern. Any missing measurement of a table, door or bed leaves it unchecked, as a missing clearance does each table or door. A missing measurement that no check needs, such as the arm length of someone who is pushed, is still an unchecked point on the supplier's list.
 
-**No place and no open point is left out.** However many places there are, each has one scene, with its own name and measurements. A new one has no measurements, and replaces no other. The supplier's list has every concern and every unchecked point of every scene, and no others, and the text that's copied has them all.
+**No place and no open point is left out.** However many places there are, each has one scene, with its own name and measurements. A new one has no measurements, and replaces no other. The supplier's list has every concern and every unchecked point of every scene, and no others but those measurements, and the text that's copied has them all.
 
 **A suggestion never changes the cushion,** since that's chosen to protect the skin. It has fewer concerns than the present chair, and no concern about how the person sits is new or larger. So it never gives up a frame that carries them, or the rims that they push. It may give up a door, a table or a bed to seat them better, and shows that first. The search isn't proved, and may miss a better chair: its answer is checked on every call, and dropped if it breaks these rules.
 
@@ -50,7 +50,7 @@ They begin at a fitting, with the text of its fields, and end at the labels, the
 
 ## What's only tested
 
-- That what's typed reaches the right field of the right place, also from two tabs at once, and that a blank or mistyped field is itself marked unchecked. That mark also covers a measurement that no check needs, such as the arm length of someone who is pushed.
+- That what's typed reaches the right field of the right place, also from two tabs at once, and that a blank or mistyped field is itself marked unchecked.
 - That the screens show every scene, check and point that they're given, with the right color and shape. One home in the tests has forty doors.
 - The drawings, the numbers on them and beside the options, and the wording of each point.
 - The rest of the supplier's list: the options, the heights under "In this chair", and each place's line under "Home".

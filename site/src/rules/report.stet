@@ -1,5 +1,6 @@
 // The list to take to the supplier. The page and the copied text are both made from one Report.
 import fields
+import ./checks { needs }
 import ./choices { choices }
 import ./fitting { Fitting, Scene }
 import ./measures { Group, Measure, number_typed }
@@ -11,7 +12,7 @@ pub data Option { part: Text, choice: Text, detail: Text }
 
 pub Option is fields.Fields
 
-// A concern, or a check that couldn't be made.
+// A concern, a check that couldn't be made, or a missing measurement that no check needs.
 pub data OpenPoint { place: Text, topic: Text, text: Text }
 
 fn OpenPoint.new(scene: Scene, finding: Finding) -> OpenPoint {
@@ -22,6 +23,16 @@ fn OpenPoint.new(scene: Scene, finding: Finding) -> OpenPoint {
     place: scene.title,
     topic: finding.topic.label,
     text: describe(finding, scene.seated),
+  }
+}
+
+fn OpenPoint.unmeasured(measure: Measure) -> OpenPoint {
+  claim result.topic == measure.label
+
+  OpenPoint {
+    place: if measure.group == :body { "Resident" } else { "Home" },
+    topic: measure.label,
+    text: "It's missing, though no check here needs it.",
   }
 }
 
@@ -43,9 +54,9 @@ pub data Report {
 
 pub const small_print = "The parts are from a sample range, and the cushion's compression is estimated from the weight. Doors are checked for a straight approach. Confirm everything with a therapist, in a trial chair."
 
-// Whether the points have every finding with this status, in every scene, and no more than those.
-spec fn lists_all(points: [OpenPoint], scenes: [Scene], status: Status) -> Bool {
-  points.size == scenes.sum(scene => scene.findings().count(it => it.status() == status))
+// Whether the points have every finding with this status, in every scene, and just `others` more.
+spec fn lists_all(points: [OpenPoint], scenes: [Scene], status: Status, others: Int) -> Bool {
+  points.size == scenes.sum(scene => scene.findings().count(it => it.status() == status)) + others
     and every scene in scenes {
       every finding in scene.findings() {
         if finding.status() == status { points.has(OpenPoint(scene, finding)) }
@@ -55,8 +66,9 @@ spec fn lists_all(points: [OpenPoint], scenes: [Scene], status: Status) -> Bool 
 
 pub fn Report.new(fitting: Fitting) -> Report {
   claim result.scenes == fitting.scenes()
-  claim lists_all(result.concerns, result.scenes, :concern)
-  claim lists_all(result.unchecked, result.scenes, :unchecked)
+  claim lists_all(result.concerns, result.scenes, :concern, 0)
+  claim lists_all(result.unchecked, result.scenes, :unchecked, unneeded(fitting).size)
+  claim every measure in unneeded(fitting) { result.unchecked.has(OpenPoint.unmeasured(measure)) }
   claim result.body == figures(:body, fitting.seated())
   claim result.clearances == figures(:clearance, fitting.seated())
 
@@ -69,6 +81,11 @@ pub fn Report.new(fitting: Fitting) -> Report {
 
   (seated, scenes) = (fitting.seated(), fitting.scenes())
   weight = seated.readings.get(:weight)
+  unmade = open_points(scenes, :unchecked)
+  prove every measure: Measure {
+    if holds_up_a_check(measure, scenes) { not unmade.is_empty() }
+  }
+
   Report {
     title: if fitting.name.is_blank() {
       "Wheelchair fitting"
@@ -89,7 +106,7 @@ pub fn Report.new(fitting: Fitting) -> Report {
       }
     }),
     concerns: open_points(scenes, :concern),
-    unchecked: open_points(scenes, :unchecked),
+    unchecked: unmade + unneeded(fitting).map(OpenPoint.unmeasured),
     body: figures(:body, seated),
     in_chair: [
       figure("Seat height, sat on", seated.seat_height()),
@@ -103,8 +120,32 @@ pub fn Report.new(fitting: Fitting) -> Report {
   }
 }
 
+// The missing measurements that hold up no check, such as the arm length of someone who is pushed.
+// A place's own measurements are all needed.
+fn unneeded(fitting: Fitting) -> List<Measure> {
+  claim every measure: Measure {
+    result.has(measure)
+      == (measure.group is :body | :clearance
+        and number_typed(fitting.entries, measure) is none
+        and not holds_up_a_check(measure, fitting.scenes()))
+  }
+
+  (readings, scenes) = (fitting.seated().readings, fitting.scenes())
+  Measure.all.filter(measure => {
+    measure.group is :body | :clearance
+      and not readings.has(measure)
+      and not holds_up_a_check(measure, scenes)
+  })
+}
+
+fn holds_up_a_check(measure: Measure, scenes: [Scene]) -> Bool {
+  scenes.any(scene => {
+    scene.findings().any(it => it.status() == :unchecked and needs(it.topic).has(measure))
+  })
+}
+
 fn open_points(scenes: [Scene], status: Status) -> List<OpenPoint> {
-  claim lists_all(result, scenes, status)
+  claim lists_all(result, scenes, status, 0)
 
   var points = List<OpenPoint>()
   for scene in scenes { points.extend(points_in(scene, status)) }

@@ -69,7 +69,15 @@ test "no concern or unchecked point is left off the list" (
   var fitting = Fitting { ..example(), chair, mobility }
   for measure in blanks { fitting.entries[measure] = "" }
   (report, counted) = (Report(fitting), total(fitting.scenes()))
-  expect report.concerns.size == counted.concerns and report.unchecked.size == counted.unchecked
+  has_no_reach_check = mobility is :feet | :pushed or chair.wheels == :transit
+  spare = if has_no_reach_check {
+    [Measure.shoulder_height, :arm_length].count(it => blanks.has(it))
+  } else {
+    0
+  }
+
+  expect report.concerns.size == counted.concerns
+  expect report.unchecked.size == counted.unchecked + spare
 }
 
 test "without the weight, the list gives no height on the cushion" {
