@@ -102,3 +102,19 @@ test "a missing measurement is listed as unchecked, even if no check needs it" {
   tab.click("Copy as text")
   expect (tab.copied() else "").contains("Unchecked\n- Resident, arm length: It's missing")
 }
+
+test "the copied text says when no furniture was checked" {
+  tab = open_tab("/")
+  tab.click("Frame height: 340 mm")
+  tab.click("Home")
+  for title in ["Dining table", "Bedroom door", "Garden door", "Bed"] {
+    tab.click("Remove {title}")
+    tab.click("Remove")
+  }
+
+  tab.click("Supplier list")
+  tab.click("Copy as text")
+  copied = tab.copied() else ""
+  expect copied.contains("Open concerns\nNone in what was checked.")
+  expect copied.contains("\n- Door clearance: 25 mm\nNo furniture was checked.")
+}
