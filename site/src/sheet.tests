@@ -1,4 +1,8 @@
+import json
 import test_tabs { css, open_tab }
+import ./helpers { open_file }
+import ./rules/example { example }
+import ./rules/fitting { Fitting }
 
 with test_tabs
 
@@ -117,4 +121,20 @@ test "the copied text says when no furniture was checked" {
   copied = tab.copied() else ""
   expect copied.contains("Open concerns\nNone in what was checked.")
   expect copied.contains("\n- Door clearance: 25 mm\nNo furniture was checked.")
+}
+
+test "every remark on the page's list is in the copied text" {
+  set_time_limit(120s)
+  var fitting = each(example(), Fitting.blank())
+  fitting.chair.frame_height = 340
+  fitting.notes = "Ask about a lap belt."
+  if each(false, true) { fitting.places.clear() }
+
+  tab = open_tab("/")
+  open_file(tab, json.encode(fitting))
+  tab.click("Supplier list")
+  tab.click("Copy as text")
+  remarks = tab.texts(css(".sheet :is(h2, header > p, section > p, small)"))
+  expect remarks.size >= 4
+  for remark in remarks { expect (tab.copied() else "").contains(remark) }
 }
