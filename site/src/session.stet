@@ -46,6 +46,7 @@ pub fn replace_with(replacement: Fitting, agreed: Fitting) -> Bool {
     it = replacement
     true
   })
+
   if is_replaced { @chosen_scene = chair_scene }
   is_replaced
 }

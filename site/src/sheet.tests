@@ -120,7 +120,7 @@ test "the copied text says when no furniture was checked" {
   tab.click("Copy as text")
   copied = tab.copied() else ""
   expect copied.contains("Open concerns\nNone in what was checked.")
-  expect copied.contains("\n- Door clearance: 25 mm\nNo furniture was checked.")
+  expect copied.contains("\n- Door clearance: 25 mm\n\nNo furniture was checked.")
 }
 
 test "every remark on the page's list is in the copied text" {

@@ -54,6 +54,11 @@ pub data Report {
 
 pub const small_print = "The parts are from a sample range, and the cushion's compression is estimated from the weight. Doors are checked for a straight approach. Confirm everything with a therapist, in a trial chair."
 
+// What stands in for an empty list, on the page and in the copied text.
+pub const no_concerns = "None in what was checked."
+pub const nothing_unchecked = "Every check was made."
+pub const no_furniture = "No furniture was checked."
+
 // Whether the points have every finding with this status, in every scene, and just `others` more.
 spec fn lists_all(points: [OpenPoint], scenes: [Scene], status: Status, others: Int) -> Bool {
   points.size == scenes.sum(scene => scene.findings().count(it => it.status() == status)) + others
@@ -189,28 +194,31 @@ pub fn Report.places(self) -> List<Scene> {
 }
 
 pub fn Report.plain_text(self) -> Text {
-  claim result.contains(section("Open concerns", @concerns.map(point_line)))
-  claim result.contains(section("Unchecked", @unchecked.map(point_line)))
+  claim result.contains(section("Open concerns", @concerns.map(point_line), if_none: no_concerns))
+  claim result.contains(
+    section("Unchecked", @unchecked.map(point_line), if_none: nothing_unchecked)
+  )
   claim result.contains(section("Home", @clearances.map(figure_line) + @places().map(place_line)))
 
   var parts: List<Text> = ["{@title}\n{@mobility}"]
   if @warning is some(warning) { parts.push(warning) }
   parts.push(section("Options", @options.map(it => "{it.part}: {it.choice} ({it.detail})")))
-  parts.push(section("Open concerns", @concerns.map(point_line)))
-  parts.push(section("Unchecked", @unchecked.map(point_line)))
+  parts.push(section("Open concerns", @concerns.map(point_line), if_none: no_concerns))
+  parts.push(section("Unchecked", @unchecked.map(point_line), if_none: nothing_unchecked))
   parts.push(section("Resident", @body.map(figure_line)))
   parts.push(section("In this chair", @in_chair.map(figure_line)))
   parts.push(section("Home", @clearances.map(figure_line) + @places().map(place_line)))
+  if @places().is_empty() { parts.push(no_furniture) }
   if not @notes.is_empty() { parts.push("Notes\n{@notes}") }
   parts.push(small_print)
   parts.join("\n\n")
 }
 
-fn section(heading: Str, lines: [Text]) -> Text {
+fn section(heading: Str, lines: [Text], if_none: Str = "None.") -> Text {
   claim result.starts_with(heading)
   claim every line in lines { result.contains(line) }
 
-  if lines.is_empty() { "{heading}\nNone." } else { "{heading}\n- {lines.join("\n- ")}" }
+  if lines.is_empty() { "{heading}\n{if_none}" } else { "{heading}\n- {lines.join("\n- ")}" }
 }
 
 fn point_line(point: OpenPoint) -> Text {

@@ -5,7 +5,10 @@ import widgets/toasts
 import ../drawing/marks { marks }
 import ../drawing/picture { Picture }
 import ../rules/fitting { Scene }
-import ../rules/report { Figure, OpenPoint, Option, Report, figures, small_print }
+import ../rules/report {
+  Figure, OpenPoint, Option, Report, figures, no_concerns, no_furniture, nothing_unchecked,
+  small_print,
+}
 import ../rules/verdict { Status }
 import ../session
 import ./status { Pills, StatusIcon }
@@ -46,13 +49,13 @@ view Sheet(report: Report) {
       heading="Open concerns"
       status={:concern}
       points={report.concerns}
-      if_none="None in what was checked."
+      if_none={no_concerns}
     />
     <OpenPoints
       heading="Unchecked"
       status={:unchecked}
       points={report.unchecked}
-      if_none="Every check was made."
+      if_none={nothing_unchecked}
     />
     <section><h3>"Options"</h3><Options options={report.options}/></section>
     <section class="halves">
@@ -116,7 +119,7 @@ view Home(report: Report) {
         </div>
       }
     </div>
-    if report.places().is_empty() { <p class="muted">"No furniture was checked."</p> }
+    if report.places().is_empty() { <p class="muted">{no_furniture}</p> }
   </section>
 }
 
