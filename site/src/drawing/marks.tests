@@ -91,3 +91,10 @@ const unknowns: List<(Measure, Group, Text)> = [
   (:bed_lowest, :bed, "mattress, step to the bed"),
   (:bed_highest, :bed, "mattress, step to the bed"),
 ]
+
+test "desk armrests are measured to the table's edge, if that's the gap that's written" {
+  desk = Chair { armrests: :desk }
+  seated = sitter(chair: desk, changes: [(:underside, 650), (:table_clearance, 120)])
+  mark = marks(:table, seated).last() else panic("a table has marks")
+  expect mark.figure == "100 mm" and mark.line == some(:span(at(250, 700), at(350, 700)))
+}
