@@ -1,6 +1,7 @@
+import random
 import ../rules/chair { Chair }
 import ../rules/helpers { sitter }
-import ../rules/measures { Measure }
+import ../rules/measures { Amount, Measure }
 import ../rules/seated { Mobility }
 
 fn written(group: Group, seated: Seated) -> List<Text> {
@@ -37,8 +38,18 @@ test "a guessed measurement is never written down" (group: Group, chair: Chair) 
   }
 }
 
-test "every span is as long as its label says" (group: Group, chair: Chair, mobility: Mobility) {
-  for mark in marks(group, sitter(chair: chair, mobility: mobility)) {
+test "every span is as long as its label says" (
+  group: Group,
+  chair: Chair,
+  mobility: Mobility,
+  seed: u32,
+) {
+  var changes = List<(Measure, Amount)>(), rng = random.new(seed)
+  for measure in Measure.all {
+    changes.push((measure, measure.least + rng.below(measure.most - measure.least + 1)))
+  }
+
+  for mark in marks(group, sitter(chair: chair, mobility: mobility, changes: changes)) {
     some(:span(from, to)) = mark.line else continue
     expect mark.figure == "{(to.x - from.x).abs() + (to.y - from.y).abs()} mm"
   }
