@@ -1,6 +1,6 @@
 // The dimensions that are written on a picture. Each figure comes from the rules, and the sketch
 // only says where it goes. So a missing measurement is never given a number.
-import ../rules/checks { Topic, check, table_edge }
+import ../rules/checks { Topic, check, short_of_table, table_edge }
 import ../rules/measures { Group }
 import ../rules/seated { Seated }
 import ../rules/verdict { Finding, Status }
@@ -55,19 +55,30 @@ fn table_marks(seated: Seated, sketch: Sketch) -> List<Mark> {
   ]
 
   // Armrests that are out of the way would only crowd the picture.
-  tip = table_edge + 25
-  arms: Line = :span(at(tip, sketch.chair.armrest_top()), at(tip, underside))
+  arms = armrest_gap(seated, sketch)
   captions = ("armrest room", "too low for the armrests")
   armrests = gauge(:armrests, seated, captions, at(over_table.x, over_table.y + 190), arms)
   if armrests.status == Status.concern { found.push(armrests) }
   found
 }
 
+// The check takes the gap before the table's edge or the one under it, whichever is larger.
+fn armrest_gap(seated: Seated, sketch: Sketch) -> Line {
+  top = sketch.chair.armrest_top()
+  if short_of_table(sketch.chair) is some(gap) and amount_of(:armrests, seated) == gap {
+    return :span(at(table_edge - gap, top), at(table_edge, top))
+  }
+
+  tip = table_edge + 25
+  :span(at(tip, top), at(tip, sketch.size(:underside)))
+}
+
 fn door_marks(seated: Seated, sketch: Sketch) -> List<Mark> {
-  (jamb, side) = (sketch.size(:opening) / 2, sketch.width / 2)
+  clear = sketch.size(:opening)
+  (jamb, side) = (clear - clear / 2, sketch.width / 2)
   (aside, top) = (min(max(jamb, side) + 420, 980), sketch.head_top() + 30)
-  opening: Line = :span(at(-jamb, top), at(jamb, top))
-  room: Line = :span(at(side, 530), at(jamb, 530))
+  opening: Line = :span(at(jamb - clear, top), at(jamb, top))
+  room: Line = :span(at(jamb - (clear - sketch.width).floor_div(2), 530), at(jamb, 530))
   [
     length("clear opening", seated.amount(:opening), at(-aside, top - 60), opening),
     width(seated, sketch, 0),
@@ -100,8 +111,8 @@ fn level(caption: Str, height: Int?, from: Point, label_x: Int) -> Mark {
 }
 
 fn width(seated: Seated, sketch: Sketch, middle: Int) -> Mark {
-  half = sketch.width / 2
-  line: Line = :span(at(middle - half, -30), at(middle + half, -30))
+  left = middle - sketch.width / 2
+  line: Line = :span(at(left, -30), at(left + sketch.width, -30))
   length("wide in use", seated.width(), at(middle, row), line)
 }
 
