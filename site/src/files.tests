@@ -80,3 +80,15 @@ test "a fitting can be replaced when storage is damaged or full" {
   tab.click("Open the file")
   expect tab.value("Weight") == "62"
 }
+
+test "a saved file with very long notes opens again" {
+  set_time_limit(120s)
+  tab = open_tab("/")
+  tab.click("Supplier list")
+  tab.paste("Notes", "x".repeat(1_000_000))
+  tab.click("Save file")
+
+  other = open_tab("/", browser: "therapist")
+  open_file(other, tab.downloads()[0].text())
+  expect other.has_text(css(".toast"), "The fitting was opened.")
+}
