@@ -2,6 +2,7 @@ import json
 import test_tabs { css, open_tab }
 import ./helpers { figures, open_file, verdicts }
 import ./rules/example { example }
+import ./rules/fitting { Fitting }
 
 with test_tabs
 
@@ -91,4 +92,14 @@ test "a saved file with very long notes opens again" {
   other = open_tab("/", browser: "therapist")
   open_file(other, tab.downloads()[0].text())
   expect other.has_text(css(".toast"), "The fitting was opened.")
+}
+
+// A browser keeps about 5 million characters for a site, and says so when a fitting outgrows that.
+test "the largest fitting that a browser can keep opens from a file" {
+  set_time_limit(120s)
+  notes = each("x", "語").repeat(5_000_000)
+  tab = open_tab("/")
+  open_file(tab, json.encode(Fitting { ..example(), name: "Tom", notes }))
+  tab.click("Resident")
+  expect tab.value("Resident's name") == "Tom"
 }
