@@ -9,8 +9,8 @@ import ../rules/example { example }
 import ../rules/fitting { Fitting }
 import ../session
 
-// A fitting is a few kilobytes, so anything over this is some other file.
-const largest_file = 1_000_000
+// This is more than the largest fitting that a browser can keep, at three bytes to a character.
+const largest_file = 20_000_000
 
 pub view FileButtons() {
   <div class="row end files">
