@@ -57,6 +57,9 @@ fn seating_concerns(chair: Chair, now: Seated) -> Int {
 fn misfit(topic: Topic, seated: Seated) -> Int {
   spec status = Finding { topic, outcome: check(topic, seated) }.status()
   claim result >= 0 and (result > 0) == (topic.applies_to(seated) and status == :concern)
+  claim if result > 0 and check(topic, seated) is some(:measured(gauge)) {
+    gauge.least == gauge.amount + result or gauge.most == gauge.amount - result
+  }
 
   if not topic.applies_to(seated) { return 0 }
   match check(topic, seated) {
