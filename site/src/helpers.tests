@@ -1,4 +1,6 @@
-import test_tabs { BrowserTab, css }
+import json
+import test_tabs { BrowserTab, css, open_tab }
+import ./rules/fitting { Fitting }
 
 pub fn show_scene(tab: BrowserTab, title: Str) { tab.click(css(".scene-title", text: title)) }
 
@@ -22,4 +24,15 @@ pub fn drawn(tab: BrowserTab, selector: Str, attribute: Str) -> Text {
 pub fn open_file(tab: BrowserTab, text: Str) {
   tab.add_file("fitting.json", "application/json", text.bytes)
   tab.type(css("input[type=file]"), "fitting.json")
+}
+
+pub fn open_with(fitting: Fitting) -> BrowserTab {
+  tab = open_tab("/")
+  open_file(tab, json.encode(fitting))
+  tab
+}
+
+// The numbers beside an option, such as "+1 −2".
+pub fn numbers(tab: BrowserTab, option: Str) -> Text {
+  tab.texts(css("label:has([aria-label='{option}']) .effect")).join(" ")
 }
