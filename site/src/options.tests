@@ -2,7 +2,11 @@
 import test_tabs { BrowserTab, open_tab }
 import ./helpers { finding, numbers, open_with }
 import ./rules/chair { seat_widths }
-import ./rules/helpers as rules { ann }
+import ./rules/checks { Topic }
+import ./rules/example { example }
+import ./rules/fitting { Fitting }
+import ./rules/helpers as rules { ann, every_option, resized }
+import ./rules/seated { Mobility }
 
 with test_tabs
 
@@ -31,4 +35,26 @@ test "a thinner cushion shows its new concern, and a screen reader hears both nu
   expect numbers(tab, "Frame height: 340 mm") == "−2"
   expect tab.attribute("Cushion: Comfort pad", "aria-description")
     == "Adds 1 concern. Removes 2 concerns"
+}
+
+// Each concern, as its scene and its check.
+fn concerns_of(fitting: Fitting) -> List<(Int, Topic)> {
+  fitting.scenes().flat_map(scene => {
+    scene.findings().filter(it => it.status() == :concern).map(it => (scene.id, it.topic))
+  })
+}
+
+// A page is slow to open, so this has a few sitters in place of many generated ones.
+test "every option shows the concerns that choosing it would add, and those it would remove" {
+  set_time_limit(120s)
+  var fitting = resized(Fitting { ..example(), mobility: each(Mobility.all) }, each(1, 2, 3))
+  fitting.places[2].entries[:opening] = "700"
+  (tab, now) = (open_with(fitting), concerns_of(fitting))
+  for option in every_option() {
+    then = concerns_of(Fitting { ..fitting, chair: option.applied_to(fitting.chair) })
+    (added, removed) = (then.count(it => not now.has(it)), now.count(it => not then.has(it)))
+    expected: List<Text> = ["+{added}", "−{removed}"]
+    expect numbers(tab, "{option.part()}: {option.label()}")
+      == expected.filter(it => it != "+0" and it != "−0").join(" ")
+  }
 }

@@ -1,4 +1,8 @@
-import ./chair { Chair }
+import random
+import ./chair {
+  Armrests, Chair, Cushion, Footrests, Wheels, frame_heights, seat_depths, seat_widths,
+}
+import ./choices { Choice }
 import ./fitting { Fitting, Place, PlaceId }
 import ./measures { Amount, Entries, Measure }
 import ./seated { Mobility, Seated }
@@ -52,4 +56,30 @@ pub fn ann() -> Fitting {
   }
 
   Fitting { name: "Ann", mobility: :hands, entries, places, chair }
+}
+
+// These go past what the range can seat at both ends, so that some concerns can't be cleared.
+const builds: List<(Measure, Int, Int)> = [
+  (:weight, 40, 180), (:hip_width, 300, 560), (:thigh_length, 390, 600), (:lower_leg, 330, 560),
+  (:elbow_height, 130, 320), (:shoulder_height, 480, 660), (:arm_length, 480, 740),
+]
+
+// The same fitting, for a sitter of another build.
+pub fn resized(take fitting: Fitting, seed: u32) -> Fitting {
+  var rng = random.new(seed)
+  for (measure, least, most) in builds {
+    fitting.entries[measure] = "{least + rng.below(most - least + 1)}"
+  }
+
+  fitting
+}
+
+pub fn every_option() -> List<Choice> {
+  Cushion.all.map(it => Choice.cushion(it))
+    + seat_widths.map(it => Choice.seat_width(it))
+    + seat_depths.map(it => Choice.seat_depth(it))
+    + frame_heights.map(it => Choice.frame_height(it))
+    + Wheels.all.map(it => Choice.wheels(it))
+    + Armrests.all.map(it => Choice.armrests(it))
+    + Footrests.all.map(it => Choice.footrests(it))
 }

@@ -1,7 +1,6 @@
-import random
 import ./example { example }
 import ./fitting { Fitting }
-import ./measures { Measure }
+import ./helpers { every_option, resized }
 import ./seated { Mobility }
 
 fn suggested(fitting: Fitting) -> Chair { suggest(fitting.seated(), fitting.scenes()) }
@@ -63,21 +62,6 @@ test "a heavy sitter is offered the wider seat, if that also suits their hips" {
   expect suggested(fitting).seat_width == 500
 }
 
-// These go past what the range can seat at both ends, so that some concerns can't be cleared.
-const builds: List<(Measure, Int, Int)> = [
-  (:weight, 40, 180), (:hip_width, 300, 560), (:thigh_length, 390, 600), (:lower_leg, 330, 560),
-  (:elbow_height, 130, 320), (:shoulder_height, 480, 660), (:arm_length, 480, 740),
-]
-
-fn every_option() -> List<Choice> {
-  seat_widths.map(it => Choice.seat_width(it))
-    + seat_depths.map(it => Choice.seat_depth(it))
-    + frame_heights.map(it => Choice.frame_height(it))
-    + Wheels.all.map(it => Choice.wheels(it))
-    + Armrests.all.map(it => Choice.armrests(it))
-    + Footrests.all.map(it => Choice.footrests(it))
-}
-
 fn misfits(fitting: Fitting) -> List<Int> {
   fitting.scenes().flat_map(scene => {
     Topic.all.filter(it => it.group == scene.group).map(it => misfit(it, scene.seated))
@@ -91,14 +75,10 @@ test "no one option would clear another concern from a suggestion, at no cost" (
   seed: u32,
 ) {
   set_time_limit(120s)
-  var fitting = Fitting { ..example(), chair, mobility }, rng = random.new(seed)
-  for (measure, least, most) in builds {
-    fitting.entries[measure] = "{least + rng.below(most - least + 1)}"
-  }
-
+  var fitting = resized(Fitting { ..example(), chair, mobility }, seed)
   fitting.chair = suggested(fitting)
   left = misfits(fitting)
-  for option in every_option() {
+  for option in every_option().filter(it => it is not :cushion(_)) {
     then = misfits(Fitting { ..fitting, chair: option.applied_to(fitting.chair) })
     clears_one = then.count(it => it > 0) < left.count(it => it > 0)
     expect not clears_one or any at in 0..left.size { then[at] > left[at] }

@@ -3,7 +3,7 @@ import ../rules/chair {
   Armrests, Cushion, Footrests, Wheels, frame_heights, seat_depths, seat_widths,
 }
 import ../rules/choices { Choice }
-import ../rules/fitting { concerns_with }
+import ../rules/effect
 import ../session
 import ./suggester { Suggester }
 
@@ -104,7 +104,8 @@ view Radio(option: Choice, chosen: Choice) {
 }
 
 fn effect_of(option: Choice) -> Int {
-  concerns_with(option.applied_to(session.current.chair), session.scenes) - session.total.concerns
+  found = effect.effect_of(option.applied_to(session.current.chair), session.scenes)
+  found.added - found.removed
 }
 
 fn describe_effect(change: Int) -> Text? {
