@@ -6,7 +6,7 @@ It opens on an example, in which a deep cushion leaves Margaret's feet off the f
 
 1. **Resident.** Enter their measurements. The figure shows where the tape goes.
 2. **Home.** Choose the clearances, and add each table, door and bed.
-3. **Chair.** Choose the cushion, seat, wheels, armrests and footrests. Each option shows how it would change the number of concerns, and the page can suggest a chair.
+3. **Chair.** Choose the cushion, seat, wheels, armrests and footrests. Each option shows how many concerns it would add ("+1") and how many it would remove ("−2"), and the page can suggest a chair.
 4. **Supplier list.** Print or copy the options, the open concerns and whatever is unchecked.
 
 **Save file** and **Open file** pass a fitting between relatives and the therapist. Every tab shows the same fitting. The page asks before it removes a place or replaces a fitting, and does neither if another tab has changed it since it asked.
@@ -20,7 +20,6 @@ It's written in Stet, whose pages are experimental, and has been tried only in C
 
 ## Open questions
 
-- **Should a graver concern count for more?** The number beside an option counts them all alike. For a 140 kg resident, a narrower seat can show a green "−1" though it overloads the frame. That concern shows once the option is chosen.
 - **Can someone who pushes with their feet have swing-away plates?** Their feet are checked against both the floor and the plates, so that chair is never marked "Fits". The page could instead take the plates as swung aside.
 - **Should a door be "Usable" when room to turn isn't checked?** Only the small print on the supplier's list says that the approach is straight. Checking it would need the corridor's width.
 
@@ -48,6 +47,8 @@ These are proved for every chair in the range and every measurement, as statemen
 
 **No place and no open point is left out.** However many places there are, each has one scene, with its own name and measurements. A new one has no measurements, and replaces no other. The supplier's list has every concern and every unchecked point of every scene, and no others but those measurements, and the text that's copied has them all.
 
+**An option that would add a concern always counts it, whatever else it removes.** A concern is one check in one scene. It's added if it's a concern with the option and isn't now, and removed if the reverse. Both counts are exact, and they're never netted. The two sliders have no numbers.
+
 **A suggestion never changes the cushion,** since that's chosen to protect the skin. It has fewer concerns than the present chair, and no concern about how the person sits is new or larger. So it never gives up the rims that they push or, once their weight is entered, a frame that carries them. A check that can't be made doesn't hold it back. It may give up a door, a table or a bed to seat them better, and shows that first. The search isn't proved, and may miss a better chair: its answer is checked on every call, and dropped if it breaks these rules.
 
 ### Where the proofs stop
@@ -58,7 +59,8 @@ They begin at a fitting, with the text of its fields, and end at the labels, the
 
 - That what's typed reaches the right field of the right place, also from two tabs at once, and that a blank or mistyped field is itself marked unchecked.
 - That the screens show every scene, check and point that they're given, with the right color and shape. One home in the tests has forty doors.
-- The drawings, the numbers on them and beside the options, and the wording of each point.
+- The drawings, the numbers on them, and the wording of each point.
+- That each option is shown with its own counts, and that no number covers another or a label.
 - The rest of the supplier's list: the options, the heights under "In this chair", and each place's line under "Home".
 - The range's figures and each field's limits.
 - That a suggestion finds a better chair: no one option would clear another of its concerns at no cost.

@@ -1,4 +1,7 @@
-import test_tabs { css, open_tab }
+import test_tabs { BoundingBox, BrowserTab, css, open_tab }
+import ./helpers { numbers, open_with }
+import ./rules/example { example }
+import ./rules/helpers as rules { every_option }
 
 with test_tabs
 
@@ -10,4 +13,45 @@ test "every step fits a phone" {
     tab.click(step)
     expect not tab.overflows_horizontally(css("html"))
   }
+}
+
+fn encloses(outer: BoundingBox, inner: BoundingBox) -> Bool {
+  outer.x <= inner.x
+    and inner.x + inner.width <= outer.x + outer.width
+    and outer.y <= inner.y
+    and inner.y + inner.height <= outer.y + outer.height
+}
+
+// Expects an option's name and its numbers to be apart, and inside its box. Returns that box.
+fn tidy_box(tab: BrowserTab, option: Str) -> BoundingBox {
+  label = "label:has([aria-label='{option}'])"
+  box = tab.bounding_box(css(label))
+  parts = List.filled_by(tab.count(css("{label} > span")), index => {
+    tab.bounding_box(css("{label} > span:nth-of-type({index + 1})"))
+  })
+
+  for at, part in parts {
+    expect encloses(box, part) and not parts[..at].any(it => it.overlaps(part))
+  }
+
+  box
+}
+
+test "no number covers another, or an option's label, on a phone or a desktop" {
+  set_time_limit(120s)
+
+  // A lower frame suits ten more tables, and is too low for ten more beds.
+  var fitting = example()
+  fitting.places[4].entries[:bed_lowest] = "480"
+  for id in 1..=10 {
+    fitting.places[10 + id] = fitting.places[1]
+    fitting.places[20 + id] = fitting.places[4]
+  }
+
+  tab = open_with(fitting)
+  tab.resize(each(320, 390, 1280), 800)
+  expect numbers(tab, "Frame height: 340 mm") == "+11 −12"
+  boxes = every_option().map(it => tidy_box(tab, "{it.part()}: {it.label()}"))
+  for at, box in boxes { expect not boxes[..at].any(it => it.overlaps(box)) }
+  expect not tab.overflows_horizontally(css("#panel"))
 }

@@ -24,7 +24,8 @@
   gap: 0.3rem;
 
   label { display: flex; align-items: center; gap: 0.65rem; padding: 0.35rem 0.65rem }
-  label > span:not(.effect) { flex: 1; display: grid; line-height: 1.3 }
+  .option-name { flex: 1; display: grid; line-height: 1.3 }
+  .effect + .effect { margin-inline-start: -0.4rem }
   b { font-weight: 500 }
 
   label:has(:checked) {
@@ -36,16 +37,29 @@
 .sizes {
   display: flex;
   flex-direction: row;
-  flex-wrap: nowrap;
+  flex-wrap: wrap;
   gap: 0.2rem;
 
-  legend { margin-bottom: 0.75rem }
-  label { flex: 1; display: block; padding: 0.5rem 0; font-size: 0.85rem; text-align: center }
+  /* Each number has a row of its own, even when it's empty, so that choosing moves nothing. */
+  label {
+    flex: 1;
+    display: grid;
+    grid-template: "added" 1.1rem "name" auto "removed" 1.1rem / auto;
+    place-items: center;
+    gap: 0;
+    min-width: max-content;
+    padding: 0.15rem 0;
+    font-size: 0.85rem;
+  }
+
   label:has(:checked) { border-color: var(--primary); background: var(--primary); color: var(--primary-foreground) }
 
   /* The radio button is unseen, and covers its label. */
   input { position: absolute; inset: 0; width: 100%; height: 100%; margin: 0; opacity: 0 }
-  .effect { position: absolute; top: -0.6rem; right: 0; pointer-events: none }
+  .option-name { grid-area: name }
+  .effect { padding-inline: 0.2rem }
+  .effect[data-status="concern"] { grid-area: added }
+  .effect[data-status="fine"] { grid-area: removed }
 }
 
 .effect {

@@ -1,23 +1,12 @@
 // What another chair would do to the concerns. A concern is one check in one scene.
 import ./chair { Chair }
-import ./checks { Topic }
-import ./fitting { Scene, concerns_with, total }
+import ./checks { Topic, check }
+import ./fitting { Scene }
 import ./seated { Seated }
-import ./verdict { findings }
+import ./verdict { Finding, findings }
 
 // The two counts are kept apart, so that a concern that goes never hides one that comes.
 pub data Effect { added: Int, removed: Int }
-
-// Whether the scene would list this check as a concern, with this chair.
-spec fn lists_concern(scene: Scene, chair: Chair, topic: Topic) -> Bool {
-  findings(scene.group, Seated { ..scene.seated, chair })
-    .any(it => it.topic == topic and it.status() == :concern)
-}
-
-// Whether the check is a concern with the chair `to`, and isn't with the chair `from`.
-spec fn arises(scene: Scene, topic: Topic, from: Chair, to: Chair) -> Bool {
-  lists_concern(scene, to, topic) and not lists_concern(scene, from, topic)
-}
 
 pub fn effect_of(chair: Chair, scenes: [Scene]) -> Effect {
   claim result.added
@@ -32,6 +21,37 @@ pub fn effect_of(chair: Chair, scenes: [Scene]) -> Effect {
     }
   }
 
-  change = concerns_with(chair, scenes) - total(scenes).concerns
-  Effect { added: max(change, 0), removed: max(-change, 0) }
+  Effect {
+    added: scenes.sum(scene => count_arising(scene, scene.seated.chair, chair)),
+    removed: scenes.sum(scene => count_arising(scene, chair, scene.seated.chair)),
+  }
+}
+
+fn count_arising(scene: Scene, from: Chair, to: Chair) -> Int {
+  claim result >= 0
+  claim every topic: Topic {
+    if arises(scene, topic, from, to) { result > 0 }
+  }
+
+  Topic.all.count(it => arises(scene, it, from, to))
+}
+
+// Whether the check is a concern in this scene with the chair `to`, and isn't with `from`.
+fn arises(scene: Scene, topic: Topic, from: Chair, to: Chair) -> Bool {
+  claim result == (lists_concern(scene, topic, to) and not lists_concern(scene, topic, from))
+
+  is_concern(scene, topic, to) and not is_concern(scene, topic, from)
+}
+
+spec fn lists_concern(scene: Scene, topic: Topic, chair: Chair) -> Bool {
+  findings(scene.group, Seated { ..scene.seated, chair })
+    .any(it => it.topic == topic and it.status() == :concern)
+}
+
+fn is_concern(scene: Scene, topic: Topic, chair: Chair) -> Bool {
+  claim result == lists_concern(scene, topic, chair)
+
+  if topic.group != scene.group { return false }
+  seated = scene.seated.in_chair(chair)
+  topic.applies_to(seated) and Finding { topic, outcome: check(topic, seated) }.status() == :concern
 }

@@ -36,7 +36,11 @@ fn typed(amounts: [(Measure, Int)]) -> Entries {
 // Her seat is too wide for her hips and for her door, but a narrower one's frame won't carry her.
 pub fn ann() -> Fitting {
   var places = Map<PlaceId, Place>()
-  places[1] = Place { kind: :door, name: "Door", entries: typed([(:opening, 762), (:threshold, 0)]) }
+  places[1] = Place {
+    kind: :door,
+    name: "Door",
+    entries: typed([(:opening, 762), (:threshold, 0)]),
+  }
 
   entries = typed([
     (:weight, 130), (:hip_width, 420), (:elbow_width, 560), (:thigh_length, 500),

@@ -3,7 +3,7 @@ import ../rules/chair {
   Armrests, Cushion, Footrests, Wheels, frame_heights, seat_depths, seat_widths,
 }
 import ../rules/choices { Choice }
-import ../rules/effect
+import ../rules/effect { Effect, effect_of }
 import ../session
 import ./suggester { Suggester }
 
@@ -11,7 +11,7 @@ pub view ChairForm() {
   live chair = session.current.chair
 
   <p class="intro">
-    "Try an option and watch the figure move. A small number beside one is how many concerns it would add or remove."
+    "Try an option and watch the figure move. Beside each, a red + is how many concerns it would add, and a green − is how many it would remove."
   </p>
   <Suggester/>
   <Options chosen={:cushion(@chair.cushion)} options={Cushion.all.map(it => Choice.cushion(it))}/>
@@ -70,11 +70,9 @@ view Options(chosen: Choice, options: [Choice]) {
   <fieldset class="options">
     <legend>{chosen.part()}</legend>
     for i, option in options key i {
-      <label>
-        <Radio option={option} chosen={chosen}/>
-        <span><b>{option.label()}</b><small>{detail(option)}</small></span>
-        <Effect option={option}/>
-      </label>
+      <Offer option={option} chosen={chosen}>
+        <b>{option.label()}</b><small>{detail(option)}</small>
+      </Offer>
     }
   </fieldset>
 }
@@ -83,48 +81,41 @@ view Sizes(chosen: Choice, options: [Choice]) {
   <fieldset class="sizes">
     <legend>"{chosen.part()} " <small>"{detail(chosen)}, in mm"</small></legend>
     for i, option in options key i {
-      <label>
-        <Radio option={option} chosen={chosen}/>
-        {option.label().replace(" mm", "")}
-        <Effect option={option}/>
-      </label>
+      <Offer option={option} chosen={chosen}>{option.label().replace(" mm", "")}</Offer>
     }
   </fieldset>
 }
 
-view Radio(option: Choice, chosen: Choice) {
-  <input
-    type="radio"
-    name="part-{option.part()}"
-    aria-label="{option.part()}: {option.label()}"
-    aria-description={describe_effect(effect_of(option))}
-    checked={option == chosen}
-    on.change={session.choose(option)}
-  />
+view Offer(option: Choice, chosen: Choice, children: view()) {
+  live effect = effect_of(option.applied_to(session.current.chair), session.scenes)
+
+  <label>
+    <input
+      type="radio"
+      name="part-{option.part()}"
+      aria-label="{option.part()}: {option.label()}"
+      aria-description={spoken(@effect)}
+      checked={option == chosen}
+      on.change={session.choose(option)}
+    />
+    <span class="option-name">children()</span>
+    if @effect.added > 0 {
+      <span class="effect" data-status="concern" title={adds(@effect)}>"+{@effect.added}"</span>
+    }
+    if @effect.removed > 0 {
+      <span class="effect" data-status="fine" title={removes(@effect)}>"−{@effect.removed}"</span>
+    }
+  </label>
 }
 
-fn effect_of(option: Choice) -> Int {
-  found = effect.effect_of(option.applied_to(session.current.chair), session.scenes)
-  found.added - found.removed
-}
+fn adds(effect: Effect) -> Text { "Adds {effect.added.with_noun("concern", "concerns")}" }
+fn removes(effect: Effect) -> Text { "Removes {effect.removed.with_noun("concern", "concerns")}" }
 
-fn describe_effect(change: Int) -> Text? {
-  if change == 0 { return none }
-  "{if change > 0 { "Adds" } else { "Removes" }} {change.abs().with_noun("concern", "concerns")}"
-}
-
-view Effect(option: Choice) {
-  live change = effect_of(option)
-
-  if @change != 0 {
-    <span
-      class="effect"
-      data-status={if @change > 0 { "concern" } else { "fine" }}
-      title={describe_effect(@change)}
-    >
-      if @change > 0 { "+{@change}" } else { "−{-@change}" }
-    </span>
-  }
+fn spoken(effect: Effect) -> Text? {
+  var parts = List<Text>()
+  if effect.added > 0 { parts.push(adds(effect)) }
+  if effect.removed > 0 { parts.push(removes(effect)) }
+  if parts.is_empty() { none } else { parts.join(". ") }
 }
 
 view Slider(chosen: Choice, children: view()) {
