@@ -47,7 +47,7 @@ These are proved for every chair in the range and every measurement, as statemen
 
 **No place and no open point is left out.** However many places there are, each has one scene, with its own name and measurements. A new one has no measurements, and replaces no other. The supplier's list has every concern and every unchecked point of every scene, and no others but those measurements, and the text that's copied has them all.
 
-**An option that would add a concern always counts it, whatever else it removes.** A concern is one check in one scene. It's added if it's a concern with the option and isn't now, and removed if the reverse. Both counts are exact, and they're never netted. The two sliders have no numbers.
+**An option that would add a concern always counts it, whatever else it removes.** A concern is one check in one scene. It's added if it's a concern with the option and isn't now, and removed if the reverse. Both counts are exact, and they're never netted. The two sliders have no numbers. A cushion or a seat width, chosen or not, is called overloaded exactly when the weight is entered and is over its rating.
 
 **A suggestion never changes the cushion,** since that's chosen to protect the skin. It has fewer concerns than the present chair, and no concern about how the person sits is new or larger. So it never gives up the rims that they push or, once their weight is entered, a frame that carries them. A check that can't be made doesn't hold it back. It may give up a door, a table or a bed to seat them better, and shows that first. The search isn't proved, and may miss a better chair: its answer is checked on every call, and dropped if it breaks these rules.
 
@@ -60,7 +60,7 @@ They begin at a fitting, with the text of its fields, and end at the labels, the
 - That what's typed reaches the right field of the right place, also from two tabs at once, and that a blank or mistyped field is itself marked unchecked.
 - That the screens show every scene, check and point that they're given, with the right color and shape. One home in the tests has forty doors.
 - The drawings, the numbers on them, and the wording of each point.
-- That each option is shown with its own counts, and that no number covers another or a label.
+- That each option is shown with its own counts and any overload, and that no number covers another or a label.
 - The rest of the supplier's list: the options, the heights under "In this chair", and each place's line under "Home".
 - The range's figures and each field's limits.
 - That a suggestion finds a better chair: no one option would clear another of its concerns at no cost.

@@ -1,5 +1,5 @@
 // What's said beside each option, before it's chosen.
-import test_tabs { BrowserTab, open_tab }
+import test_tabs { BrowserTab, css, open_tab }
 import ./helpers { finding, numbers, open_with }
 import ./rules/chair { seat_widths }
 import ./rules/checks { Topic }
@@ -26,6 +26,7 @@ test "without the weight, a narrower seat adds no concern" {
   tab.click("Chair")
   expect numbers(tab, "Seat width: 440 mm") == "−2"
   expect finding(tab, "frame_load") == "Needs weight."
+  expect tab.count(css(".overload")) == 0
 }
 
 test "a thinner cushion shows its new concern, and a screen reader hears both numbers" {
@@ -35,6 +36,30 @@ test "a thinner cushion shows its new concern, and a screen reader hears both nu
   expect numbers(tab, "Frame height: 340 mm") == "−2"
   expect tab.attribute("Cushion: Comfort pad", "aria-description")
     == "Adds 1 concern. Removes 2 concerns"
+}
+
+fn overloaded_cushions(tab: BrowserTab) -> List<Text> { tab.texts(css("label:has(.overload) b")) }
+
+test "the cushions and the seats that the weight would overload are named" {
+  tab = open_with(ann())
+  expect overloaded_cushions(tab) == ["Comfort pad", "Standard foam"]
+  expect tab.texts(css(".overload")) == [
+    "Overloaded by their weight",
+    "Overloaded by their weight",
+    "Overloaded by their weight: 380, 410, 440, 470 mm",
+  ]
+  expect tab.attribute("Seat width: 440 mm", "aria-description")
+    == "Adds 1 concern. Removes 2 concerns. Overloaded by their weight"
+}
+
+test "the chosen cushion and seat are called overloaded too" {
+  var fitting = ann()
+  fitting.entries[:weight] = "161"
+  tab = open_with(fitting)
+  expect overloaded_cushions(tab).size == 5
+  expect tab.texts(css(".sizes .overload"))
+    == ["Overloaded by their weight: 380, 410, 440, 470, 500, 530, 560 mm"]
+  expect tab.attribute("Seat width: 500 mm", "aria-description") == "Overloaded by their weight"
 }
 
 // Each concern, as its scene and its check.

@@ -60,7 +60,10 @@
   .effect { padding-inline: 0.2rem }
   .effect[data-status="concern"] { grid-area: added }
   .effect[data-status="fine"] { grid-area: removed }
+  .overload { flex-basis: 100% }
 }
+
+.overload { color: var(--status); font-size: 0.8rem; font-weight: 600 }
 
 .effect {
   padding: 0 0.3rem;

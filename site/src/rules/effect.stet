@@ -1,6 +1,7 @@
 // What another chair would do to the concerns. A concern is one check in one scene.
 import ./chair { Chair }
 import ./checks { Topic, check }
+import ./choices { Choice }
 import ./fitting { Scene }
 import ./seated { Seated }
 import ./verdict { Finding, findings }
@@ -54,4 +55,21 @@ fn is_concern(scene: Scene, topic: Topic, chair: Chair) -> Bool {
   if topic.group != scene.group { return false }
   seated = scene.seated.in_chair(chair)
   topic.applies_to(seated) and Finding { topic, outcome: check(topic, seated) }.status() == :concern
+}
+
+// Whether the sitter is known to be too heavy for this cushion, or for the frame of this seat.
+pub fn is_overloaded(choice: Choice, seated: Seated) -> Bool {
+  claim result == (seated.readings.get(:weight) is some(weight) and match choice {
+    :cushion(cushion) => weight > cushion.rated_load
+    :seat_width(width) => weight > if width >= 500 { 160 } else { 125 }
+    else => false
+  })
+
+  topic: Topic = match choice {
+    :cushion(_) => :cushion_load
+    :seat_width(_) => :frame_load
+    else => return false
+  }
+
+  check(topic, seated.in_chair(choice.applied_to(seated.chair))) is some(load) and not load.is_fine()
 }

@@ -3,7 +3,7 @@ import ../rules/chair {
   Armrests, Cushion, Footrests, Wheels, frame_heights, seat_depths, seat_widths,
 }
 import ../rules/choices { Choice }
-import ../rules/effect { Effect, effect_of }
+import ../rules/effect { Effect, effect_of, is_overloaded }
 import ../session
 import ./suggester { Suggester }
 
@@ -66,22 +66,34 @@ fn detail(choice: Choice) -> Text {
   choice.detail(session.current.chair, session.scene.seated.readings.get(:weight))
 }
 
+fn number(size: Choice) -> Text { size.label().replace(" mm", "") }
+
+const too_heavy = "Overloaded by their weight"
+
+fn overloads(option: Choice) -> Bool { is_overloaded(option, session.scenes[0].seated) }
+
 view Options(chosen: Choice, options: [Choice]) {
   <fieldset class="options">
     <legend>{chosen.part()}</legend>
     for i, option in options key i {
       <Offer option={option} chosen={chosen}>
         <b>{option.label()}</b><small>{detail(option)}</small>
+        if overloads(option) { <strong class="overload" data-status="concern">{too_heavy}</strong> }
       </Offer>
     }
   </fieldset>
 }
 
 view Sizes(chosen: Choice, options: [Choice]) {
+  live overloaded = options.filter(overloads).map(number)
+
   <fieldset class="sizes">
     <legend>"{chosen.part()} " <small>"{detail(chosen)}, in mm"</small></legend>
     for i, option in options key i {
-      <Offer option={option} chosen={chosen}>{option.label().replace(" mm", "")}</Offer>
+      <Offer option={option} chosen={chosen}>{number(option)}</Offer>
+    }
+    if not @overloaded.is_empty() {
+      <strong class="overload" data-status="concern">"{too_heavy}: {@overloaded.join(", ")} mm"</strong>
     }
   </fieldset>
 }
@@ -94,7 +106,7 @@ view Offer(option: Choice, chosen: Choice, children: view()) {
       type="radio"
       name="part-{option.part()}"
       aria-label="{option.part()}: {option.label()}"
-      aria-description={spoken(@effect)}
+      aria-description={spoken(option, @effect)}
       checked={option == chosen}
       on.change={session.choose(option)}
     />
@@ -111,10 +123,11 @@ view Offer(option: Choice, chosen: Choice, children: view()) {
 fn adds(effect: Effect) -> Text { "Adds {effect.added.with_noun("concern", "concerns")}" }
 fn removes(effect: Effect) -> Text { "Removes {effect.removed.with_noun("concern", "concerns")}" }
 
-fn spoken(effect: Effect) -> Text? {
+fn spoken(option: Choice, effect: Effect) -> Text? {
   var parts = List<Text>()
   if effect.added > 0 { parts.push(adds(effect)) }
   if effect.removed > 0 { parts.push(removes(effect)) }
+  if overloads(option) { parts.push(too_heavy) }
   if parts.is_empty() { none } else { parts.join(". ") }
 }
 
