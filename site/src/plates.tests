@@ -1,0 +1,64 @@
+// Someone who pushes with their feet swings their plates aside.
+import test_tabs { BrowserTab, css, open_tab }
+import ./helpers { drawn, finding, show_scene, verdicts }
+
+with test_tabs
+
+// Margaret pushes with her hands and feet. On this frame her soles would hang 19 mm below the
+// floor.
+fn open_with_plates() -> BrowserTab {
+  tab = open_tab("/")
+  tab.click("Frame height: 340 mm")
+  tab.click("Footrests: Swing-away plates")
+  tab
+}
+
+fn set_plates(tab: BrowserTab, height: Int) {
+  tab.type(css("[aria-label='Footplate height']"), "{height}")
+}
+
+fn set_mobility(tab: BrowserTab, mobility: Str) {
+  tab.click("Resident")
+  tab.type("How they move the chair", mobility)
+  tab.click("Chair")
+}
+
+test "a chair with swing-away plates fits someone whose feet reach the floor" {
+  tab = open_with_plates()
+  set_plates(tab, each(70, 200))
+  expect verdicts(tab) == ["Fits", "Usable", "Usable", "1 unchecked", "Usable"]
+  expect finding(tab, "floor")
+    .starts_with("The feet rest on the floor, which lifts the knees 19 mm.")
+  expect finding(tab, "plates") == ""
+  expect finding(tab, "feet_free") == "The footrests swing out of the way."
+  expect drawn(tab, ".side-view .shoe", "d").starts_with("M 480 0 h 250")
+  expect tab.count(css(".drawing .plate")) == 0
+
+  show_scene(tab, "Dining table")
+  expect finding(tab, "knees").starts_with("The knees are 45 mm below the underside.")
+}
+
+test "plates that are swung aside don't hold up feet that miss the floor" {
+  tab = open_with_plates()
+  tab.click("Frame height: 360 mm")
+  expect verdicts(tab)[0] == "1 concern"
+  expect finding(tab, "floor").starts_with("The feet hang 1 mm above the floor.")
+}
+
+test "someone who pushes with their hands has their feet on the plates" {
+  tab = open_with_plates()
+  set_mobility(tab, "With their hands")
+  expect verdicts(tab)[..2] == ["1 concern", "Not usable"]
+  expect finding(tab, "plates").contains("which lifts the knees 89 mm.")
+  expect tab.count(css(".drawing .plate")) == 3
+
+  show_scene(tab, "Dining table")
+  expect finding(tab, "knees").starts_with("The knees are 25 mm above the underside.")
+}
+
+test "a fixed footboard is never out of the way" {
+  tab = open_with_plates()
+  tab.click("Footrests: Fixed footboard")
+  expect verdicts(tab) == ["2 concerns", "Not usable", "Usable", "1 unchecked", "Not usable"]
+  expect tab.count(css(".drawing .plate")) == 3
+}
