@@ -3,6 +3,7 @@ import ../rules/chair { Chair }
 import ../rules/helpers { sitter }
 import ../rules/measures { Amount, Measure }
 import ../rules/seated { Mobility }
+import ../rules/verdict { verdict }
 
 fn written(group: Group, seated: Seated) -> List<Text> {
   marks(group, seated).map(mark => "{mark.figure} {mark.caption}")
@@ -59,6 +60,19 @@ test "feet on plates are measured to the floor, if they have to push" {
   expect written(:body, sitter(mobility: :feet)).has("65 mm short of the floor")
   low = sitter(chair: Chair { frame_height: 380 }, mobility: :feet)
   expect written(:body, low).has("Feet down knees lifted 85 mm")
+}
+
+test "plates that are swung aside leave every scene as it is with no footrests" (
+  group: Group,
+  chair: Chair,
+  missing: List<Measure>,
+) {
+  mobility = each(Mobility.feet, Mobility.both)
+  aside =
+    sitter(chair: Chair { ..chair, footrests: :swing_away }, mobility: mobility, missing: missing)
+  bare = aside.in_chair(Chair { ..chair, footrests: :without })
+  expect marks(group, aside) == marks(group, bare) and Sketch(aside).sole == Sketch(bare).sole
+  expect verdict(group, aside) == verdict(group, bare)
 }
 
 // If a number came from the typical size that's drawn, it couldn't be right at both extremes.

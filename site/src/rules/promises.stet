@@ -1,6 +1,7 @@
 // What someone who reads a verdict can rely on. These start again from the tape measure and the
 // range's own figures, and use none of the sums in seated.stet or checks.stet, so that a slip there
 // can't hide here.
+import ./chair { Chair }
 import ./checks { Topic, check }
 import ./fitting { Fitting }
 import ./measures { Group, Measure, number_typed }
@@ -18,6 +19,19 @@ spec fn cushion_top(seated: Seated) -> Int {
   cushion = seated.chair.cushion
   sinking = min(taken(seated, :weight) * cushion.softness / 100, cushion.thickness * 4 / 5)
   seated.chair.frame_height + cushion.thickness - sinking
+}
+
+// Someone who pushes with their feet swings their plates aside, if they swing.
+spec fn has_plates_down(seated: Seated) -> Bool {
+  match seated.chair.footrests {
+    :without => false
+    :swing_away => seated.mobility is :hands | :pushed
+    :footboard => true
+  }
+}
+
+spec fn under_feet(seated: Seated) -> Int {
+  if has_plates_down(seated) { seated.chair.plate_height } else { 0 }
 }
 
 // Whether the check is made just when these measurements are there, and then gives this amount, and
@@ -71,7 +85,7 @@ spec fn suits_table(seated: Seated) -> Bool {
   clearance = taken(seated, :table_clearance)
   ceiling = taken(seated, :underside) - clearance
   far_end = 350 + taken(seated, :free_depth) - clearance
-  support = if chair.footrests.has_plates { chair.plate_height } else { 0 }
+  support = under_feet(seated)
   has_all(seated, [:weight, :lower_leg, :thigh_thickness, :thigh_length, :shoe_length])
     and has_all(seated, [:elbow_height, :underside, :table_top, :free_depth, :table_clearance])
     and cushion_top(seated) + taken(seated, :thigh_thickness) <= ceiling
@@ -80,7 +94,7 @@ spec fn suits_table(seated: Seated) -> Bool {
       or chair.armrests.length + clearance <= 350)
     and taken(seated, :thigh_length) + taken(seated, :shoe_length) <= far_end
     and chair.seat_depth + taken(seated, :shoe_length) <= far_end
-    and (not chair.footrests.has_plates or chair.seat_depth + 200 <= far_end)
+    and (not has_plates_down(seated) or chair.seat_depth + 200 <= far_end)
     and passes_between(seated, :leg_gap, :table_clearance)
     and taken(seated, :table_top) <= cushion_top(seated) + taken(seated, :elbow_height) + 120
 }
@@ -99,7 +113,7 @@ spec fn suits_sitter(seated: Seated) -> Bool {
   elbow = seat + taken(seated, :elbow_height)
   palm = seat + taken(seated, :shoulder_height) - taken(seated, :arm_length)
   feet_are_placed = if seated.mobility is :feet | :both {
-    -30 <= sole <= 0 and chair.footrests == :without
+    -30 <= sole <= 0 and chair.footrests != :footboard
   } else {
     -30 <= sole - chair.plate_height <= 0 and chair.footrests != :without
   }
@@ -128,7 +142,7 @@ pub proof fn heights_include_the_compressed_cushion(seated: Seated) {
   }
 
   claim if seated.knee_top() is some(height) {
-    support = if seated.chair.footrests.has_plates { seated.chair.plate_height } else { 0 }
+    support = under_feet(seated)
     height == max(seat, support + taken(seated, :lower_leg)) + taken(seated, :thigh_thickness)
   }
 }
@@ -148,7 +162,7 @@ pub proof fn checks_in_the_chair_use_the_compressed_cushion(seated: Seated) {
 }
 
 pub proof fn checks_at_a_table_use_the_compressed_cushion(seated: Seated) {
-  spec support = if seated.chair.footrests.has_plates { seated.chair.plate_height } else { 0 }
+  spec support = under_feet(seated)
   spec under_thigh = max(cushion_top(seated), support + taken(seated, :lower_leg))
   spec over_knees = taken(seated, :underside) - under_thigh - taken(seated, :thigh_thickness)
   spec over_elbows = taken(seated, :table_top) - cushion_top(seated) - taken(seated, :elbow_height)
@@ -202,7 +216,7 @@ pub proof fn gaps_are_checked_against_the_chosen_clearance(seated: Seated) {
   spec body = max(taken(seated, :elbow_width), taken(seated, :hip_width))
   spec width = max(chair.seat_width + chair.wheels.adds + hands, body)
   spec toes = max(taken(seated, :thigh_length), chair.seat_depth) + taken(seated, :shoe_length)
-  spec plates = if chair.footrests.has_plates { chair.seat_depth + 200 } else { 0 }
+  spec plates = if has_plates_down(seated) { chair.seat_depth + 200 } else { 0 }
   spec over_arms = taken(seated, :underside) - chair.frame_height - chair.armrest_height
 
   claim gauges(
@@ -251,7 +265,7 @@ pub proof fn no_check_is_left_out(seated: Seated, topic: Topic) {
   spec has_rims = seated.chair.wheels != :transit
   spec matters = match topic {
     :floor => uses_feet or not has_plates
-    :plates => has_plates
+    :plates => has_plates_down(seated)
     :feet_free => uses_feet and has_plates
     :feet_carried => not uses_feet and not has_plates
     :rims => uses_hands and not has_rims
@@ -276,6 +290,17 @@ pub proof fn a_part_that_is_missing_or_in_the_way_is_a_concern(seated: Seated) {
   claim finds_part(:feet_free, seated, chair.footrests != :footboard)
   claim finds_part(:footrest_away, seated, chair.footrests != :footboard)
   claim finds_part(:armrest_away, seated, chair.armrests != :fixed)
+}
+
+pub proof fn plates_that_are_swung_aside_are_as_no_footrests(seated: Seated, topic: Topic) {
+  require seated.mobility is :feet | :both and seated.chair.footrests == :swing_away
+
+  spec bare = Seated { ..seated, chair: Chair { ..seated.chair, footrests: :without } }
+
+  claim seated.knee_top() == bare.knee_top() and seated.front() == bare.front()
+  claim topic.applies_to(seated) == (topic.applies_to(bare) or topic == :feet_free)
+  claim if topic.applies_to(bare) { check(topic, seated) == check(topic, bare) }
+  claim finds_part(:feet_free, seated, true)
 }
 
 pub proof fn a_door_is_usable_just_when_it_has_the_clearance(seated: Seated) {
@@ -333,7 +358,7 @@ pub proof fn nothing_is_jammed_at_a_usable_table(seated: Seated) {
   spec clearance = taken(seated, :table_clearance)
   spec ceiling = taken(seated, :underside) - clearance
   spec far_end = 350 + taken(seated, :free_depth) - clearance
-  spec support = if chair.footrests.has_plates { chair.plate_height } else { 0 }
+  spec support = under_feet(seated)
 
   claim has_all(seated, [:weight, :lower_leg, :thigh_thickness, :thigh_length, :shoe_length])
   claim has_all(seated, [:underside, :free_depth, :table_clearance])
@@ -343,7 +368,7 @@ pub proof fn nothing_is_jammed_at_a_usable_table(seated: Seated) {
     or chair.armrests.length + clearance <= 350
   claim taken(seated, :thigh_length) + taken(seated, :shoe_length) <= far_end
   claim chair.seat_depth + taken(seated, :shoe_length) <= far_end
-  claim if chair.footrests.has_plates { chair.seat_depth + 200 <= far_end }
+  claim if has_plates_down(seated) { chair.seat_depth + 200 <= far_end }
   claim passes_between(seated, :leg_gap, :table_clearance)
 
   // Without this step, the search takes half a minute after any change to the rules.
@@ -363,7 +388,7 @@ pub proof fn feet_never_dangle_in_a_chair_that_fits(seated: Seated) {
   spec sole = cushion_top(seated) - taken(seated, :lower_leg)
 
   claim has_all(seated, [:weight, :lower_leg])
-  claim sole <= if seated.chair.footrests.has_plates { seated.chair.plate_height } else { 0 }
+  claim sole <= under_feet(seated)
   claim if seated.mobility.uses_feet { sole <= 0 }
 
   a_chair_fits_just_when_it_suits_the_sitter(seated)
