@@ -20,7 +20,6 @@ It's written in Stet, whose pages are experimental, and has been tried only in C
 
 ## Open questions
 
-- **Can someone who pushes with their feet have swing-away plates?** Their feet are checked against both the floor and the plates, so that chair is never marked "Fits". The page could instead take the plates as swung aside.
 - **Should a door be "Usable" when room to turn isn't checked?** Only the small print on the supplier's list says that the approach is straight. Checking it would need the corridor's width.
 
 ## What it assumes
@@ -29,6 +28,7 @@ The brief gives no figures, so these were chosen for the page, and no clinician 
 
 - A cushion sinks in proportion to the sitter's weight, until a fifth of it is left. The sinking is rounded down to a millimeter.
 - The sitter is upright, with their shins vertical. A floor or a footplate that's too close lifts their knees.
+- Someone who pushes with their feet, or with hands and feet, has swing-away plates swung aside in every scene. They aren't drawn, and their height isn't checked. A fixed footboard is always in place.
 - At a table, the edge is 350 mm from the backrest. Armrests have to pass under it, or end before it, by the clearance.
 - A door is approached straight on, so **room to turn isn't checked**. Hands on the push rims add 25 mm to each side.
 - A bed is for a level, sideways transfer. Hoists aren't covered.
@@ -39,9 +39,9 @@ The brief gives no figures, so these were chosen for the page, and no clinician 
 
 These are proved for every chair in the range and every measurement, as statements about the model above. The claims about checks and verdicts are in site/src/rules/promises.stet, which starts again from the raw measurements. The others are beside their functions.
 
-**Every height includes the cushion as compressed by the sitter.** The seat, soles, knees, elbows, shoulders and hanging palm are worked out from the top of the compressed cushion. So are the checks of the feet, the armrest height, the reach, the knees, the eating height and the bed. Armrests and footplates are fixed to the frame, so the body moves against them. A chair that's marked "Fits" never leaves the feet dangling.
+**Every height includes the cushion as compressed by the sitter.** The seat, soles, knees, elbows, shoulders and hanging palm are worked out from the top of the compressed cushion. So are the checks of the feet, the armrest height, the reach, the knees, the eating height and the bed. Armrests and footplates are fixed to the frame, so the body moves against them. A chair that's marked "Fits" never leaves the feet dangling. With plates that are swung aside, every height and check is as with no footrests, and there's room to push with the feet.
 
-**A door or a table is usable only with the chosen clearance, to the millimeter.** A door is usable exactly when the wheels, hands, elbows and hips all have the clearance on both sides, and its threshold is low enough. A table is usable exactly when the knees, armrests, sides, toes and footplates all have it, and its top is low enough to eat at. When a bed is usable, and when a chair fits, are proved both ways too. Each check is made whenever it applies, and is held to its amount and its limits.
+**A door or a table is usable only with the chosen clearance, to the millimeter.** A door is usable exactly when the wheels, hands, elbows and hips all have the clearance on both sides, and its threshold is low enough. A table is usable exactly when the knees, armrests, sides, toes and any footplates that are in place all have it, and its top is low enough to eat at. When a bed is usable, and when a chair fits, are proved both ways too. Each check is made whenever it applies, and is held to its amount and its limits.
 
 **A missing measurement shows as unchecked.** The checks use a number exactly when it's the whole number in that field, it's within the field's limits, and it isn't one of a pair that's the wrong way round. Nothing stands in for any other. A check has no answer exactly when a measurement that it needs is missing, and a place with such a check is always labeled unchecked, even if it also has a concern. Any missing measurement of a table, door or bed leaves it unchecked, as a missing clearance does each table or door. A missing measurement that no check needs, such as the arm length of someone who is pushed, is still an unchecked point on the supplier's list.
 

@@ -26,6 +26,9 @@ test "an option says what it would do, and then does that" {
 
 test "footplates that are set too high push the knees into the table" {
   tab = open_tab("/")
+  tab.click("Resident")
+  tab.type("How they move the chair", "With their hands")
+  tab.click("Chair")
   expect not tab.is_visible("Footplate height")
   tab.click("Footrests: Swing-away plates")
   tab.type(css("[aria-label='Footplate height']"), "100")

@@ -42,7 +42,7 @@ test "the list follows the chair that was chosen" {
     "70 mm",
   ]
   expect tab.is_visible("From the floor, so 330 mm below the frame")
-  expect tab.texts(css(".chair-figures b")) == ["447 mm", "645 mm", "647 mm", "690 mm"]
+  expect tab.texts(css(".chair-figures b")) == ["447 mm", "592 mm", "647 mm", "690 mm"]
 }
 
 test "notes are kept, and copied with the rest" {

@@ -1,6 +1,5 @@
 // The sitter and the chair from the front, centered on x = 0. Both are symmetrical, so each half is
 // drawn once and mirrored.
-import ../rules/chair { Chair }
 import ../rules/seated { knuckle_width }
 import ./sketch { Point, Sketch }
 
@@ -11,7 +10,7 @@ pub view FrontView(sketch: Sketch, hand: Point) {
 
   <g class="front-view">
     <rect class="padding" x={-half} y={frame} width={2 * half} height={back_height} rx="20"/>
-    <Mirrored><FrameHalf chair={sketch.chair}/></Mirrored>
+    <Mirrored><FrameHalf sketch={sketch}/></Mirrored>
     <g class="sitter">
       <Head sketch={sketch}/>
       <Torso sketch={sketch}/>
@@ -38,7 +37,8 @@ view Mirrored(children: view()) {
   <g transform="scale(-1 1)">children()</g>
 }
 
-view FrameHalf(chair: Chair) {
+view FrameHalf(sketch: Sketch) {
+  chair = sketch.chair
   side = chair.seat_width / 2 + 13
   rail = chair.frame_height - 12
   outside = chair.overall_width() / 2
@@ -56,7 +56,7 @@ view FrameHalf(chair: Chair) {
     <path class="rim" d="M {outside - 7} 42 L {outside - 7 - lean} {chair.rim_top() - 7}"/>
   }
   <rect class="padding" x={side - 24} y={chair.armrest_top() - 30} width="56" height="30" rx="13"/>
-  if chair.footrests.has_plates {
+  if sketch.has_plates_down {
     inside = if chair.footrests.clears_floor { 14 } else { -8 }
     <rect
       class="plate"

@@ -130,14 +130,13 @@ fn gauge(topic: Topic, seated: Seated, captions: (Str, Str), place: Point, line:
 
 // The feet are measured to what they stand on, unless they have to reach the floor and don't.
 fn feet(seated: Seated, sketch: Sketch, label_x: Int) -> Mark {
-  has_plates = seated.chair.footrests.has_plates
   misses_floor = seated.mobility.uses_feet and amount_of(:floor, seated) is some(gap) and gap > 0
-  (topic, support, caption) = if not has_plates {
+  (topic, support, caption) = if not seated.has_plates_down() {
     (Topic.floor, 0, "feet off the floor")
   } else if misses_floor {
     (Topic.floor, 0, "short of the floor")
   } else {
-    (Topic.plates, sketch.chair.foot_support(), "feet off the plates")
+    (Topic.plates, seated.foot_support(), "feet off the plates")
   }
 
   mark = gauge(topic, seated, (caption, caption), at(label_x, row), none)

@@ -4,7 +4,7 @@ import ./sketch { Arm, Point, Sketch, axle }
 
 pub view SideView(sketch: Sketch, hand: Point) {
   <g class="side-view">
-    <Frame chair={sketch.chair} back_top={sketch.seat + sketch.size(:shoulder_height) * 3 / 4}/>
+    <Frame sketch={sketch}/>
     <rect
       class="cushion"
       x="0"
@@ -24,7 +24,9 @@ pub view SideView(sketch: Sketch, hand: Point) {
   </g>
 }
 
-view Frame(chair: Chair, back_top: Int) {
+view Frame(sketch: Sketch) {
+  chair = sketch.chair
+  back_top = sketch.seat + sketch.size(:shoulder_height) * 3 / 4
   rail = chair.frame_height - 12
   post = chair.seat_depth - 30
   low = min(chair.wheels.diameter / 2, 210)
@@ -36,7 +38,7 @@ view Frame(chair: Chair, back_top: Int) {
   <path class="tube" d="M {axle} {rail} V {low}"/>
   <circle class="tire small" cx={post - 30} cy="68" r="56"/>
   <path class="fork" d="M {post} 170 L {post - 30} 68"/>
-  if chair.footrests.has_plates {
+  if sketch.has_plates_down {
     heel = chair.seat_depth + 20
     <path class="tube" d="M {post} {rail} q 50 0 56 -50 L {heel + 30} {chair.plate_height}"/>
     <rect

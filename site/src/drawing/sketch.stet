@@ -42,6 +42,7 @@ pub type Sketch {
   pub readonly front: Int,
   pub readonly width: Int,
   pub readonly is_pushing: Bool,
+  pub readonly has_plates_down: Bool,
 }
 
 pub fn Sketch.new(seated: Seated) -> Sketch {
@@ -51,7 +52,7 @@ pub fn Sketch.new(seated: Seated) -> Sketch {
   Sketch {
     chair: filled.chair,
     seat: known(filled.seat_height()),
-    sole: max(known(filled.hanging_sole()), filled.chair.foot_support()),
+    sole: max(known(filled.hanging_sole()), filled.foot_support()),
     knee_top: known(filled.knee_top()),
     knee_back: known(filled.knee_back()),
     elbow: known(filled.elbow()),
@@ -59,6 +60,7 @@ pub fn Sketch.new(seated: Seated) -> Sketch {
     front: known(filled.front()),
     width: known(filled.width()),
     is_pushing: filled.mobility.uses_hands and filled.chair.wheels.has_rims,
+    has_plates_down: filled.has_plates_down(),
     filled,
   }
 }

@@ -83,11 +83,6 @@ pub fn Chair.rated_load(self) -> Int {
   if @seat_width >= 500 { 160 } else { 125 }
 }
 
-// The height of whatever the feet are meant to rest on.
-pub fn Chair.foot_support(self) -> Int {
-  if @footrests.has_plates { @plate_height } else { 0 }
-}
-
 // How thick the cushion is under someone. The sinking is rounded down, which errs toward a higher
 // seat, and stops when a fifth of the cushion is left.
 pub fn Cushion.compressed(self, weight: Amount) -> Int {

@@ -36,7 +36,7 @@ pub fn Topic.applies_to(self, seated: Seated) -> Bool {
   has_plates = seated.chair.footrests.has_plates
   match self {
     :floor => seated.mobility.uses_feet or not has_plates
-    :plates => has_plates
+    :plates => seated.has_plates_down()
     :feet_free => seated.mobility.uses_feet and has_plates
     :feet_carried => not seated.mobility.uses_feet and not has_plates
     :rims => seated.mobility.uses_hands and not seated.chair.wheels.has_rims

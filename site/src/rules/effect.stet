@@ -59,11 +59,12 @@ fn is_concern(scene: Scene, topic: Topic, chair: Chair) -> Bool {
 
 // Whether the sitter is known to be too heavy for this cushion, or for the frame of this seat.
 pub fn is_overloaded(choice: Choice, seated: Seated) -> Bool {
-  claim result == (seated.readings.get(:weight) is some(weight) and match choice {
-    :cushion(cushion) => weight > cushion.rated_load
-    :seat_width(width) => weight > if width >= 500 { 160 } else { 125 }
-    else => false
-  })
+  claim result
+    == (seated.readings.get(:weight) is some(weight) and match choice {
+      :cushion(cushion) => weight > cushion.rated_load
+      :seat_width(width) => weight > if width >= 500 { 160 } else { 125 }
+      else => false
+    })
 
   topic: Topic = match choice {
     :cushion(_) => :cushion_load
@@ -71,5 +72,6 @@ pub fn is_overloaded(choice: Choice, seated: Seated) -> Bool {
     else => return false
   }
 
-  check(topic, seated.in_chair(choice.applied_to(seated.chair))) is some(load) and not load.is_fine()
+  check(topic, seated.in_chair(choice.applied_to(seated.chair))) is some(load)
+    and not load.is_fine()
 }

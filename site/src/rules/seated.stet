@@ -26,6 +26,21 @@ pub fn Seated.amount(self, measure: Measure) -> Int? {
   Int(try @readings.get(measure))
 }
 
+// Someone who pushes with their feet swings their plates aside, and keeps them there in every
+// scene.
+pub fn Seated.has_plates_aside(self) -> Bool {
+  @mobility.uses_feet and @chair.footrests == :swing_away
+}
+
+pub fn Seated.has_plates_down(self) -> Bool {
+  @chair.footrests.has_plates and not @has_plates_aside()
+}
+
+// The height of whatever the feet are meant to rest on.
+pub fn Seated.foot_support(self) -> Int {
+  if @has_plates_down() { @chair.plate_height } else { 0 }
+}
+
 // Every other height of the body is built on this one, which is how each includes the cushion.
 pub fn Seated.seat_height(self) -> Int? {
   @chair.frame_height + @chair.cushion.compressed(try @readings.get(:weight))
@@ -36,7 +51,7 @@ pub fn Seated.hanging_sole(self) -> Int? { (try @seat_height()) - (try @amount(:
 
 // A floor or a footplate that's too close pushes the knees up off the cushion.
 pub fn Seated.knee_top(self) -> Int? {
-  pushed_up = @chair.foot_support() + (try @amount(:lower_leg))
+  pushed_up = @foot_support() + (try @amount(:lower_leg))
   max(try @seat_height(), pushed_up) + (try @amount(:thigh_thickness))
 }
 
@@ -53,7 +68,7 @@ pub fn Seated.knee_back(self) -> Int? { max(try @amount(:thigh_length), @chair.s
 // From the backrest to the toes or the footplates, whichever reach further.
 pub fn Seated.front(self) -> Int? {
   toes = (try @knee_back()) + (try @amount(:shoe_length))
-  if @chair.footrests.has_plates { max(toes, @chair.seat_depth + plate_reach) } else { toes }
+  if @has_plates_down() { max(toes, @chair.seat_depth + plate_reach) } else { toes }
 }
 
 // The widest of the chair, the hands on its rims, the elbows and the hips.

@@ -78,7 +78,9 @@ view Options(chosen: Choice, options: [Choice]) {
     for i, option in options key i {
       <Offer option={option} chosen={chosen}>
         <b>{option.label()}</b><small>{detail(option)}</small>
-        if overloads(option) { <strong class="overload" data-status="concern">{too_heavy}</strong> }
+        if overloads(option) {
+          <strong class="overload" data-status="concern">{too_heavy}</strong>
+        }
       </Offer>
     }
   </fieldset>
@@ -93,7 +95,9 @@ view Sizes(chosen: Choice, options: [Choice]) {
       <Offer option={option} chosen={chosen}>{number(option)}</Offer>
     }
     if not @overloaded.is_empty() {
-      <strong class="overload" data-status="concern">"{too_heavy}: {@overloaded.join(", ")} mm"</strong>
+      <strong class="overload" data-status="concern">
+        "{too_heavy}: {@overloaded.join(", ")} mm"
+      </strong>
     }
   </fieldset>
 }
