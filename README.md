@@ -28,7 +28,7 @@ The brief gives no figures, so these were chosen for the page, and no clinician 
 
 - A cushion sinks in proportion to the sitter's weight, until a fifth of it is left. The sinking is rounded down to a millimeter.
 - The sitter is upright, with their shins vertical. A floor or a footplate that's too close lifts their knees.
-- Someone who pushes with their feet, or with hands and feet, has swing-away plates swung aside in every scene. They aren't drawn, and their height isn't checked. A fixed footboard is always in place.
+- Someone who pushes with their feet, or with hands and feet, has swing-away plates swung aside in every scene. They aren't drawn, and their height isn't checked. The slider and the supplier's list say so, in a remark that isn't an unchecked point. A fixed footboard is always in place.
 - At a table, the edge is 350 mm from the backrest. Armrests have to pass under it, or end before it, by the clearance.
 - A door is approached straight on, so **room to turn isn't checked**. Hands on the push rims add 25 mm to each side.
 - A bed is for a level, sideways transfer. Hoists aren't covered.

@@ -62,3 +62,33 @@ test "a fixed footboard is never out of the way" {
   expect verdicts(tab) == ["2 concerns", "Not usable", "Usable", "1 unchecked", "Not usable"]
   expect tab.count(css(".drawing .plate")) == 3
 }
+
+const remark =
+  "The plates are taken as swung aside, to push with the feet, so their height isn't checked."
+
+test "the slider and the list say that the plates are swung aside, which isn't an unchecked point" {
+  tab = open_with_plates()
+  expect tab.texts(css(".slider small")).has(remark)
+
+  tab.click("Supplier list")
+  expect tab.texts(css("tbody td:nth-child(2)"))[7..] == ["Swing-away plates", "70 mm"]
+  expect tab.is_visible(remark)
+  expect tab.texts(css(".points h3")) == ["Open concerns (0)", "Unchecked (1)"]
+
+  tab.click("Copy as text")
+  expect (tab.copied() else "").contains(
+    "- Footplate height: 70 mm (From the floor, so 270 mm below the frame)\n\n{remark}"
+  )
+}
+
+test "plates that are down aren't said to be swung aside" {
+  tab = open_with_plates()
+  match each("With their hands", "Someone pushes", "Fixed footboard") {
+    "Fixed footboard" => tab.click("Footrests: Fixed footboard")
+    mobility => set_mobility(tab, mobility)
+  }
+
+  expect not tab.is_visible(remark)
+  tab.click("Supplier list")
+  expect not tab.is_visible(remark)
+}

@@ -20,6 +20,7 @@
   .picture .mark { font-size: 68px }
   .pairs { font-size: 0.9rem }
   tr { --row-background: var(--card) }
+  .chosen > p { margin-top: 0.5rem }
   textarea { width: 100% }
 
   .halves {

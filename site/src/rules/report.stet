@@ -6,7 +6,7 @@ import ./fitting { Fitting, Scene }
 import ./measures { Group, Measure, number_typed }
 import ./seated { Seated }
 import ./verdict { Finding, Status }
-import ./wording { describe, labels }
+import ./wording { describe, labels, plates_remark }
 
 pub data Option { part: Text, choice: Text, detail: Text }
 
@@ -43,6 +43,7 @@ pub data Report {
   mobility: Text,
   warning: Text?,
   options: List<Option>,
+  options_remark: Text?,
   concerns: List<OpenPoint>,
   unchecked: List<OpenPoint>,
   body: List<Figure>,
@@ -110,6 +111,7 @@ pub fn Report.new(fitting: Fitting) -> Report {
         detail: choice.detail(fitting.chair, weight),
       }
     }),
+    options_remark: plates_remark(seated),
     concerns: open_points(scenes, :concern),
     unchecked: unmade + unneeded(fitting).map(OpenPoint.unmeasured),
     body: figures(:body, seated),
@@ -203,6 +205,7 @@ pub fn Report.plain_text(self) -> Text {
   var parts: List<Text> = ["{@title}\n{@mobility}"]
   if @warning is some(warning) { parts.push(warning) }
   parts.push(section("Options", @options.map(it => "{it.part}: {it.choice} ({it.detail})")))
+  if @options_remark is some(remark) { parts.push(remark) }
   parts.push(section("Open concerns", @concerns.map(point_line), if_none: no_concerns))
   parts.push(section("Unchecked", @unchecked.map(point_line), if_none: nothing_unchecked))
   parts.push(section("Resident", @body.map(figure_line)))

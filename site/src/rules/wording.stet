@@ -98,6 +98,12 @@ table without_part(topic: Topic) -> Str {
   else           => "The chair lacks what's needed."
 }
 
+// This is a remark, and not an unchecked point, since no measurement would settle it.
+pub fn plates_remark(seated: Seated) -> Text? {
+  if not seated.has_plates_aside() { return none }
+  "The plates are taken as swung aside, to push with the feet, so their height isn't checked."
+}
+
 pub data Label { key status: Status, text: Text }
 
 // What a scene is marked with. One that has a concern and a missing measurement gets both labels.

@@ -4,6 +4,7 @@ import ../rules/chair {
 }
 import ../rules/choices { Choice }
 import ../rules/effect { Effect, effect_of, is_overloaded }
+import ../rules/wording { plates_remark }
 import ../session
 import ./suggester { Suggester }
 
@@ -58,6 +59,7 @@ pub view ChairForm() {
         value={@chair.plate_height}
         on.input={session.choose(:plate_height(value))}
       />
+      if plates_remark(session.scenes[0].seated) is some(remark) { <small>{remark}</small> }
     </Slider>
   }
 }

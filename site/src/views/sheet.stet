@@ -57,7 +57,11 @@ view Sheet(report: Report) {
       points={report.unchecked}
       if_none={nothing_unchecked}
     />
-    <section><h3>"Options"</h3><Options options={report.options}/></section>
+    <section class="chosen">
+      <h3>"Options"</h3>
+      <Options options={report.options}/>
+      if report.options_remark is some(remark) { <p class="muted">{remark}</p> }
+    </section>
     <section class="halves">
       <div class="body-figures"><h3>"Resident"</h3><Figures figures={report.body}/></div>
       <div class="chair-figures">
