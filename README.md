@@ -49,7 +49,7 @@ These are proved for every chair in the range and every measurement, as statemen
 
 **An option that would add a concern always counts it, whatever else it removes.** A concern is one check in one scene. It's added if it's a concern with the option and isn't now, and removed if the reverse. Both counts are exact, and they're never netted. The two sliders have no numbers. A cushion or a seat width, chosen or not, is called overloaded exactly when the weight is entered and is over its rating.
 
-**A suggestion never changes the cushion,** since that's chosen to protect the skin. It has fewer concerns than the present chair, and no concern about how the person sits is new or larger. So it never gives up the rims that they push or, once their weight is entered, a frame that carries them. A check that can't be made doesn't hold it back. It may give up a door, a table or a bed to seat them better, and shows that first. The search isn't proved, and may miss a better chair: its answer is checked on every call, and dropped if it breaks these rules.
+**A suggestion never changes the cushion,** since that's chosen to protect the skin. It has fewer concerns than the present chair, and no concern about how the person sits is new or larger. So it never gives up the rims that they push or, once their weight is entered, a frame that carries them. A check that can't be made doesn't hold it back. It may give up a door, a table or a bed to seat them better, and shows that first: each scene's labels before and after, and every concern that the chair would have, with the new ones marked. Which concerns those are, and which are new, is proved for each scene. The labels in the dialog are only tested. The search isn't proved, and may miss a better chair: its answer is checked on every call, and dropped if it breaks these rules.
 
 ### Where the proofs stop
 

@@ -1,5 +1,6 @@
 import test_tabs { css, open_tab }
-import ./helpers { drawn, figures, finding, show_scene, verdicts }
+import ./helpers { drawn, figures, finding, open_with, show_scene, verdicts }
+import ./rules/helpers as rules { ann }
 
 with test_tabs
 
@@ -50,7 +51,11 @@ test "a suggestion is shown first, and changes nothing until it's accepted" {
   tab = open_tab("/")
   tab.click("Suggest a fit with this cushion")
   expect tab.texts(css(".changes li")) == ["Frame height 400 mm → 340 mm"]
-  expect tab.texts(css(".outcome .pill")) == ["Fits", "Usable", "Usable", "1 unchecked", "Usable"]
+  expect tab.texts(css(".outcome li")) == [
+    "In the chair 1 concern → Fits", "Dining table Not usable → Usable", "Bedroom door Usable",
+    "Garden door 1 unchecked", "Bed Usable",
+  ]
+  expect tab.texts(css(".suggestion .points p")) == ["None in what was checked."]
   tab.press("escape")
   expect tab.is_checked("Frame height: 400 mm")
 
@@ -101,4 +106,31 @@ test "a suggestion takes account of the last place in the home" {
   tab.click("Suggest a fit with this cushion")
   tab.click("Use this chair")
   expect verdicts(tab) == ["Fits", "Usable", "Usable", "1 unchecked", "Usable", "Usable"]
+}
+
+test "a suggestion that gives up a door says so" {
+  var fitting = ann()
+  fitting.entries[:hip_width] = "445"
+  fitting.chair.seat_width = 440
+  tab = open_with(fitting)
+  tab.click("Suggest a fit with this cushion")
+  expect tab.texts(css(".changes li")) == ["Seat width 440 mm → 500 mm"]
+  expect tab.texts(css(".outcome li"))
+    == ["In the chair 2 concerns → Fits", "Door Usable → Not usable"]
+  expect tab.texts(css(".suggestion .points li")) == [
+    "New Door · Through the opening. There's 6 mm to spare on each side. That's 19 mm short of your 25 mm clearance.",
+  ]
+}
+
+test "a concern that's already there isn't marked new, even at a place with the same name" {
+  var fitting = ann()
+  fitting.entries[:hip_width] = "445"
+  fitting.chair.seat_width = 440
+  fitting.places[2] = fitting.places[1]
+  fitting.places[2].entries[:opening] = "700"
+  tab = open_with(fitting)
+  tab.click("Suggest a fit with this cushion")
+  expect tab.texts(css(".outcome li"))[1..] == ["Door Usable → Not usable", "Door Not usable"]
+  expect tab.texts(css(".suggestion .points li")).map(it => copy it.cut('.').0)
+    == ["New Door · Through the opening", "Door · Through the opening"]
 }

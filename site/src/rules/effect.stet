@@ -3,6 +3,7 @@ import ./chair { Chair }
 import ./checks { Topic, check }
 import ./choices { Choice }
 import ./fitting { Scene }
+import ./report { OpenPoint }
 import ./seated { Seated }
 import ./verdict { Finding, findings }
 
@@ -55,6 +56,27 @@ fn is_concern(scene: Scene, topic: Topic, chair: Chair) -> Bool {
   if topic.group != scene.group { return false }
   seated = scene.seated.in_chair(chair)
   topic.applies_to(seated) and Finding { topic, outcome: check(topic, seated) }.status() == :concern
+}
+
+// A concern that another chair would have, as the supplier's list would give it.
+pub data Foreseen { point: OpenPoint, is_new: Bool }
+
+pub fn foresee(chair: Chair, scene: Scene) -> List<Foreseen> {
+  claim result.size == scene.in_chair(chair).verdict().concerns
+  claim every finding in scene.in_chair(chair).findings() {
+    if finding.status() == :concern {
+      result.has(Foreseen {
+        point: OpenPoint(scene.in_chair(chair), finding),
+        is_new: not is_concern(scene, finding.topic, scene.seated.chair),
+      })
+    }
+  }
+
+  then = scene.in_chair(chair)
+  then.findings().filter(it => it.status() == :concern).map(finding => Foreseen {
+    point: OpenPoint(then, finding),
+    is_new: not is_concern(scene, finding.topic, scene.seated.chair),
+  })
 }
 
 // Whether the sitter is known to be too heavy for this cushion, or for the frame of this seat.

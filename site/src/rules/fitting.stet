@@ -94,6 +94,12 @@ pub data Scene { key id: Int, title: Text, group: Group, seated: Seated }
 
 pub const chair_scene = 0
 
+pub fn Scene.in_chair(self, chair: Chair) -> Scene {
+  claim result == Scene { ..self, seated: Seated { ..@seated, chair } }
+
+  Scene { ..self, seated: @seated.in_chair(chair) }
+}
+
 // Other claims are stated with these two, so a slip in one would otherwise be on both sides.
 pub fn Scene.findings(self) -> List<Finding> {
   claim result == findings(@group, @seated)

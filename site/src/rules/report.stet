@@ -15,7 +15,7 @@ pub Option is fields.Fields
 // A concern, a check that couldn't be made, or a missing measurement that no check needs.
 pub data OpenPoint { place: Text, topic: Text, text: Text }
 
-fn OpenPoint.new(scene: Scene, finding: Finding) -> OpenPoint {
+pub fn OpenPoint.new(scene: Scene, finding: Finding) -> OpenPoint {
   claim result.place == scene.title and result.topic == finding.topic.label
   claim result.text == describe(finding, scene.seated)
 

@@ -11,7 +11,7 @@ import ../rules/report {
 }
 import ../rules/verdict { Status }
 import ../session
-import ./status { Pills, StatusIcon }
+import ./status { Pills, Point }
 
 pub view SupplierList() {
   live report = Report(session.current)
@@ -90,11 +90,7 @@ view OpenPoints(heading: Str, status: Status, points: [OpenPoint], if_none: Str)
     <h3>"{heading} ({points.size})"</h3>
     if points.is_empty() { <p class="muted">{if_none}</p> }
     <ul>
-      for i, point in points key i {
-        <li>
-          <StatusIcon status={status}/><p><b>"{point.place} · {point.topic}. "</b>{point.text}</p>
-        </li>
-      }
+      for i, point in points key i { <Point status={status} point={point}/> }
     </ul>
   </section>
 }

@@ -3,10 +3,13 @@ import icons { Icon }
 import widgets/dialog
 import ../rules/chair { Chair }
 import ../rules/choices { choices }
-import ../rules/fitting { Fitting }
+import ../rules/effect { foresee }
+import ../rules/fitting { Scene }
+import ../rules/report { no_concerns }
 import ../rules/suggestion { changes, suggest }
+import ../rules/wording { labels }
 import ../session
-import ./status { Pills }
+import ./status { Pills, Point }
 
 pub view Suggester() {
   var is_open = false
@@ -43,6 +46,7 @@ view Suggestion(on.close) {
   } else {
     <h2>"The same cushion, with these changes"</h2>
     <Comparison from={session.current.chair} to={@chair}/>
+    <Concerns chair={@chair}/>
     <footer>
       <button on.click={on.close()}>"Leave it as it is"</button>
       <button class="primary" on.click={accept()}>"Use this chair"</button>
@@ -66,8 +70,33 @@ view Comparison(from: Chair, to: Chair) {
   </ul>
   <h3>"How it would fit"</h3>
   <ul class="pairs outcome">
-    for scene in (Fitting { ..session.current, chair: to }).scenes() {
-      <li>"{scene.title} " <Pills scene={scene}/></li>
-    }
+    for scene in session.scenes { <Outcome now={scene} then={scene.in_chair(to)}/> }
   </ul>
+}
+
+view Outcome(now: Scene, then: Scene) {
+  <li>
+    "{now.title} "
+    <span class="relabeled">
+      if labels(now.group, now.verdict()) != labels(then.group, then.verdict()) {
+        <Pills scene={now}/>
+        " → "
+      }
+      <Pills scene={then}/>
+    </span>
+  </li>
+}
+
+view Concerns(chair: Chair) {
+  live concerns = session.scenes.flat_map(scene => foresee(chair, scene))
+
+  <section class="points" data-status="concern">
+    <h3>"Concerns that it would have ({@concerns.size})"</h3>
+    if @concerns.is_empty() { <p class="muted">{no_concerns}</p> }
+    <ul>
+      for i, concern in @concerns key i {
+        <Point status={:concern} point={concern.point} is_new={concern.is_new}/>
+      }
+    </ul>
+  </section>
 }
