@@ -18,9 +18,15 @@ It's written in Stet, whose pages are experimental, and has been tried only in C
     stet prove          # proves the claims
     stet release        # writes the site to site/dist
 
-## Open questions
+## What the owner has settled
 
-- **Should a door be "Usable" when room to turn isn't checked?** Only the small print on the supplier's list says that the approach is straight. Checking it would need the corridor's width.
+- **Concerns are never netted.** An option shows those that it adds apart from those that it removes, and an overload is said in words.
+- **Swing-away plates are swung aside** for someone who pushes with their feet.
+- **A suggestion may give up furniture** to seat someone better, and says what it costs.
+- **A door is checked straight on,** and its "Through the opening" check says so.
+- **The sample range and the limits stay,** as stated rules of thumb.
+- **"Every height" means the sitter's heights.**
+- **Hoists stay out.**
 
 ## What it assumes
 

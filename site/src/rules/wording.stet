@@ -6,6 +6,13 @@ import ./seated { Seated }
 import ./verdict { Finding, Status, Verdict }
 
 pub fn describe(finding: Finding, seated: Seated) -> Text {
+  said = outcome_in_words(finding, seated)
+  if finding.topic == :doorway { "{said} {straight_on}" } else { said }
+}
+
+const straight_on = "This check is for going straight through, not for turning."
+
+fn outcome_in_words(finding: Finding, seated: Seated) -> Text {
   match finding.outcome {
     none => "Needs {missing_for(finding.topic, seated)}."
     some(:measured(gauge)) => {
