@@ -1,8 +1,9 @@
 import json
 import test_tabs { css, open_tab }
-import ./helpers { figures, open_file, verdicts }
+import ./helpers { figures, open_file, open_with, verdicts }
 import ./rules/example { example }
 import ./rules/fitting { Fitting }
+import ./rules/helpers as rules { ann }
 
 with test_tabs
 
@@ -51,6 +52,20 @@ test "a file that isn't a fitting changes nothing" {
     expect tab.has_text(css(".toast"), "That isn't a fitting")
     expect tab.is_checked("Frame height: 340 mm")
   }
+}
+
+test "a file with its cushion misspelled is refused, and the unedited file opens" {
+  saver = open_with(ann())
+  saver.click("Save file")
+  saved = saver.downloads()[0].text()
+
+  tab = open_tab("/", browser: "therapist")
+  open_file(tab, saved.replace(`"cushion"`, `"cushon"`))
+  expect tab.has_text(css(".toast"), "That isn't a fitting")
+  expect tab.is_checked("Cushion: Deep air cell") and verdicts(tab).size == 5
+
+  open_file(tab, saved)
+  expect tab.is_checked("Cushion: Contoured foam") and verdicts(tab).size == 2
 }
 
 test "damaged storage is reported" {
