@@ -36,6 +36,9 @@ pub Furniture is Json
 pub Place is Json
 pub Fitting is Json
 
+// This is none if the text isn't a fitting that was saved.
+pub fn Fitting.from_file(text: Str) -> Fitting? { json.try_decode<Fitting>(text) }
+
 // A new fitting has a clearance to start from, but not one measurement.
 pub fn Fitting.blank() -> Fitting {
   claim every measure, _ in result.entries { measure is :table_clearance | :door_clearance }

@@ -35,5 +35,37 @@ test "a measurement that a file has in the wrong place isn't used" {
 }
 
 test "a fitting reads back as it was saved" (fitting: Fitting) {
-  expect json.try_decode<Fitting>(json.encode(fitting)) == fitting
+  expect Fitting.from_file(json.encode(fitting)) == fitting
+}
+
+fn names_in(object: json.Node) -> List<Text> { object.entries().map(it => Text(it.name)) }
+
+// The names come from the file itself, so that this covers a field that's added later.
+test "a file that has lost a field never opens with another chair or way of moving it" (
+  fitting: Fitting,
+) {
+  saved = json.parse(json.encode(fitting))
+  for name in names_in(saved.root()) {
+    var damaged = saved.root().tree()
+    _ = damaged.remove(name)
+    opened = Fitting.from_file(damaged.json()) else continue
+    expect opened.chair == fitting.chair and opened.mobility == fitting.mobility
+  }
+}
+
+test "a file is refused if any of the chair's choices is missing, misspelled or null" (
+  fitting: Fitting,
+) {
+  saved = json.parse(json.encode(fitting))
+  names = names_in(saved.at("chair"))
+  expect names.size == 9
+  for name in names {
+    var damaged = saved.root().tree()
+    value = damaged.remove_at(["chair", name]) else panic("it was just listed")
+    expect Fitting.from_file(damaged.json()) is none
+    _ = damaged.put_at(["chair", "{name}x"], value)
+    expect Fitting.from_file(damaged.json()) is none
+    _ = damaged.put_at(["chair", name], :null)
+    expect Fitting.from_file(damaged.json()) is none
+  }
 }

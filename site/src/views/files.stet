@@ -83,7 +83,7 @@ action open_file(file: File) {
   queue if running
 
   text = if Files.size(file) <= largest_file { await Files.read_text(file) } else { none }
-  opened = json.try_decode<Fitting>(text else "") else {
+  opened = Fitting.from_file(text else "") else {
     toasts.show(
       "That isn't a fitting that was saved from this page. Nothing has changed.",
       kind: :error,
