@@ -9,7 +9,7 @@ It opens on an example, in which a deep cushion leaves Margaret's feet off the f
 3. **Chair.** Choose the cushion, seat, wheels, armrests and footrests. Each option shows how many concerns it would add ("+1") and how many it would remove ("−2"), and the page can suggest a chair.
 4. **Supplier list.** Print or copy the options, the open concerns and whatever is unchecked.
 
-**Save file** and **Open file** pass a fitting between relatives and the therapist. Every tab shows the same fitting. The page asks before it removes a place or replaces a fitting, and does neither if another tab has changed it since it asked.
+**Save file** and **Open file** pass a fitting between relatives and the therapist. A file is refused if it lacks any of the chair's nine choices, or how the resident moves the chair. Every tab shows the same fitting. The page asks before it removes a place or replaces a fitting, and does neither if another tab has changed it since it asked.
 
 It's written in Stet, whose pages are experimental, and has been tried only in Chromium.
 

@@ -68,6 +68,21 @@ pub data Chair {
 
 pub Chair is Json
 
+// A chair as a file has to give it. Read as a Chair, a missing choice would take its default.
+pub data WholeChair {
+  seat_width: SeatWidth,
+  seat_depth: SeatDepth,
+  frame_height: FrameHeight,
+  wheels: Wheels,
+  cushion: Cushion,
+  armrests: Armrests,
+  armrest_height: ArmrestHeight,
+  footrests: Footrests,
+  plate_height: PlateHeight,
+}
+
+pub WholeChair is Json
+
 // The push rim is this far inside the tire.
 pub const rim_inset = 35
 

@@ -1,6 +1,6 @@
 // One resident's fitting: everything that's been entered, and all that gets saved.
 import json { Json }
-import ./chair { Chair }
+import ./chair { Chair, WholeChair }
 import ./measures { Entries, Group, Measure, number_typed, read_all }
 import ./seated { Mobility, Seated }
 import ./verdict { Finding, Verdict, findings, verdict }
@@ -36,8 +36,14 @@ pub Furniture is Json
 pub Place is Json
 pub Fitting is Json
 
+// The choices that a file has to give. Any other field that's lost opens as empty.
+data Required is Json { mobility: Mobility, chair: WholeChair }
+
 // This is none if the text isn't a fitting that was saved.
-pub fn Fitting.from_file(text: Str) -> Fitting? { json.try_decode<Fitting>(text) }
+pub fn Fitting.from_file(text: Str) -> Fitting? {
+  _ = try json.try_decode<Required>(text)
+  json.try_decode<Fitting>(text)
+}
 
 // A new fitting has a clearance to start from, but not one measurement.
 pub fn Fitting.blank() -> Fitting {
