@@ -68,6 +68,16 @@ test "a file with its cushion misspelled is refused, and the unedited file opens
   expect tab.is_checked("Cushion: Contoured foam") and verdicts(tab).size == 2
 }
 
+test "a door can be added to a file whose door has the largest number there is" {
+  tab = open_tab("/")
+  open_file(tab, json.encode(ann()).replace(`"places":[[1,`, `"places":[[9223372036854775807,`))
+  tab.click("Home")
+  tab.click("Add door")
+  expect tab.texts(css(".scene-title")) == ["In the chair", "Door", "Door 2"]
+  expect tab.value("Door: Clear opening") == "762" and tab.is_focused("Name of Door 2")
+  expect verdicts(tab)[1..] == ["Not usable", "2 unchecked"]
+}
+
 test "damaged storage is reported" {
   tab = open_tab("/")
   tab.store(:local, "fitting", "damaged")
