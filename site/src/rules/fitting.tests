@@ -25,6 +25,25 @@ test "a new place has an id and a name of its own" {
   expect fitting.places.values().map(it => it.title()) == ["Door", "Bed", "Door 2", "Door 3"]
 }
 
+// A file may number its places in any way. The claims say what's added, but not that it succeeds.
+test "places can be added however the others are numbered, and the file still opens" (
+  ids: Set<PlaceId>,
+  from_the_top: Set<u8>,
+  kinds: List<Furniture>,
+) {
+  var fitting = Fitting { ..example(), places: Map() }
+  for id in ids { fitting.places[id] = Place { kind: :door, name: "" } }
+  for gap in from_the_top {
+    fitting.places[Int.max_value() - gap] = Place { kind: :bed, name: "" }
+  }
+
+  before = copy fitting.places
+  for kind in kinds { _ = fitting.add_place(kind) }
+  expect fitting.places.keys()[..before.size] == before.keys()
+  expect fitting.places.values().map(it => it.kind) == before.values().map(it => it.kind) + kinds
+  expect Fitting.from_file(json.encode(fitting)) == fitting
+}
+
 test "a measurement that a file has in the wrong place isn't used" {
   var fitting = example()
   fitting.entries[:threshold] = "0"
