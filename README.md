@@ -70,6 +70,7 @@ They begin at a fitting, with the text of its fields, and end at the labels, the
 - The rest of the supplier's list: the options, the heights under "In this chair", and each place's line under "Home".
 - The range's figures and each field's limits.
 - That a suggestion finds a better chair: no one option would clear another of its concerns at no cost.
+- That a place can be added however a file has numbered the others.
 - Saving, files, the questions before work is lost, and fitting a phone's width.
 
 A drawing needs every size, so it uses a typical one for any that's missing. That figure or furniture turns gray, and no number is written from the guess.

@@ -72,8 +72,17 @@ pub fn Fitting.add_place(edit self, kind: Furniture) -> PlaceId {
     name = "{kind.label} {number}"
   }
 
-  id = (@places.keys().max() else 0) + 1
+  id = @free_id()
   @places[id] = Place { kind, name }
+  id
+}
+
+// The number after the highest. A file can have the highest there is, and then it's the first gap.
+fn Fitting.free_id(self) -> PlaceId {
+  claim not @places.has(result)
+
+  var id = Int(@places.keys().max() else 0).checked_add(1) else 1
+  while @places.has(id) { id += 1 }
   id
 }
 
