@@ -1,7 +1,7 @@
 import test_tabs { BoundingBox, BrowserTab, css, open_tab }
 import ./helpers { numbers, open_with }
 import ./rules/example { example }
-import ./rules/helpers as rules { every_option }
+import ./rules/helpers as rules { ann, every_option }
 
 with test_tabs
 
@@ -54,4 +54,23 @@ test "no number covers another, or an option's label, on a phone or a desktop" {
   boxes = every_option().map(it => tidy_box(tab, "{it.part()}: {it.label()}"))
   for at, box in boxes { expect not boxes[..at].any(it => it.overlaps(box)) }
   expect not tab.overflows_horizontally(css("#panel"))
+}
+
+test "a suggestion that's longer than a phone's screen opens at its top" {
+  set_time_limit(120s)
+  var fitting = ann()
+  fitting.entries[:hip_width] = "445"
+  fitting.chair.seat_width = 440
+  for id in 2..=8 {
+    fitting.places[id] = fitting.places[1]
+    fitting.places[id].entries[:opening] = "700"
+  }
+
+  tab = open_with(fitting)
+  tab.resize(360, 740)
+  tab.click("Suggest a fit with this cushion")
+  dialog = tab.bounding_box(css(".suggestion"))
+  expect encloses(dialog, tab.bounding_box(css(".suggestion h2")))
+  expect not encloses(dialog, tab.bounding_box("Use this chair"))
+  expect not tab.overflows_horizontally(css(".suggestion"))
 }

@@ -116,8 +116,10 @@
 
 .suggestion {
   h2, .pairs, p { margin-bottom: 1rem }
+  h2 { outline: none }
   h3 { font-size: 1rem }
   .relabeled { display: flex; flex-wrap: wrap; align-items: center; gap: 0.2rem 0.4rem }
+  .pills { justify-content: end }
   .points { margin-bottom: 1rem; font-size: 0.9rem }
   .points h3 { margin-bottom: 0.5rem }
   .points p { margin: 0; overflow-wrap: anywhere }

@@ -44,7 +44,8 @@ view Suggestion(on.close) {
     </p>
     <footer><button on.click={on.close()}>"Close"</button></footer>
   } else {
-    <h2>"The same cushion, with these changes"</h2>
+    // With the focus on a button, a long dialog would open scrolled past what the chair costs.
+    <h2 tabindex="-1" autofocus>"The same cushion, with these changes"</h2>
     <Comparison from={session.current.chair} to={@chair}/>
     <Concerns chair={@chair}/>
     <footer>
