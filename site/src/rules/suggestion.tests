@@ -9,6 +9,13 @@ test "the example keeps her cushion, on a lower frame" {
   expect changes(example().chair, suggested(example())) == [Choice.frame_height(340)]
 }
 
+test "plates that are swung aside are kept, at whatever height they were" (
+  plate_height: PlateHeight,
+) {
+  chair = Chair { ..example().chair, footrests: :swing_away, plate_height }
+  expect changes(chair, suggested(Fitting { ..example(), chair })) == [Choice.frame_height(340)]
+}
+
 test "from any chair, it finds one that clears the example's concerns" (start: Chair) {
   set_time_limit(120s)
   fitting = Fitting { ..example(), chair: start }
