@@ -66,7 +66,8 @@ They begin at a fitting, with the text of its fields, and end at the labels, the
 - That what's typed reaches the right field of the right place, also from two tabs at once, and that a blank or mistyped field is itself marked unchecked.
 - That the screens show every scene, check and point that they're given, with the right color and shape. One home in the tests has forty doors.
 - The drawings, the numbers on them, and the wording of each point.
-- That each option is shown with its own counts and any overload, and that no number covers another or a label.
+- That each option is counted with the chair that it would give, and is shown with those counts and any overload. No number covers another or a label.
+- That a file which lacks a choice is refused, and that every saved file opens.
 - The rest of the supplier's list: the options, the heights under "In this chair", and each place's line under "Home".
 - The range's figures and each field's limits.
 - That a suggestion finds a better chair: no one option would clear another of its concerns at no cost.
@@ -77,7 +78,7 @@ A drawing needs every size, so it uses a typical one for any that's missing. Tha
 
 ## The code
 
-- site/src/rules has the measurements, the range, the checks and the report. It has no vars or views.
+- site/src/rules has the measurements, the range, the checks, what another chair would change, and the report. It has no vars or views.
 - site/src/drawing has the scale drawings, in millimeters.
 - site/src/views has the forms, the preview and the supplier's list. site/src/session.stet has the state.
 
