@@ -23,7 +23,8 @@ It's written in Stet, whose pages are experimental, and has been tried only in C
 - **Concerns are never netted.** An option shows those that it adds apart from those that it removes, and an overload is said in words.
 - **Swing-away plates are swung aside** for someone who pushes with their feet.
 - **A suggestion may give up furniture** to seat someone better, and says what it costs.
-- **A door is checked straight on,** and its "Through the opening" check says so.
+- **A door that opens off a corridor is checked for the turn,** both in and out.
+- **A file without the way of moving is refused,** and the sliders stay without numbers.
 - **The sample range and the limits stay,** as stated rules of thumb.
 - **"Every height" means the sitter's heights.**
 - **Hoists stay out.**
@@ -36,10 +37,26 @@ The brief gives no figures, so these were chosen for the page, and no clinician 
 - The sitter is upright, with their shins vertical. A floor or a footplate that's too close lifts their knees.
 - Someone who pushes with their feet, or with hands and feet, has swing-away plates swung aside in every scene. They aren't drawn, and their height isn't checked. The slider and the supplier's list say so, in a remark that isn't an unchecked point. A fixed footboard is always in place.
 - At a table, the edge is 350 mm from the backrest. Armrests have to pass under it, or end before it, by the clearance.
-- A door is approached straight on, so **room to turn isn't checked**. Hands on the push rims add 25 mm to each side.
+- Hands on the push rims add 25 mm to each side.
 - A bed is for a level, sideways transfer. Hoists aren't covered.
 - The other limits, such as a threshold of 15 mm, are rules of thumb in site/src/rules/checks.stet. Each is shown with its check.
 - A new fitting starts with clearances of 20 mm at tables and 25 mm on each side at doors. Nothing else that's measured has a default.
+
+## Turning at a door
+
+Each door has an approach.
+
+- **With a turn,** it has a corridor width, and two more checks: "Turning in" and "Turning out".
+- **Straight on,** it has neither. A corridor width that was typed is hidden and kept.
+- **Not said,** both checks are unchecked, and the corridor width is hidden and kept. New doors start so, as do those in older files and browser storage. A file with an unknown approach is refused.
+
+The chair makes a quarter turn on the spot, opposite the door's middle, about the middle of its rear axle, 60 mm ahead of the backrest. **Shunting back and forth may need less room, and the door's own swing isn't checked.**
+
+- The *front reach* runs from the axle to the toes or any plates in place. The *back reach* is the rear wheel's radius, or 230 mm for the handles if that's more, or 530 mm when someone pushes. The supplier's "Length in use" is both reaches, without a helper.
+- An end's *swing* is √(reach² + half width²), plus the door clearance.
+- The end at the doorway swings into it, so it needs only its *tucked swing*: √(swing² − half opening²), but at least half the width plus the clearance.
+- Turning in needs a corridor of the front's tucked swing plus the back's swing, and turning out the reverse. Exactly enough is fine.
+- Half the width and each root are rounded up, and half the opening down. The root of a negative is 0.
 
 ## The rules that it keeps
 
