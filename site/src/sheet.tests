@@ -42,7 +42,7 @@ test "the list follows the chair that was chosen" {
     "70 mm",
   ]
   expect tab.is_visible("From the floor, so 330 mm below the frame")
-  expect tab.texts(css(".chair-figures b")) == ["447 mm", "592 mm", "647 mm", "690 mm"]
+  expect tab.texts(css(".chair-figures b")) == ["447 mm", "592 mm", "647 mm", "690 mm", "950 mm"]
 }
 
 test "notes are kept, and copied with the rest" {
@@ -69,7 +69,7 @@ test "a blank fitting's list has every check and every measurement as unchecked"
     "Door · Over the threshold.", "Bed · Level with the mattress.",
   ]
   expect tab.texts(css(".body-figures b")) == List.filled(10, "Unchecked")
-  expect tab.texts(css(".chair-figures b")) == List.filled(4, "Unchecked")
+  expect tab.texts(css(".chair-figures b")) == List.filled(5, "Unchecked")
   expect tab.texts(css(".sheet-place b")) == List.filled(8, "Unchecked")
   expect tab.texts(css(".points .muted")) == ["None in what was checked."]
 }

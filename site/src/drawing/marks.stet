@@ -1,11 +1,12 @@
 // The dimensions that are written on a picture. Each figure comes from the rules, and the sketch
 // only says where it goes. So a missing measurement is never given a number.
+import ../rules/chair { axle }
 import ../rules/checks { Topic, check, short_of_table, table_edge }
 import ../rules/measures { Group }
 import ../rules/seated { Seated }
 import ../rules/verdict { Finding, Status }
 import ./furniture { bed_width }
-import ./sketch { Point, Sketch, at, axle, front_offset }
+import ./sketch { Point, Sketch, at, front_offset }
 
 // A level carries a height out to its label, and a span has a tick at each end.
 pub type Line = level(Point, Point) | span(Point, Point)

@@ -1,6 +1,6 @@
 // The sitter and the chair from the side, facing right, with the backrest at x = 0.
-import ../rules/chair { Chair, plate_reach, rim_inset }
-import ./sketch { Arm, Point, Sketch, axle }
+import ../rules/chair { Chair, axle, plate_reach, rim_inset }
+import ./sketch { Arm, Point, Sketch }
 
 pub view SideView(sketch: Sketch, hand: Point) {
   <g class="side-view">

@@ -2,7 +2,7 @@
 //
 // A picture needs every measurement, so a typical one stands in for any that's missing. Only the
 // shapes use those. No check and no label does.
-import ../rules/chair { Chair }
+import ../rules/chair { Chair, axle }
 import ../rules/measures { Amount, Measure }
 import ../rules/seated { Seated }
 
@@ -68,9 +68,6 @@ pub fn Sketch.new(seated: Seated) -> Sketch {
 fn known(amount: Int?) -> Int { amount else panic("a sketch has every measurement") }
 
 pub fn Sketch.size(self, measure: Measure) -> Int { known(@filled.amount(measure)) }
-
-// The big wheel's axle is this far in front of the backrest.
-pub const axle = 60
 
 // In the chair's own scene, the view from the front stands this far to the right.
 pub const front_offset = 1330

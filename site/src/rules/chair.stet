@@ -89,6 +89,13 @@ pub const rim_inset = 35
 // The footplates end this far in front of the seat.
 pub const plate_reach = 200
 
+// The rear axle is this far in front of the backrest.
+pub const axle = 60
+
+// The handles end this far behind the axle.
+pub const handle_reach = 230
+
+pub fn Chair.behind_axle(self) -> Int { max(@wheels.diameter.ceil_div(2), handle_reach) }
 pub fn Chair.overall_width(self) -> Int { @seat_width + @wheels.adds }
 pub fn Chair.armrest_top(self) -> Int { @frame_height + @armrest_height }
 pub fn Chair.rim_top(self) -> Int { @wheels.diameter - rim_inset }

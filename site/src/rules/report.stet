@@ -5,6 +5,7 @@ import ./choices { choices }
 import ./fitting { Fitting, Scene }
 import ./measures { Group, Measure, number_typed }
 import ./seated { Seated }
+import ./turn { length_in_use }
 import ./verdict { Finding, Status }
 import ./wording { describe, labels, plates_remark }
 
@@ -120,6 +121,7 @@ pub fn Report.new(fitting: Fitting) -> Report {
       figure("Knee height", seated.knee_top()),
       figure("Elbow, from the floor", seated.elbow()),
       figure("Width in use", seated.width()),
+      figure("Length in use", length_in_use(seated)),
     ],
     clearances: figures(:clearance, seated),
     scenes,

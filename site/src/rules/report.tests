@@ -45,6 +45,7 @@ test "the example's list, in full" {
     - Knee height: 616 mm
     - Elbow, from the floor: 671 mm
     - Width in use: 690 mm
+    - Length in use: 950 mm
 
     Home
     - Table clearance: 20 mm
@@ -89,6 +90,7 @@ test "without the weight, the list gives no height on the cushion" {
     "Knee height: Unchecked",
     "Elbow, from the floor: Unchecked",
     "Width in use: 690 mm",
+    "Length in use: 950 mm",
   ]
   expect report.options[0].detail == "100 mm thick, unchecked when sat on"
 }
