@@ -29,6 +29,7 @@ fn open_large_home() -> BrowserTab {
   for number in numbers {
     id = home.add_place(:door)
     home.places[id].name = "Door {number}"
+    home.places[id].approach = :straight
     home.places[id].entries[:opening] = "{opening(number)}"
     if has_threshold(number) { home.places[id].entries[:threshold] = "0" }
   }
@@ -78,6 +79,8 @@ test "each of forty doors is on the supplier's list, with its open points" {
   }
 
   for it in numbers {
-    expect copied.contains("\n- Door {it}: {marked(it)} (Clear opening: {opening(it)} mm; ")
+    expect copied.contains(
+      "\n- Door {it}: {marked(it)} (Approach: Straight on; Clear opening: {opening(it)} mm; "
+    )
   }
 }

@@ -5,7 +5,7 @@ import ./rules/choices { Choice }
 import ./rules/example { example }
 import ./rules/fitting { Fitting, Furniture, Place, PlaceId, Scene, chair_scene }
 import ./rules/measures { Measure }
-import ./rules/seated { Mobility }
+import ./rules/seated { Approach, Mobility }
 
 pub table Step | label: Str {
   resident     | "Resident"
@@ -74,6 +74,10 @@ pub fn add_place(kind: Furniture) -> PlaceId { @saved.change(it => it.add_place(
 
 pub fn rename_place(id: PlaceId, name: Str) {
   @saved.change(it => if edit it.places.get(id) is some(place) { place.name = name })
+}
+
+pub fn set_approach(id: PlaceId, approach: Approach) {
+  @saved.change(it => if edit it.places.get(id) is some(place) { place.approach = approach })
 }
 
 pub fn enter_at(id: PlaceId, measure: Measure, text: Str) {

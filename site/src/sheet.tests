@@ -18,8 +18,8 @@ test "the list has the open concerns, and what's unchecked" {
   expect tab.texts(css(".sheet-place h4"))
     == ["Dining table Not usable", "Bedroom door Usable", "Garden door 1 unchecked", "Bed Usable"]
   expect tab.texts(css(".sheet-place b")) == [
-    "620 mm", "720 mm", "880 mm", "560 mm", "826 mm", "0 mm", "762 mm", "Unchecked", "380 mm",
-    "780 mm",
+    "620 mm", "720 mm", "880 mm", "560 mm", "With a turn", "826 mm", "0 mm", "Straight on",
+    "762 mm", "Unchecked", "380 mm", "780 mm",
   ]
   expect tab.texts(css(".home .halves > ul")) == ["Table clearance 20 mm", "Door clearance 25 mm"]
   expect tab.texts(css(".body-figures li"))[..2] == ["Weight 62 kg", "Hip width 400 mm"]
@@ -70,7 +70,9 @@ test "a blank fitting's list has every check and every measurement as unchecked"
   ]
   expect tab.texts(css(".body-figures b")) == List.filled(10, "Unchecked")
   expect tab.texts(css(".chair-figures b")) == List.filled(5, "Unchecked")
-  expect tab.texts(css(".sheet-place b")) == List.filled(8, "Unchecked")
+  var of_places: List<Text> = List.filled(8, "Unchecked")
+  of_places.insert(4, "Not said")
+  expect tab.texts(css(".sheet-place b")) == of_places
   expect tab.texts(css(".points .muted")) == ["None in what was checked."]
 }
 

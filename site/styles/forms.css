@@ -95,6 +95,8 @@
   .field-name { grid-area: 1 / 1; display: flex; flex-wrap: wrap; align-items: center; gap: 0 0.4rem }
   .input { grid-area: 1 / 2 / 3; align-self: start; padding-inline-end: 0.6rem; color: var(--muted-foreground) }
   input { min-width: 0; color: var(--foreground); font-variant-numeric: tabular-nums; text-align: end }
+  &.approach { grid-template-columns: 1fr 8.5rem }
+  select { grid-area: 1 / 2 / 3; align-self: start; min-width: 0 }
   small { grid-area: 2 / 1; line-height: 1.3 }
   small.problem { color: var(--destructive); font-weight: 500 }
 }

@@ -20,6 +20,8 @@ pub fn example() -> Fitting {
   places[2] = place(:door, "Bedroom door", [(:opening, 826), (:threshold, 0)])
   places[3] = place(:door, "Garden door", [(:opening, 762)])
   places[4] = place(:bed, "Bed", [(:bed_lowest, 380), (:bed_highest, 780)])
+  places[2].approach = :turn
+  places[3].approach = :straight
 
   entries = typed([
     (:weight, 62), (:hip_width, 400), (:elbow_width, 500), (:thigh_length, 480),

@@ -2,7 +2,7 @@
 import json { Json }
 import ./chair { Chair, WholeChair }
 import ./measures { Entries, Group, Measure, number_typed, read_all }
-import ./seated { Mobility, Seated }
+import ./seated { Approach, Mobility, Seated }
 import ./verdict { Finding, Verdict, findings, verdict }
 
 pub table Furniture | group: Group | label: Str {
@@ -11,7 +11,13 @@ pub table Furniture | group: Group | label: Str {
   bed               | :bed         | "Bed"
 }
 
-pub data Place { kind: Furniture, name: Text, entries: Entries = Entries() }
+// Only a door's approach is used.
+pub data Place {
+  kind: Furniture,
+  name: Text,
+  entries: Entries = Entries(),
+  approach: Approach = :not_said,
+}
 
 pub fn Place.title(self) -> Text {
   claim if not @name.is_blank() { result == @name.trim() }
@@ -95,16 +101,16 @@ pub spec fn Fitting.is_seated_as(self, own: Entries, seated: Seated) -> Bool {
 }
 
 // `own` has the measurements of one piece of furniture.
-pub fn Fitting.seated_at(self, own: Entries) -> Seated {
-  claim @is_seated_as(own, result)
+pub fn Fitting.seated_at(self, own: Entries, approach: Approach) -> Seated {
+  claim @is_seated_as(own, result) and result.approach == approach
 
-  Seated { chair: @chair, mobility: @mobility, readings: read_all(@entries, own) }
+  Seated { chair: @chair, mobility: @mobility, readings: read_all(@entries, own), approach }
 }
 
 pub fn Fitting.seated(self) -> Seated {
   claim @is_seated_as(Entries(), result)
 
-  @seated_at(Entries())
+  @seated_at(Entries(), :not_said)
 }
 
 // The sitter in the chair, either alone or at a piece of furniture. `id` is that place's.
@@ -131,7 +137,7 @@ pub fn Scene.verdict(self) -> Verdict {
   verdict(@group, @seated)
 }
 
-// Whether the scene has the place's name, the checks for its kind and its own measurements.
+// Whether the scene has the place's name, approach and measurements, and the checks for its kind.
 pub spec fn Fitting.is_scene_of(self, place: Place, scene: Scene) -> Bool {
   group: Group = match place.kind {
     :table => :table
@@ -141,6 +147,7 @@ pub spec fn Fitting.is_scene_of(self, place: Place, scene: Scene) -> Bool {
 
   scene.title == place.title()
     and scene.group == group
+    and scene.seated.approach == place.approach
     and @is_seated_as(place.entries, scene.seated)
 }
 
@@ -161,7 +168,12 @@ pub fn Fitting.scenes(self) -> List<Scene> {
 
   alone = Scene { id: chair_scene, title: "In the chair", group: :body, seated: @seated() }
   at_places = @places.map((id, place) => {
-    Scene { id, title: place.title(), group: place.kind.group, seated: @seated_at(place.entries) }
+    Scene {
+      id,
+      title: place.title(),
+      group: place.kind.group,
+      seated: @seated_at(place.entries, place.approach),
+    }
   })
 
   [alone] + at_places

@@ -49,7 +49,7 @@ test "a measurement that a file has in the wrong place isn't used" {
   fitting.entries[:threshold] = "0"
   fitting.entries[:door_clearance] = ""
   fitting.places[3].entries[:door_clearance] = "0"
-  readings = fitting.seated_at(fitting.places[3].entries).readings
+  readings = fitting.seated_at(fitting.places[3].entries, :straight).readings
   expect not readings.has(:threshold) and not readings.has(:door_clearance)
 }
 

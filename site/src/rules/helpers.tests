@@ -40,6 +40,7 @@ pub fn ann() -> Fitting {
     kind: :door,
     name: "Door",
     entries: typed([(:opening, 762), (:threshold, 0)]),
+    approach: :straight,
   }
 
   entries = typed([

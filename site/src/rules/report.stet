@@ -191,6 +191,12 @@ pub fn figures(group: Group, seated: Seated) -> List<Figure> {
     .map(measure => figure(measure.label, seated.amount(measure), unit: measure.unit()))
 }
 
+pub fn place_figures(scene: Scene) -> List<Figure> {
+  measured = figures(scene.group, scene.seated)
+  if scene.group != :door { return measured }
+  [Figure { name: "Approach", amount: scene.seated.approach.label }] + measured
+}
+
 pub fn Report.places(self) -> List<Scene> {
   claim every scene in @scenes { result.has(scene) == (scene.group != :body) }
 
@@ -236,5 +242,5 @@ fn figure_line(figure: Figure) -> Text { "{figure.name}: {figure.amount}" }
 
 fn place_line(scene: Scene) -> Text {
   marked = labels(scene.group, scene.verdict()).map(it => copy it.text).join(", ")
-  "{scene.title}: {marked} ({figures(scene.group, scene.seated).map(figure_line).join("; ")})"
+  "{scene.title}: {marked} ({place_figures(scene).map(figure_line).join("; ")})"
 }

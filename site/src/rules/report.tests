@@ -51,8 +51,8 @@ test "the example's list, in full" {
     - Table clearance: 20 mm
     - Door clearance: 25 mm
     - Dining table: Not usable (Underside height: 620 mm; Top height: 720 mm; Gap between legs: 880 mm; Free depth: 560 mm)
-    - Bedroom door: Usable (Clear opening: 826 mm; Threshold: 0 mm)
-    - Garden door: 1 unchecked (Clear opening: 762 mm; Threshold: Unchecked)
+    - Bedroom door: Usable (Approach: With a turn; Clear opening: 826 mm; Threshold: 0 mm)
+    - Garden door: 1 unchecked (Approach: Straight on; Clear opening: 762 mm; Threshold: Unchecked)
     - Bed: Usable (Lowest height: 380 mm; Highest height: 780 mm)
 
     Notes

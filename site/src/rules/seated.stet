@@ -11,12 +11,25 @@ pub table Mobility | label: Str            | uses_hands: Bool | uses_feet: Bool 
   pushed           | "Someone pushes"      | false            | false
 }
 
+// How the chair comes to a door.
+pub table Approach | label: Str {
+  not_said         | "Not said"
+  straight         | "Straight on"
+  turn             | "With a turn"
+}
+
 pub Mobility is Json
+pub Approach is Json
 
 // A hand on a push rim sticks out this far past it.
 pub const knuckle_width = 25
 
-pub data Seated { chair: Chair, mobility: Mobility, readings: Readings }
+pub data Seated {
+  chair: Chair,
+  mobility: Mobility,
+  readings: Readings,
+  approach: Approach = :not_said,
+}
 
 pub fn Seated.in_chair(self, chair: Chair) -> Seated { Seated { ..self, chair } }
 

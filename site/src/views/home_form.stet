@@ -3,6 +3,7 @@ import widgets/dialog
 import widgets/toasts
 import ../rules/fitting { Furniture, Place, PlaceId }
 import ../rules/measures { Group }
+import ../rules/seated { Approach }
 import ../session
 import ./field { Field }
 import ./status { Pills }
@@ -75,6 +76,7 @@ view PlaceCard(id: PlaceId, place: Place) {
       </button>
     </header>
     <div class="fields">
+      if place.kind == :door { <ApproachField id={id} place={place}/> }
       for measure in place.kind.group.measures() {
         <Field
           measure={measure}
@@ -85,4 +87,21 @@ view PlaceCard(id: PlaceId, place: Place) {
       }
     </div>
   </section>
+}
+
+view ApproachField(id: PlaceId, place: Place) {
+  hint = "A door off a corridor takes a turn."
+
+  <label class="field approach">
+    <span class="field-name">"Approach"</span>
+    <select
+      aria-label="{place.title()}: Approach"
+      aria-description={hint}
+      value={place.approach}
+      on.change={session.set_approach(id, value)}
+    >
+      for approach in Approach.all { <option value={approach.name}>{approach.label}</option> }
+    </select>
+    <small>{hint}</small>
+  </label>
 }

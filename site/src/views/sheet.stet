@@ -6,7 +6,7 @@ import ../drawing/marks { marks }
 import ../drawing/picture { Picture }
 import ../rules/fitting { Scene }
 import ../rules/report {
-  Figure, OpenPoint, Option, Report, figures, no_concerns, no_furniture, nothing_unchecked,
+  Figure, OpenPoint, Option, Report, no_concerns, no_furniture, nothing_unchecked, place_figures,
   small_print,
 }
 import ../rules/verdict { Status }
@@ -115,7 +115,7 @@ view Home(report: Report) {
         <div class="sheet-place">
           <h4>"{scene.title} " <Pills scene={scene}/></h4>
           <Drawn scene={scene}/>
-          <Figures figures={figures(scene.group, scene.seated)}/>
+          <Figures figures={place_figures(scene)}/>
         </div>
       }
     </div>
