@@ -58,6 +58,7 @@ test "a tall resident is taken from a blank page to the supplier's list" {
   tab.click("Next: Home")
   tab.type("Door: Clear opening", "762")
   tab.type("Door: Threshold", "0")
+  tab.type("Door: Approach", "Straight on")
   expect verdicts(tab)[2] == "Usable"
 
   // The seat that fits him is 30 mm wider, and then the door is 4 mm too tight on each side.

@@ -1,7 +1,7 @@
 // How a door's approach is chosen, saved and opened.
 import json
 import test_tabs { BrowserTab, css, open_tab }
-import ./helpers { open_file }
+import ./helpers { finding, open_file, show_scene, verdicts }
 import ./rules/example { example }
 
 with test_tabs
@@ -30,7 +30,7 @@ test "only a door has an approach, and a new one's isn't said" {
   tab = open_tab("/")
   expect approaches(tab) == ["turn", "straight"] and tab.count(css(".place select")) == 2
   tab.click("Add door")
-  expect tab.value("Door: Approach") == "not_said"
+  expect tab.value("Door: Approach") == "not_said" and verdicts(tab)[5] == "4 unchecked"
 }
 
 test "an older file or an older browser's storage opens, with no approach said" {
@@ -43,6 +43,7 @@ test "an older file or an older browser's storage opens, with no approach said" 
   }
 
   expect approaches(tab) == ["not_said", "not_said"]
+  expect verdicts(tab) == ["1 concern", "Not usable", "2 unchecked", "3 unchecked", "Usable"]
 }
 
 test "a door from an older file can be given a turn, which is saved with it" {
@@ -50,11 +51,18 @@ test "a door from an older file can be given a turn, which is saved with it" {
   open_file(tab, older_example)
   tab.click("Home")
   tab.type("Bedroom door: Approach", "With a turn")
+  tab.type("Bedroom door: Corridor width", "1148")
   tab.click("Save file")
 
   other = open_tab("/", browser: "therapist")
   open_file(other, tab.downloads()[0].text())
   expect approaches(other) == ["turn", "not_said"]
+  show_scene(other, "Bedroom door")
+  expect verdicts(other)[2] == "Not usable"
+  expect finding(other, "turning_out").ends_with(" is 1 mm short.")
+
+  other.type("Bedroom door: Approach", "Not said")
+  expect verdicts(other)[2] == "2 unchecked"
 }
 
 test "a file with an unknown approach is refused" {
@@ -63,4 +71,25 @@ test "a file with an unknown approach is refused" {
   open_file(tab, json.encode(example()).replace(`"turn"`, unknown))
   expect tab.has_text(css(".toast"), "That isn't a fitting")
   expect approaches(tab) == ["turn", "straight"]
+}
+
+test "straight on, the corridor width is hidden and kept, and isn't an unchecked point" {
+  tab = open_tab("/")
+  tab.click("Home")
+  tab.type("Bedroom door: Corridor width", "120")
+  tab.type("Bedroom door: Approach", "Straight on")
+  expect verdicts(tab)[2] == "Usable" and not tab.is_visible("Bedroom door: Corridor width")
+  expect tab.texts(css(".checks h3")) == ["Through the opening Fine", "Over the threshold Fine"]
+
+  tab.click("Supplier list")
+  expect tab.texts(css(".points[data-status=unchecked] b")) == ["Garden door · Over the threshold."]
+  tab.click("Copy as text")
+  expect (tab.copied() else "").contains(
+    "Bedroom door: Usable (Approach: Straight on; Clear opening: 826 mm; Threshold: 0 mm)"
+  )
+
+  tab.reload()
+  tab.click("Home")
+  tab.type("Bedroom door: Approach", "With a turn")
+  expect tab.value("Bedroom door: Corridor width") == "120" and verdicts(tab)[2] == "2 unchecked"
 }

@@ -18,11 +18,13 @@ test "a thinner cushion puts the feet down, and frees the knees" {
 test "an option says what it would do, and then does that" {
   tab = open_tab("/")
   expect tab.attribute("Frame height: 340 mm", "aria-description") == "Removes 2 concerns"
-  expect tab.attribute("Wheels: Cambered 24 in", "aria-description") == "Adds 1 concern"
+  expect tab.attribute("Wheels: Cambered 24 in", "aria-description") == "Adds 2 concerns"
   expect tab.texts(css("label:has([aria-label='Frame height: 340 mm']) .effect")) == ["−2"]
 
+  // They're too wide for the garden door, and need 1201 mm to turn out of the bedroom.
   tab.click("Wheels: Cambered 24 in")
-  expect verdicts(tab) == ["1 concern", "Not usable", "Usable", "Not usable, 1 unchecked", "Usable"]
+  expect verdicts(tab)
+    == ["1 concern", "Not usable", "Not usable", "Not usable, 1 unchecked", "Usable"]
 }
 
 test "footplates that are set too high push the knees into the table" {
@@ -98,6 +100,8 @@ test "a suggestion takes account of the last place in the home" {
   tab.click("Add door")
   tab.type("Door: Clear opening", "750")
   tab.type("Door: Threshold", "0")
+  tab.type("Door: Approach", "Straight on")
+  tab.type("Bedroom door: Corridor width", "1400")
   tab.type("Garden door: Clear opening", "900")
   tab.click("Chair")
   tab.click("Wheels: Cambered 24 in")

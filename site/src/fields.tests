@@ -6,6 +6,7 @@ import ./helpers { verdicts }
 import ./rules/example { example }
 import ./rules/fitting { Fitting, Furniture }
 import ./rules/measures { Group, Measure }
+import ./rules/seated { Approach, measures_in_use }
 import ./rules/wording { labels }
 
 with test_tabs
@@ -38,7 +39,7 @@ test "a slip in any field of the home leaves its place unchecked" {
   try_slips(tab, "Table clearance", :table_clearance, 1)
   try_slips(tab, "Door clearance", :door_clearance, 2)
   for position, place in example().places {
-    for measure in place.kind.group.measures() {
+    for measure in measures_in_use(place.kind.group, place.approach) {
       try_slips(tab, "{place.name}: {measure.label}", measure, position)
     }
   }
@@ -89,7 +90,12 @@ fn edit_at_random(tab: BrowserTab, edit model: Fitting, edit rng: Rng) {
     }
     else => {
       edit place = model.places[ids[rng.below(ids.size)]]
-      measures = place.kind.group.measures()
+      if place.kind == :door {
+        place.approach = Approach.all[rng.below(3)]
+        tab.type("{place.name}: Approach", place.approach.label)
+      }
+
+      measures = measures_in_use(place.kind.group, place.approach)
       measure = measures[rng.below(measures.size)]
       text = any_text(measure, edit rng)
       tab.type("{place.name}: {measure.label}", text)
@@ -104,7 +110,7 @@ fn expect_shows(tab: BrowserTab, model: Fitting) {
   expect verdicts(tab)
     == scenes.map(it => labels(it.group, it.verdict()).map(label => copy label.text).join(", "))
   for _, place in model.places {
-    for measure in place.kind.group.measures() {
+    for measure in measures_in_use(place.kind.group, place.approach) {
       expect tab.value("{place.name}: {measure.label}") == (place.entries.get(measure) else "")
     }
   }

@@ -12,7 +12,7 @@ test "a new fitting keeps nothing of the example, and is all unchecked" {
   tab.click("Start your own")
   expect tab.is_focused("Resident's name") and tab.value("Weight") == ""
   expect tab.count(css(".notice")) == 0
-  expect verdicts(tab) == ["7 unchecked", "5 unchecked", "2 unchecked", "1 unchecked"]
+  expect verdicts(tab) == ["7 unchecked", "5 unchecked", "4 unchecked", "1 unchecked"]
   expect figures(tab).all(it => it == "Unchecked")
 }
 
@@ -75,7 +75,7 @@ test "a door can be added to a file whose door has the largest number there is" 
   tab.click("Add door")
   expect tab.texts(css(".scene-title")) == ["In the chair", "Door", "Door 2"]
   expect tab.value("Door: Clear opening") == "762" and tab.is_focused("Name of Door 2")
-  expect verdicts(tab)[1..] == ["Not usable", "2 unchecked"]
+  expect verdicts(tab)[1..] == ["Not usable", "4 unchecked"]
 }
 
 test "damaged storage is reported" {

@@ -36,3 +36,18 @@ pub fn open_with(fitting: Fitting) -> BrowserTab {
 pub fn numbers(tab: BrowserTab, option: Str) -> Text {
   tab.texts(css("label:has([aria-label='{option}']) .effect")).join(" ")
 }
+
+// The example at its bedroom door, with this typed for the corridor's width.
+pub fn open_corridor(width: Str) -> BrowserTab {
+  tab = open_tab("/")
+  tab.click("Home")
+  tab.type("Bedroom door: Corridor width", width)
+  tab
+}
+
+// A field of the body shows the chair's own scene, so this goes back to the bedroom door.
+pub fn enter_body(tab: BrowserTab, field: Str, text: Str) {
+  tab.click("Resident")
+  tab.type(field, text)
+  show_scene(tab, "Bedroom door")
+}

@@ -33,7 +33,7 @@ test "a blank clearance isn't taken for zero" {
   tab.click("Home")
   tab.type("Table clearance", "")
   tab.type("Door clearance", "")
-  expect verdicts(tab) == ["1 concern", "4 unchecked", "1 unchecked", "2 unchecked", "Usable"]
+  expect verdicts(tab) == ["1 concern", "4 unchecked", "3 unchecked", "2 unchecked", "Usable"]
 }
 
 test "a bed's heights that are swapped leave it unchecked" {
@@ -50,10 +50,11 @@ test "a new door is unchecked until it has measurements of its own" {
   tab = open_tab("/")
   tab.click("Home")
   tab.click("Add door")
-  expect tab.is_focused("Name of Door") and verdicts(tab)[5] == "2 unchecked"
+  expect tab.is_focused("Name of Door") and verdicts(tab)[5] == "4 unchecked"
   tab.type("Name of Door", "Lift")
   tab.type("Lift: Clear opening", "900")
   tab.type("Lift: Threshold", "10")
+  tab.type("Lift: Approach", "Straight on")
   expect verdicts(tab)[2..] == ["Usable", "1 unchecked", "Usable", "Usable"]
   expect figures(tab) == ["900 mm", "690 mm", "105 mm", "10 mm"]
 }

@@ -33,7 +33,7 @@ test "a slip is explained, and the number before it is no longer used" {
   tab.click("Resident")
   expect tab.value("Hip width") == "410.5"
   expect tab.is_visible("Enter a whole number of mm, in digits only.")
-  expect verdicts(tab)[2] == "1 unchecked"
+  expect verdicts(tab)[2] == "3 unchecked"
 }
 
 test "someone who is pushed needs footrests, and no reach to the wheels" {

@@ -18,8 +18,8 @@ test "the list has the open concerns, and what's unchecked" {
   expect tab.texts(css(".sheet-place h4"))
     == ["Dining table Not usable", "Bedroom door Usable", "Garden door 1 unchecked", "Bed Usable"]
   expect tab.texts(css(".sheet-place b")) == [
-    "620 mm", "720 mm", "880 mm", "560 mm", "With a turn", "826 mm", "0 mm", "Straight on",
-    "762 mm", "Unchecked", "380 mm", "780 mm",
+    "620 mm", "720 mm", "880 mm", "560 mm", "With a turn", "826 mm", "0 mm", "1200 mm",
+    "Straight on", "762 mm", "Unchecked", "380 mm", "780 mm",
   ]
   expect tab.texts(css(".home .halves > ul")) == ["Table clearance 20 mm", "Door clearance 25 mm"]
   expect tab.texts(css(".body-figures li"))[..2] == ["Weight 62 kg", "Hip width 400 mm"]
@@ -61,12 +61,23 @@ test "a blank fitting's list has every check and every measurement as unchecked"
   tab.click("Start your own")
   tab.click("Supplier list")
   expect tab.texts(css(".points[data-status=unchecked] b")) == [
-    "In the chair · Feet on the footplates.", "In the chair · Reach to the wheels.",
-    "In the chair · Seat width.", "In the chair · Seat depth.", "In the chair · Armrest height.",
-    "In the chair · Cushion load.", "In the chair · Frame load.", "Table · Knees under the table.",
-    "Table · Armrests at the table.", "Table · Between the table legs.",
-    "Table · Room for the toes.", "Table · Height for eating.", "Door · Through the opening.",
-    "Door · Over the threshold.", "Bed · Level with the mattress.",
+    "In the chair · Feet on the footplates.",
+    "In the chair · Reach to the wheels.",
+    "In the chair · Seat width.",
+    "In the chair · Seat depth.",
+    "In the chair · Armrest height.",
+    "In the chair · Cushion load.",
+    "In the chair · Frame load.",
+    "Table · Knees under the table.",
+    "Table · Armrests at the table.",
+    "Table · Between the table legs.",
+    "Table · Room for the toes.",
+    "Table · Height for eating.",
+    "Door · Through the opening.",
+    "Door · Over the threshold.",
+    "Door · Turning in.",
+    "Door · Turning out.",
+    "Bed · Level with the mattress.",
   ]
   expect tab.texts(css(".body-figures b")) == List.filled(10, "Unchecked")
   expect tab.texts(css(".chair-figures b")) == List.filled(5, "Unchecked")

@@ -61,8 +61,9 @@ view Shapes(group: Group, sketch: Sketch, hand: Point) {
   }
 }
 
+// These pictures don't show a door's corridor.
 pub fn is_guessed(group: Group, seated: Seated) -> Bool {
-  group.measures().any(measure => not seated.readings.has(measure))
+  group.measures().any(measure => measure != :corridor and not seated.readings.has(measure))
 }
 
 // The frame only grows for someone tall, so that changing a part moves the sitter and not the room.

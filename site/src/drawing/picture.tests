@@ -4,7 +4,8 @@ test "one missing measurement turns its own figure or furniture gray, and no oth
   for group in Group.all {
     expect not is_guessed(group, sitter())
     for missing in Measure.all {
-      expect is_guessed(group, sitter(missing: [missing])) == (missing.group == group)
+      expect is_guessed(group, sitter(missing: [missing]))
+        == (missing.group == group and missing != :corridor)
     }
   }
 }

@@ -27,6 +27,7 @@ table typical(measure: Measure) -> Amount {
   :leg_gap                    => 900
   :free_depth                 => 560
   :opening                    => 820
+  :corridor                   => 1400
   :bed_lowest or :bed_highest => 520
 }
 

@@ -2,6 +2,7 @@
 import ./chair { Chair }
 import ./measures { Group, Measure }
 import ./seated { Seated }
+import ./turn { Turn, corridor_needed }
 
 // At a meal, the table's edge is this far in front of the backrest.
 pub const table_edge = 350
@@ -26,6 +27,8 @@ pub table Topic | group: Group | label: Str {
   eating        | :table       | "Height for eating"
   doorway       | :door        | "Through the opening"
   threshold     | :door        | "Over the threshold"
+  turning_in    | :door        | "Turning in"
+  turning_out   | :door        | "Turning out"
   transfer      | :bed         | "Level with the mattress"
   armrest_away  | :bed         | "Armrest out of the way"
   footrest_away | :bed         | "Footrests out of the way"
@@ -41,8 +44,14 @@ pub fn Topic.applies_to(self, seated: Seated) -> Bool {
     :feet_carried => not seated.mobility.uses_feet and not has_plates
     :rims => seated.mobility.uses_hands and not seated.chair.wheels.has_rims
     :reach => seated.mobility.uses_hands and seated.chair.wheels.has_rims
+    :turning_in | :turning_out => seated.approach != :straight
     else => true
   }
+}
+
+// A turn is only checked at a door that's said to have one.
+pub fn Topic.lacks_approach(self, seated: Seated) -> Bool {
+  self is :turning_in | :turning_out and seated.approach != :turn
 }
 
 pub table needs(topic: Topic) -> List<Measure> {
@@ -60,6 +69,7 @@ pub table needs(topic: Topic) -> List<Measure> {
   :doorway                     => [:hip_width, :elbow_width, :opening, :door_clearance]
   :threshold                   => [:threshold]
   :transfer                    => [:weight, :bed_lowest, :bed_highest]
+  :turning_in or :turning_out  => [:hip_width, :elbow_width, :thigh_length, :shoe_length, :opening, :corridor, :door_clearance]
   :feet_free or :feet_carried or :rims or :armrest_away or :footrest_away => []
 }
 
@@ -114,6 +124,10 @@ pub fn short_of_table(chair: Chair) -> Int? {
   if chair.armrests.length < table_edge { table_edge - chair.armrests.length } else { none }
 }
 
+fn room_to_turn(turn: Turn, seated: Seated) -> Outcome? {
+  at_least(try seated.amount(:corridor), try corridor_needed(turn, seated))
+}
+
 // How far the seat is above the nearest height that the mattress can be set to.
 fn step_to_bed(seated: Seated) -> Int? {
   seat = try seated.seat_height()
@@ -122,8 +136,11 @@ fn step_to_bed(seated: Seated) -> Int? {
 
 // This is none if the topic can't be checked.
 pub fn check(topic: Topic, seated: Seated) -> Outcome? {
-  claim (result is none) == needs(topic).any(measure => not seated.readings.has(measure))
+  claim (result is none)
+    == (topic.lacks_approach(seated)
+      or needs(topic).any(measure => not seated.readings.has(measure)))
 
+  if topic.lacks_approach(seated) { return none }
   chair = seated.chair
   match topic {
     :floor => between(try seated.hanging_sole(), -30, 0)
@@ -145,6 +162,8 @@ pub fn check(topic: Topic, seated: Seated) -> Outcome? {
     :eating => at_most((try seated.amount(:table_top)) - (try seated.elbow()), 120)
     :doorway => at_least(try room_each_side(seated, :opening), try seated.amount(:door_clearance))
     :threshold => at_most(try seated.amount(:threshold), 15)
+    :turning_in => room_to_turn(:inward, seated)
+    :turning_out => room_to_turn(:outward, seated)
     :transfer => between(try step_to_bed(seated), -25, 25)
     :armrest_away => equipped(chair.armrests.lifts_away)
   }

@@ -17,7 +17,7 @@ pub fn example() -> Fitting {
   places[1] = place(:table, "Dining table", [
     (:underside, 620), (:table_top, 720), (:leg_gap, 880), (:free_depth, 560),
   ])
-  places[2] = place(:door, "Bedroom door", [(:opening, 826), (:threshold, 0)])
+  places[2] = place(:door, "Bedroom door", [(:opening, 826), (:threshold, 0), (:corridor, 1200)])
   places[3] = place(:door, "Garden door", [(:opening, 762)])
   places[4] = place(:bed, "Bed", [(:bed_lowest, 380), (:bed_highest, 780)])
   places[2].approach = :turn

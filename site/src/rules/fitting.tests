@@ -15,7 +15,7 @@ test "the example has two concerns, and one check still to make" {
 
 test "nothing in a blank fitting is usable" {
   expect verdicts(Fitting.blank())
-    == [("In the chair", 0, 7), ("Table", 0, 5), ("Door", 0, 2), ("Bed", 0, 1)]
+    == [("In the chair", 0, 7), ("Table", 0, 5), ("Door", 0, 4), ("Bed", 0, 1)]
 }
 
 test "a new place has an id and a name of its own" {

@@ -13,7 +13,7 @@ const measured: List<(Measure, Amount)> = [
   (:thigh_thickness, 140), (:lower_leg, 420), (:shoe_length, 260), (:elbow_height, 210),
   (:shoulder_height, 560), (:arm_length, 620), (:table_clearance, 20), (:door_clearance, 30),
   (:underside, 720), (:table_top, 760), (:leg_gap, 900), (:free_depth, 600), (:opening, 800),
-  (:threshold, 5), (:bed_lowest, 350), (:bed_highest, 750),
+  (:threshold, 5), (:corridor, 1300), (:bed_lowest, 350), (:bed_highest, 750),
 ]
 
 // With no arguments, this is someone who fits their chair and their home.
@@ -26,7 +26,7 @@ pub fn sitter(
   var readings = Map.of(measured, pair => pair)
   for (measure, amount) in changes { readings[measure] = amount }
   readings.retain((measure, _) => not missing.has(measure))
-  Seated { chair, mobility, readings }
+  Seated { chair, mobility, readings, approach: :turn }
 }
 
 fn typed(amounts: [(Measure, Int)]) -> Entries {

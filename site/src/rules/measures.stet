@@ -26,6 +26,7 @@ pub table Measure | group: Group | label: Str            | least: Amount | most:
   free_depth      | :table       | "Free depth"          | 100           | 4000
   opening         | :door        | "Clear opening"       | 300           | 2500
   threshold       | :door        | "Threshold"           | 0             | 250
+  corridor        | :door        | "Corridor width"      | 500           | 4000
   bed_lowest      | :bed         | "Lowest height"       | 100           | 1200
   bed_highest     | :bed         | "Highest height"      | 100           | 1200
 }

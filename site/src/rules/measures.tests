@@ -39,7 +39,7 @@ const limits: List<(Measure, Int, Int)> = [
   (:elbow_height, 80, 450), (:shoulder_height, 300, 850), (:arm_length, 300, 950),
   (:table_clearance, 0, 200), (:door_clearance, 0, 200), (:underside, 250, 1300),
   (:table_top, 250, 1400), (:leg_gap, 200, 4000), (:free_depth, 100, 4000), (:opening, 300, 2500),
-  (:threshold, 0, 250), (:bed_lowest, 100, 1200), (:bed_highest, 100, 1200),
+  (:threshold, 0, 250), (:corridor, 500, 4000), (:bed_lowest, 100, 1200), (:bed_highest, 100, 1200),
 ]
 
 fn reading(measure: Measure, text: Str) -> Int? {

@@ -4,7 +4,7 @@ import ./checks { needs }
 import ./choices { choices }
 import ./fitting { Fitting, Scene }
 import ./measures { Group, Measure, number_typed }
-import ./seated { Seated }
+import ./seated { Seated, measures_in_use }
 import ./turn { length_in_use }
 import ./verdict { Finding, Status }
 import ./wording { describe, labels, plates_remark }
@@ -130,7 +130,7 @@ pub fn Report.new(fitting: Fitting) -> Report {
 }
 
 // The missing measurements that hold up no check, such as the arm length of someone who is pushed.
-// A place's own measurements are all needed.
+// Those that a place has in use are all needed.
 fn unneeded(fitting: Fitting) -> List<Measure> {
   claim every measure: Measure {
     result.has(measure)
@@ -183,11 +183,11 @@ fn figure(name: Str, amount: Int?, unit: Str = "mm") -> Figure {
 }
 
 pub fn figures(group: Group, seated: Seated) -> List<Figure> {
-  claim every measure in group.measures() {
+  claim every measure in measures_in_use(group, seated.approach) {
     result.has(figure(measure.label, seated.amount(measure), unit: measure.unit()))
   }
 
-  group.measures()
+  measures_in_use(group, seated.approach)
     .map(measure => figure(measure.label, seated.amount(measure), unit: measure.unit()))
 }
 

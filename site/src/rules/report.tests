@@ -2,7 +2,7 @@ import unicode
 import ./chair { Chair }
 import ./example { example }
 import ./fitting { Furniture, total }
-import ./seated { Mobility }
+import ./seated { Approach, Mobility }
 
 test "the example's list, in full" {
   expect Report(Fitting { ..example(), notes: " Ask about a lap belt. " }).plain_text() == """
@@ -51,7 +51,7 @@ test "the example's list, in full" {
     - Table clearance: 20 mm
     - Door clearance: 25 mm
     - Dining table: Not usable (Underside height: 620 mm; Top height: 720 mm; Gap between legs: 880 mm; Free depth: 560 mm)
-    - Bedroom door: Usable (Approach: With a turn; Clear opening: 826 mm; Threshold: 0 mm)
+    - Bedroom door: Usable (Approach: With a turn; Clear opening: 826 mm; Threshold: 0 mm; Corridor width: 1200 mm)
     - Garden door: 1 unchecked (Approach: Straight on; Clear opening: 762 mm; Threshold: Unchecked)
     - Bed: Usable (Lowest height: 380 mm; Highest height: 780 mm)
 
@@ -98,11 +98,13 @@ test "without the weight, the list gives no height on the cushion" {
 test "the unchecked points name every missing measurement, and no other" (
   chair: Chair,
   mobility: Mobility,
+  approach: Approach,
   kinds: Set<Furniture>,
   blanks: Set<Measure>,
 ) {
   var fitting = Fitting { ..example(), chair, mobility }
   fitting.places[3].entries[:threshold] = "0"
+  fitting.places[2].approach = approach
   fitting.places.retain((_, place) => kinds.has(place.kind))
   for measure in blanks {
     fitting.entries[measure] = ""
@@ -117,7 +119,8 @@ test "the unchecked points name every missing measurement, and no other" (
       .join("\n")
   )
   for measure in Measure.all {
-    has_field = measure.group is :body | :clearance or kinds.any(it => it.group == measure.group)
+    has_form = measure.group is :body | :clearance or kinds.any(it => it.group == measure.group)
+    has_field = has_form and (measure != :corridor or approach == :turn)
     expect said.contains(unicode.lower(measure.label)) == (has_field and blanks.has(measure))
   }
 }

@@ -2,7 +2,7 @@
 // that it depends on is missing.
 import json { Json }
 import ./chair { Chair, plate_reach }
-import ./measures { Measure, Readings }
+import ./measures { Group, Measure, Readings }
 
 pub table Mobility | label: Str            | uses_hands: Bool | uses_feet: Bool {
   hands            | "With their hands"    | true             | false
@@ -20,6 +20,15 @@ pub table Approach | label: Str {
 
 pub Mobility is Json
 pub Approach is Json
+
+// Only a door with a turn has a corridor width. One that was typed for another is kept, unused.
+pub fn measures_in_use(group: Group, approach: Approach) -> List<Measure> {
+  claim every measure: Measure {
+    result.has(measure) == (measure.group == group and (measure != :corridor or approach == :turn))
+  }
+
+  group.measures().filter(measure => measure != :corridor or approach == :turn)
+}
 
 // A hand on a push rim sticks out this far past it.
 pub const knuckle_width = 25

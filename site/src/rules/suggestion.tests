@@ -26,6 +26,7 @@ test "someone who is pushed gets narrower wheels for a narrow door" {
   var fitting = Fitting { ..example(), mobility: :pushed }
   fitting.places[3].entries[:opening] = "640"
   fitting.places[1].entries[:underside] = "660"
+  fitting.places[2].entries[:corridor] = "1400"
   chair = suggested(fitting)
   expect chair.wheels == :transit and chair.footrests == :swing_away
   expect concerns_with(chair, fitting.scenes()) == 0

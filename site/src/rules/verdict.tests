@@ -25,6 +25,7 @@ const edges: List<(Measure, Int, Int, Topic)> = [
   (:leg_gap, 730, 729, :table_legs), (:free_depth, 410, 409, :toes),
   (:table_top, 815, 816, :eating), (:opening, 750, 749, :doorway),
   (:door_clearance, 55, 56, :doorway), (:threshold, 15, 16, :threshold),
+  (:corridor, 1176, 1175, :turning_in),
   (:bed_lowest, 510, 511, :transfer), (:bed_highest, 460, 459, :transfer),
 ]
 

@@ -1,7 +1,7 @@
 // Findings and verdicts in plain words, for the screen and for the supplier's list alike.
 import unicode
 import ./checks { Gauge, Topic, needs, short_of_table }
-import ./measures { Group }
+import ./measures { Group, Measure }
 import ./seated { Seated }
 import ./verdict { Finding, Status, Verdict }
 
@@ -14,7 +14,8 @@ const straight_on = "This check is for going straight through, not for turning."
 
 fn outcome_in_words(finding: Finding, seated: Seated) -> Text {
   match finding.outcome {
-    none => "Needs {missing_for(finding.topic, seated)}."
+    none => request(finding.topic, seated)
+    some(:measured(gauge)) if finding.topic is :turning_in | :turning_out => turn_in_words(gauge)
     some(:measured(gauge)) => {
       "{state(finding.topic, gauge.amount, seated)}. {aim(finding.topic, gauge)}."
     }
@@ -23,8 +24,18 @@ fn outcome_in_words(finding: Finding, seated: Seated) -> Text {
   }
 }
 
-fn missing_for(topic: Topic, seated: Seated) -> Text {
+// The supplier's list has no other point for a measurement that a check needs, so a check that asks
+// for the approach names those too. The corridor width has no field until then.
+fn request(topic: Topic, seated: Seated) -> Text {
   missing = needs(topic).filter(measure => not seated.readings.has(measure))
+  if not topic.lacks_approach(seated) { return "Needs {names_of(missing)}." }
+
+  asked = "Needs the door's approach: straight on, or with a turn."
+  others = missing.filter(measure => measure != :corridor)
+  if others.is_empty() { asked } else { "{asked} A turn also needs {names_of(others)}." }
+}
+
+fn names_of(missing: [Measure]) -> Text {
   var names = missing.map(measure => unicode.lower(measure.label))
   last = names.pop() else panic("only a missing measurement leaves a topic unchecked")
   if names.is_empty() { last } else { "{names.join(", ")} and {last}" }
@@ -33,6 +44,13 @@ fn missing_for(topic: Topic, seated: Seated) -> Text {
 // Says an amount without its sign, in words that suit the sign.
 fn signed(amount: Int, above: Str, below: Str) -> Text {
   "{amount.abs()} mm {if amount >= 0 { above } else { below }}"
+}
+
+fn turn_in_words(corridor: Gauge) -> Text {
+  needed = corridor.least else panic("a turn always needs some corridor")
+  spare = corridor.amount - needed
+  left = if spare >= 0 { "has {spare} mm to spare" } else { "is {-spare} mm short" }
+  "The turn needs a corridor of {needed} mm, with your clearance. This one {left}."
 }
 
 fn state(topic: Topic, amount: Int, seated: Seated) -> Text {

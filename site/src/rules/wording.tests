@@ -43,6 +43,16 @@ test "a door's opening is said to be checked straight on, even before it's measu
     == "Needs clear opening. This check is for going straight through, not for turning."
 }
 
+test "a turn asks for the approach, and for any missing measurement that has a field" {
+  asked = "Needs the door's approach: straight on, or with a turn."
+  topic = each(Topic.turning_in, Topic.turning_out)
+  unmeasured = sitter(missing: [:shoe_length, :corridor])
+  expect say(topic, Seated { ..sitter(), approach: :not_said }) == asked
+  expect say(topic, Seated { ..unmeasured, approach: :not_said })
+    == "{asked} A turn also needs shoe length."
+  expect say(topic, unmeasured) == "Needs shoe length and corridor width."
+}
+
 test "every finding can be put in words" (group: Group, seated: Seated) {
   for finding in findings(group, seated) { expect describe(finding, seated).ends_with(".") }
 }
@@ -70,6 +80,8 @@ test "each amount is said the right way round" {
     "The top is 65 mm above the elbows. The limit is 120 mm above.",
     "There's 55 mm to spare on each side. Your clearance is 30 mm. This check is for going straight through, not for turning.",
     "The threshold is 5 mm high. The limit is 15 mm.",
+    "The turn needs a corridor of 1176 mm, with your clearance. This one has 124 mm to spare.",
+    "The turn needs a corridor of 1168 mm, with your clearance. This one has 132 mm to spare.",
     "The mattress can be level with the seat. Aim for 25 mm below to 25 mm above.",
   ]
 }

@@ -72,6 +72,7 @@ table how_to(measure: Measure) -> Str {
   :free_depth      => "From the edge to the first thing that toes would hit."
   :opening         => "The narrowest gap, with the door fully open."
   :threshold       => "The height of the sill. Enter 0 if it's level."
+  :corridor        => "From the door's wall to whatever faces it, handrails included. If both sides need a turn, measure the tighter."
   :bed_lowest      => "From the floor to the top of the mattress."
   :bed_highest     => "The same again, if the bed doesn't adjust."
 }

@@ -3,7 +3,7 @@ import widgets/dialog
 import widgets/toasts
 import ../rules/fitting { Furniture, Place, PlaceId }
 import ../rules/measures { Group }
-import ../rules/seated { Approach }
+import ../rules/seated { Approach, measures_in_use }
 import ../session
 import ./field { Field }
 import ./status { Pills }
@@ -77,7 +77,7 @@ view PlaceCard(id: PlaceId, place: Place) {
     </header>
     <div class="fields">
       if place.kind == :door { <ApproachField id={id} place={place}/> }
-      for measure in place.kind.group.measures() {
+      for measure in measures_in_use(place.kind.group, place.approach) {
         <Field
           measure={measure}
           entries={place.entries}
