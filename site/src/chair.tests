@@ -122,7 +122,7 @@ test "a suggestion that gives up a door says so" {
   expect tab.texts(css(".outcome li"))
     == ["In the chair 2 concerns → Fits", "Door Usable → Not usable"]
   expect tab.texts(css(".suggestion .points li")) == [
-    "New Door · Through the opening. There's 6 mm to spare on each side. That's 19 mm short of your 25 mm clearance. This check is for going straight through, not for turning.",
+    "New Door · Through the opening. There's 6 mm to spare on each side. That's 19 mm short of your 25 mm clearance. Any turn into the doorway has checks of its own.",
   ]
 }
 

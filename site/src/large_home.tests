@@ -47,7 +47,7 @@ test "each of forty doors has its own scene and its own card" {
   expect verdicts(tab)[1..] == numbers.map(marked)
   show_scene(tab, "Door 40")
   expect finding(tab, "doorway")
-    == "There's 39 mm to spare on each side. Your clearance is 25 mm. This check is for going straight through, not for turning."
+    == "There's 39 mm to spare on each side. Your clearance is 25 mm. Any turn into the doorway has checks of its own."
 
   tab.click("Home")
   expect tab.texts(css(".place header .pill")).join(", ") == numbers.map(marked).join(", ")

@@ -90,3 +90,12 @@ test "a turn needs the shoe length, and not the weight" {
   tab.click("Supplier list")
   expect tab.texts(css(".chair-figures li")).last() == "Length in use Unchecked"
 }
+
+test "the page, the list and its copy say what a turn's checks leave out" {
+  left_out = "Shunting back and forth may need less room. The door's own swing isn't checked."
+  tab = open_corridor("1200")
+  expect tab.has_text(css(".stage"), left_out)
+  tab.click("Supplier list")
+  tab.click("Copy as text")
+  expect tab.has_text(css(".sheet"), left_out) and (tab.copied() else "").contains(left_out)
+}

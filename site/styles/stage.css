@@ -87,6 +87,8 @@
   p { grid-column: 2; color: var(--muted-foreground); font-size: 0.83rem; line-height: 1.35 }
 }
 
+.turn-remark { padding: 0.4rem 0.75rem; color: var(--muted-foreground); font-size: 0.83rem }
+
 @media screen and (width < 60rem) {
   .stage, .scene { display: contents }
   .scenes { padding: 0.6rem 0.75rem }

@@ -124,6 +124,8 @@ pub fn Scene.in_chair(self, chair: Chair) -> Scene {
   Scene { ..self, seated: @seated.in_chair(chair) }
 }
 
+pub fn Scene.has_turn(self) -> Bool { @group == :door and @seated.approach == :turn }
+
 // Other claims are stated with these two, so a slip in one would otherwise be on both sides.
 pub fn Scene.findings(self) -> List<Finding> {
   claim result == findings(@group, @seated)

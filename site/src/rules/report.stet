@@ -7,7 +7,7 @@ import ./measures { Group, Measure, number_typed }
 import ./seated { Seated, measures_in_use }
 import ./turn { length_in_use }
 import ./verdict { Finding, Status }
-import ./wording { describe, labels, plates_remark }
+import ./wording { describe, labels, plates_remark, turn_remark }
 
 pub data Option { part: Text, choice: Text, detail: Text }
 
@@ -54,7 +54,7 @@ pub data Report {
   notes: Text,
 }
 
-pub const small_print = "The parts are from a sample range, and the cushion's compression is estimated from the weight. Doors are checked for a straight approach. Confirm everything with a therapist, in a trial chair."
+pub const small_print = "The parts are from a sample range, and the cushion's compression is estimated from the weight. {turn_remark} Confirm everything with a therapist, in a trial chair."
 
 // What stands in for an empty list, on the page and in the copied text.
 pub const no_concerns = "None in what was checked."

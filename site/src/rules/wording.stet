@@ -7,10 +7,12 @@ import ./verdict { Finding, Status, Verdict }
 
 pub fn describe(finding: Finding, seated: Seated) -> Text {
   said = outcome_in_words(finding, seated)
-  if finding.topic == :doorway { "{said} {straight_on}" } else { said }
+  if finding.topic == :doorway { "{said} {turn_is_apart}" } else { said }
 }
 
-const straight_on = "This check is for going straight through, not for turning."
+const turn_is_apart = "Any turn into the doorway has checks of its own."
+
+pub const turn_remark = "A turn is checked as a quarter turn on the spot. Shunting back and forth may need less room. The door's own swing isn't checked."
 
 fn outcome_in_words(finding: Finding, seated: Seated) -> Text {
   match finding.outcome {

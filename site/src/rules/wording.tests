@@ -13,9 +13,9 @@ test "a shortfall is given to the millimeter" {
   expect say(:knees, sitter(changes: [(:underside, 600)]))
     == "The knees are 30 mm above the underside. That's 50 mm short of your 20 mm clearance."
   expect say(:doorway, sitter(changes: [(:opening, 751)]))
-    == "There's 30 mm to spare on each side. Your clearance is 30 mm. This check is for going straight through, not for turning."
+    == "There's 30 mm to spare on each side. Your clearance is 30 mm. Any turn into the doorway has checks of its own."
   expect say(:doorway, sitter(changes: [(:opening, 689)]))
-    == "There's 1 mm too little on each side. That's 31 mm short of your 30 mm clearance. This check is for going straight through, not for turning."
+    == "There's 1 mm too little on each side. That's 31 mm short of your 30 mm clearance. Any turn into the doorway has checks of its own."
 }
 
 test "armrests go under a table, or end before it" {
@@ -38,9 +38,9 @@ test "an unchecked finding names just what's missing" {
     == "Needs weight, lower leg and underside height."
 }
 
-test "a door's opening is said to be checked straight on, even before it's measured" {
+test "a door's opening is said to be checked apart from any turn, even before it's measured" {
   expect say(:doorway, sitter(missing: [:opening]))
-    == "Needs clear opening. This check is for going straight through, not for turning."
+    == "Needs clear opening. Any turn into the doorway has checks of its own."
 }
 
 test "a turn asks for the approach, and for any missing measurement that has a field" {
@@ -78,7 +78,7 @@ test "each amount is said the right way round" {
     "There's 105 mm to spare on each side. Your clearance is 20 mm.",
     "There's 210 mm to spare in front. Your clearance is 20 mm.",
     "The top is 65 mm above the elbows. The limit is 120 mm above.",
-    "There's 55 mm to spare on each side. Your clearance is 30 mm. This check is for going straight through, not for turning.",
+    "There's 55 mm to spare on each side. Your clearance is 30 mm. Any turn into the doorway has checks of its own.",
     "The threshold is 5 mm high. The limit is 15 mm.",
     "The turn needs a corridor of 1176 mm, with your clearance. This one has 124 mm to spare.",
     "The turn needs a corridor of 1168 mm, with your clearance. This one has 132 mm to spare.",

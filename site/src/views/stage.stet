@@ -6,7 +6,7 @@ import ../drawing/marks { marks }
 import ../drawing/picture { Picture, is_guessed }
 import ../rules/fitting { Scene }
 import ../rules/verdict { Status }
-import ../rules/wording { describe }
+import ../rules/wording { describe, turn_remark }
 import ../session
 import ./status { Pills, StatusIcon }
 
@@ -29,6 +29,7 @@ pub view Stage() {
     <tabs.Panel id="scenes" class="scene">
       <Drawing key={session.scene.id} scene={session.scene}/>
       <Checks scene={session.scene}/>
+      if session.scene.has_turn() { <p class="turn-remark">{turn_remark}</p> }
     </tabs.Panel>
   </section>
 }
