@@ -40,7 +40,7 @@ test "a door with a measurement missing is gray, and says what it needs" {
   show_scene(tab, "Garden door")
   expect tab.count(css(".drawing .guessed-furniture")) == 1
   expect figures(tab) == ["762 mm", "690 mm", "36 mm", "Unchecked"]
-  expect finding(tab, "threshold") == "Needs threshold."
+  expect finding(tab, "threshold") == "Measure the threshold's height, or enter 0 if it's level."
   expect tab.texts(css(".checks h3"))
     == ["Over the threshold Unchecked", "Through the opening Fine"]
 }

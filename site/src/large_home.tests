@@ -63,8 +63,9 @@ test "each of forty doors is on the supplier's list, with its open points" {
   expect tab.texts(css(".points h3")) == ["Open concerns (11)", "Unchecked (10)"]
   expect tab.texts(css(".points[data-status=concern] b"))[1..]
     == narrow.map(it => "Door {it} · Through the opening.")
-  expect tab.texts(css(".points[data-status=unchecked] li"))
-    == unmeasured.map(it => "Door {it} · Over the threshold. Needs threshold.")
+  expect tab.texts(css(".points[data-status=unchecked] li")) == unmeasured.map(
+    it => "Door {it} · Over the threshold. Measure the threshold's height, or enter 0 if it's level."
+  )
   expect tab.count(css(".sheet-place")) == door_count
   expect tab.texts(css(".sheet-place .pill")).join(", ") == numbers.map(marked).join(", ")
 
@@ -75,7 +76,7 @@ test "each of forty doors is on the supplier's list, with its open points" {
   }
 
   for it in unmeasured {
-    expect copied.contains("\n- Door {it}, over the threshold: Needs ")
+    expect copied.contains("\n- Door {it}, over the threshold: Measure ")
   }
 
   for it in numbers {

@@ -26,7 +26,7 @@ test "the example's list, in full" {
     - Dining table, knees under the table: The knees are 4 mm below the underside. That's 16 mm short of your 20 mm clearance.
 
     Unchecked
-    - Garden door, over the threshold: Needs threshold.
+    - Garden door, over the threshold: Measure the threshold's height, or enter 0 if it's level.
 
     Resident
     - Weight: 62 kg

@@ -29,6 +29,10 @@ fn outcome_in_words(finding: Finding, seated: Seated) -> Text {
 // The supplier's list has no other point for a measurement that a check needs, so a check that asks
 // for the approach names those too. The corridor width has no field until then.
 fn request(topic: Topic, seated: Seated) -> Text {
+  if topic == :threshold {
+    return "Measure the threshold's height, or enter 0 if it's level."
+  }
+
   missing = needs(topic).filter(measure => not seated.readings.has(measure))
   if not topic.lacks_approach(seated) { return "Needs {names_of(missing)}." }
 
