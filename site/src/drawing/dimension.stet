@@ -7,7 +7,7 @@ import ./sketch { Point }
 pub view Dimension(mark: Mark) {
   <g class="mark" data-status={mark.status?.name}>
     match mark.line {
-      some(:level(from, to)) => <path class="level" d="M {from.x} {-from.y} H {to.x}"/>
+      some(:level(from, to)) => <path class="level" d="M {from.x} {-from.y} L {to.x} {-to.y}"/>
       some(:span(from, to)) => {
         // A gap of a few millimeters is hard to see, so one that's a concern is circled.
         if mark.status == Status.concern {

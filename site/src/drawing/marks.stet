@@ -8,7 +8,7 @@ import ../rules/verdict { Finding, Status }
 import ./furniture { bed_width }
 import ./sketch { Point, Sketch, at, front_offset }
 
-// A level carries a height out to its label, and a span has a tick at each end.
+// A level carries a height or a point out to its label, and a span has a tick at each end.
 pub type Line = level(Point, Point) | span(Point, Point)
 
 pub data Mark { figure: Text, caption: Text, place: Point, line: Line?, status: Status? }
@@ -100,7 +100,7 @@ fn bed_marks(seated: Seated, sketch: Sketch) -> List<Mark> {
   ]
 }
 
-fn length(caption: Str, amount: Int?, place: Point, line: Line?) -> Mark {
+pub fn length(caption: Str, amount: Int?, place: Point, line: Line?) -> Mark {
   known = amount
     else return Mark { figure: "Unchecked", caption, place, line: none, status: :unchecked }
   Mark { figure: "{known} mm", caption, place, line, status: none }

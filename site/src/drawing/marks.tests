@@ -1,7 +1,6 @@
-import random
 import ../rules/chair { Chair }
-import ../rules/helpers { sitter }
-import ../rules/measures { Amount, Measure }
+import ../rules/helpers { any_sitter, sitter }
+import ../rules/measures { Measure }
 import ../rules/seated { Mobility }
 import ../rules/verdict { verdict }
 
@@ -45,12 +44,7 @@ test "every span is as long as its label says" (
   mobility: Mobility,
   seed: u32,
 ) {
-  var changes = List<(Measure, Amount)>(), rng = random.new(seed)
-  for measure in Measure.all {
-    changes.push((measure, measure.least + rng.below(measure.most - measure.least + 1)))
-  }
-
-  for mark in marks(group, sitter(chair: chair, mobility: mobility, changes: changes)) {
+  for mark in marks(group, any_sitter(chair, mobility, seed)) {
     some(:span(from, to)) = mark.line else continue
     expect mark.figure == "{(to.x - from.x).abs() + (to.y - from.y).abs()} mm"
   }

@@ -5,6 +5,7 @@
 import ../rules/chair { Chair, axle }
 import ../rules/measures { Amount, Measure }
 import ../rules/seated { Seated }
+import ../rules/turn { End, Turn }
 
 pub data Point { x: Int, y: Int }
 
@@ -69,6 +70,11 @@ pub fn Sketch.new(seated: Seated) -> Sketch {
 fn known(amount: Int?) -> Int { amount else panic("a sketch has every measurement") }
 
 pub fn Sketch.size(self, measure: Measure) -> Int { known(@filled.amount(measure)) }
+
+pub fn Sketch.reach(self, end: End) -> Int { known(turn.reach(end, @filled)) }
+pub fn Sketch.swing(self, end: End) -> Int { known(turn.swing(end, @filled)) }
+pub fn Sketch.tucked_swing(self, end: End) -> Int { known(turn.tucked_swing(end, @filled)) }
+pub fn Sketch.corridor_needed(self, way: Turn) -> Int { known(turn.corridor_needed(way, @filled)) }
 
 // In the chair's own scene, the view from the front stands this far to the right.
 pub const front_offset = 1330

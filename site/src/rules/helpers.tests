@@ -29,6 +29,16 @@ pub fn sitter(
   Seated { chair, mobility, readings, approach: :turn }
 }
 
+// Someone whose measurements, and whose home's, are anywhere within their fields' limits.
+pub fn any_sitter(chair: Chair, mobility: Mobility, seed: u32) -> Seated {
+  var changes = List<(Measure, Amount)>(), rng = random.new(seed)
+  for measure in Measure.all {
+    changes.push((measure, measure.least + rng.below(measure.most - measure.least + 1)))
+  }
+
+  sitter(chair: chair, mobility: mobility, changes: changes)
+}
+
 fn typed(amounts: [(Measure, Int)]) -> Entries {
   Map.of(amounts, ((measure, amount)) => (measure, "{amount}"))
 }
