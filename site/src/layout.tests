@@ -1,5 +1,5 @@
 import test_tabs { BoundingBox, BrowserTab, css, open_tab }
-import ./helpers { numbers, open_with }
+import ./helpers { numbers, open_corridor, open_with }
 import ./rules/example { example }
 import ./rules/helpers as rules { ann, every_option }
 
@@ -73,4 +73,29 @@ test "a suggestion that's longer than a phone's screen opens at its top" {
   expect encloses(dialog, tab.bounding_box(css(".suggestion h2")))
   expect not encloses(dialog, tab.bounding_box("Use this chair"))
   expect not tab.overflows_horizontally(css(".suggestion"))
+}
+
+fn expect_readable_plan(tab: BrowserTab, within: Str) {
+  frame = tab.bounding_box(css(".plan"))
+  labels = List.filled_by(6, at => tab.bounding_box(css(".plan .mark:nth-child({at + 1}) text")))
+  for at, label in labels {
+    expect encloses(frame, label) and not labels[..at].any(it => it.overlaps(label))
+
+    // Each has two lines.
+    expect label.height >= 22.0
+  }
+
+  expect not tab.overflows_horizontally(css(within))
+}
+
+test "a turn's labels can be read on a phone and on paper, however wide the corridor is" {
+  set_time_limit(120s)
+  tab = open_corridor(each("500", "1200", "4000"))
+  tab.resize(320, 740)
+  expect_readable_plan(tab, "html")
+  tab.click("Supplier list")
+  expect_readable_plan(tab, "html")
+  tab.resize(718, 1000)
+  tab.set_printing(true)
+  expect_readable_plan(tab, ".home")
 }

@@ -101,8 +101,10 @@ test "the list only says that every check was made once it has been" {
 test "each place on the list has its own drawing" {
   tab = open_tab("/")
   tab.click("Supplier list")
-  expect tab.texts(css(".sheet-place .picture > g:nth-of-type(2) text"))
+  expect tab.texts(css(".sheet-place > .picture > g:nth-of-type(2) text"))
     == ["616 mm knees", "826 mm clear opening", "762 mm clear opening", "471 mm seat"]
+  expect tab.texts(css(".sheet-place .plan .figure"))
+    == ["1200 mm", "826 mm", "1149 mm", "779 mm", "51 mm", "470 mm"]
 }
 
 test "a missing measurement is listed as unchecked, even if no check needs it" {

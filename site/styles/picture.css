@@ -1,5 +1,5 @@
 /* The drawings. Lengths here are millimeters of the scene, and not pixels. */
-.picture {
+.picture, .overhead {
   --wall: #fbf6ec;
   --floor: #ebdfc9;
   --partition: #dfe8df;
@@ -12,7 +12,9 @@
   --cardigan: #a86a96;
   --sleeve: #925681;
   --trousers: #566f9b;
+}
 
+.picture {
   display: block;
   width: 100%;
   background: var(--wall);
@@ -83,11 +85,41 @@
 
   /* Whatever is partly guessed loses its color. */
   &.guessed-body .sitter { --skin: #cfcfcc; --cardigan: #b4b4b2; --sleeve: #a2a2a0; --trousers: #949492; --shoe: #787876 }
-  &.guessed-furniture .furniture { filter: grayscale(1); opacity: 0.55 }
+  &.guessed-furniture .furniture, .guessed { filter: grayscale(1); opacity: 0.55 }
+}
+
+.overhead {
+  display: grid;
+  grid-template: auto minmax(0, 1fr) / 100%;
+  margin: 0;
+  background: var(--wall);
+  print-color-adjust: exact;
+
+  figcaption { margin: 0; padding-inline: 0.75rem; color: var(--ink); font-size: 0.85rem; font-weight: 600 }
+}
+
+/* A plan's scale follows its corridor, so the widths of its lines are in pixels. */
+.picture.plan {
+  .partition, .swing, .needed, .mark * { vector-effect: non-scaling-stroke }
+  .partition { stroke: var(--steel); stroke-width: 1.5 }
+  .swing { fill: currentColor; fill-opacity: 0.16; stroke: currentColor; stroke-width: 1.25 }
+  .swing-front { color: var(--metal) }
+  .swing-back { color: var(--cardigan) }
+  .needed { stroke: var(--status); stroke-width: 1.5; stroke-dasharray: 6 5 }
+  .shortfall { fill: var(--status); opacity: 0.35 }
+  .helper { --cardigan: #5d9463; --sleeve: #4c7f52 }
+
+  .mark {
+    font-size: inherit;
+
+    .span, .ring { stroke-width: 1.5 }
+    .halo { stroke-width: 3.5 }
+    .level { stroke-width: 1; stroke-dasharray: 1 3 }
+  }
 }
 
 @media screen and (prefers-color-scheme: dark) {
-  .picture {
+  .picture, .overhead {
     --wall: #3a3e41;
     --floor: #27292b;
     --partition: #2f3a38;

@@ -18,6 +18,7 @@
   h4 { display: flex; justify-content: space-between; gap: 0.5rem; margin-block: 0.75rem 0.4rem; font: 600 1rem var(--font-sans) }
   .picture { border-radius: 6px }
   .picture .mark { font-size: 68px }
+  .overhead { margin-top: 0.4rem; padding-top: 0.4rem; border-radius: 6px }
   .pairs { font-size: 0.9rem }
   tr { --row-background: var(--card) }
   .chosen > p { margin-top: 0.5rem }

@@ -43,7 +43,26 @@
 
 .scene { padding: 0 }
 
-.drawing {
+.drawings { display: flex; flex-wrap: wrap; gap: 0.5rem }
+.drawing { flex: 3 1 26rem }
+
+/* When there are two drawings, each fills a narrower frame. */
+.drawings:has(.turn-drawing) {
+  > * { container-type: size }
+  .drawing .picture, .overhead { width: 100cqw; height: 100cqh }
+  .drawing .mark { font-size: 74px }
+}
+
+.turn-drawing {
+  flex: 2 1 22rem;
+
+  figcaption { line-height: 2.5rem }
+
+  /* The corner that they're usually in has a label. */
+  .zoomable-buttons { inset: 0.25rem 0.25rem auto auto }
+}
+
+.drawing, .turn-drawing {
   position: relative;
   height: clamp(24rem, 100dvh - 27rem, 44rem);
   overflow: hidden;
@@ -90,7 +109,7 @@
 .turn-remark { padding: 0.4rem 0.75rem; color: var(--muted-foreground); font-size: 0.83rem }
 
 @media screen and (width < 60rem) {
-  .stage, .scene { display: contents }
+  .stage, .scene, .drawings { display: contents }
   .scenes { padding: 0.6rem 0.75rem }
   .scenes [role="tab"] { flex-shrink: 0; flex-basis: 11rem }
 
@@ -109,6 +128,8 @@
     .zoomable-buttons [aria-disabled="true"] { display: none }
   }
 
+  .drawing, .turn-drawing { flex: none }
+  .turn-drawing { height: min(100vw + 2.5rem, 23rem); border-width: 0 0 1px; border-radius: 0; isolation: isolate }
   .guess-note { display: none }
   .checks { display: flex; margin: 0; padding: 0.6rem 0.75rem; overflow-x: auto }
   .checks li { flex: 0 0 17rem }

@@ -3,6 +3,7 @@ import extra/zoomable { Zoomable }
 import widgets/tabs
 import ../drawing/guide { guide }
 import ../drawing/marks { marks }
+import ../drawing/overhead { Overhead }
 import ../drawing/picture { Picture, is_guessed }
 import ../rules/fitting { Scene }
 import ../rules/verdict { Status }
@@ -27,7 +28,10 @@ pub view Stage() {
       }
     </tabs.Tabs>
     <tabs.Panel id="scenes" class="scene">
-      <Drawing key={session.scene.id} scene={session.scene}/>
+      <div class="drawings" key={session.scene.id}>
+        <Drawing scene={session.scene}/>
+        if session.scene.has_turn() { <TurnDrawing scene={session.scene}/> }
+      </div>
       <Checks scene={session.scene}/>
       if session.scene.has_turn() { <p class="turn-remark">{turn_remark}</p> }
     </tabs.Panel>
@@ -49,6 +53,12 @@ view Drawing(scene: Scene) {
     if is_guessed(:body, scene.seated) or is_guessed(scene.group, scene.seated) {
       <p class="guess-note">"Gray means not fully measured"</p>
     }
+  </div>
+}
+
+view TurnDrawing(scene: Scene) {
+  <div class="turn-drawing">
+    <Zoomable label="Drawing from above" most={4.0} fills><Overhead scene={scene}/></Zoomable>
   </div>
 }
 

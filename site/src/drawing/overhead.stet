@@ -1,0 +1,78 @@
+// A door with a turn, drawn to scale from above. A unit of the picture is a millimeter.
+import ../rules/fitting { Scene }
+import ../rules/turn { End, swing }
+import ./dimension { Dimension }
+import ./plan { Plan, wall_thickness }
+import ./top { TopView }
+
+// The floor and the walls run on this far, which is past the edge of any frame.
+const beyond = 20_000
+
+pub view Overhead(scene: Scene) {
+  live plan = Plan(scene.seated)
+  live seated = scene.seated
+
+  <figure class="overhead">
+    <figcaption>"{@plan.topic().label}, from above"</figcaption>
+    <svg
+      class="picture plan"
+      class.guessed-body={@seated.width() is none or @seated.front() is none}
+      viewBox={@plan.view_box()}
+      role="img"
+      aria-label="Scale drawing from above: {scene.title}"
+    >
+      <g transform="scale(1 -1)">
+        <g
+          class="walls"
+          class.guessed={not @seated.readings.has(:corridor) or not @seated.readings.has(:opening)}
+        >
+          <Walls corridor={@plan.sketch.size(:corridor)} opening={@plan.sketch.size(:opening)}/>
+        </g>
+        for end in End.all {
+          <Swing plan={@plan} end={end} is_guessed={swing(end, @seated) is none}/>
+        }
+        if @plan.spare(@seated) is some(spare) { <Needed width={@plan.needed} spare={spare}/> }
+        <g class="turning" transform="translate(0 {@plan.pivot.y}) rotate({@plan.heading()})">
+          <TopView sketch={@plan.sketch} has_helper={@seated.mobility == :pushed}/>
+        </g>
+      </g>
+      <g font-size={@plan.text_size}>
+        for i, mark in @plan.marks(@seated) key i { <Dimension mark={mark}/> }
+      </g>
+    </svg>
+  </figure>
+}
+
+view Walls(corridor: Int, opening: Int) {
+  (left, right) = (-opening / 2, opening - opening / 2)
+
+  <rect class="floor" x={-beyond} y={-corridor} width={2 * beyond} height={corridor}/>
+  <path class="partition" d="M {-beyond} {-corridor} H {beyond} V {-beyond} H {-beyond} Z"/>
+  <path
+    class="partition"
+    d="M {left} 0 V {wall_thickness} H {-beyond} V 0 Z M {right} 0 V {wall_thickness} H {beyond} V 0 Z"
+  />
+  <rect class="wood jamb" x={left - 80} y="0" width="80" height={wall_thickness}/>
+  <rect class="wood jamb" x={right} y="0" width="80" height={wall_thickness}/>
+}
+
+view Swing(plan: Plan, end: End, is_guessed: Bool) {
+  arc = plan.arc(end)
+  curve = "A {arc.radius} {arc.radius} 0 0 1"
+
+  <path
+    class="swing swing-{end.name}"
+    class.guessed={is_guessed}
+    d="M 0 {plan.pivot.y} L {arc.from.x} {arc.from.y} {curve} {arc.middle.x} {arc.middle.y} {curve} {arc.to.x} {arc.to.y} Z"
+  />
+}
+
+// Where the far wall would have to be, and any of it that's in the way.
+view Needed(width: Int, spare: Int) {
+  <g data-status={if spare < 0 { "concern" } else { "fine" }}>
+    if spare < 0 {
+      <rect class="shortfall" x={-beyond} y={-width} width={2 * beyond} height={-spare}/>
+    }
+    <path class="needed" d="M {-beyond} {-width} H {beyond}"/>
+  </g>
+}

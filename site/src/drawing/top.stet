@@ -1,0 +1,106 @@
+// The sitter and the chair from above, facing right. The origin is the middle of the rear axle.
+import ../rules/chair { axle, handle_reach, plate_reach, rim_inset }
+import ../rules/seated { knuckle_width }
+import ./sketch { Sketch, at }
+
+pub view TopView(sketch: Sketch, has_helper: Bool) {
+  chair = sketch.chair
+  half = chair.seat_width / 2
+
+  <g class="top-view">
+    // As in the view from the side, these parts are placed from the backrest.
+    <g transform="translate({-axle} 0)">
+      <rect class="cushion" x="0" y={-half} width={chair.seat_depth} height={2 * half} rx="14"/>
+      <rect class="padding" x="-34" y={-half} width="34" height={2 * half} rx="15"/>
+      <BothSides><FrameSide sketch={sketch}/></BothSides>
+      <g class="sitter">
+        <BothSides><Leg sketch={sketch}/></BothSides>
+        <BothSides><Arm sketch={sketch}/></BothSides>
+        <ellipse class="cardigan" cx="115" rx="115" ry={sketch.size(:elbow_width) / 2 - 40}/>
+        <Head x={124}/>
+      </g>
+    </g>
+    if has_helper { <Helper back={-sketch.reach(:back)} grip={half + 13}/> }
+  </g>
+}
+
+view BothSides(children: view()) {
+  <g>children()</g>
+  <g transform="scale(1 -1)">children()</g>
+}
+
+view FrameSide(sketch: Sketch) {
+  chair = sketch.chair
+  (side, outside) = (chair.seat_width / 2 + 13, chair.overall_width() / 2)
+  radius = chair.wheels.diameter / 2
+  tire = outside - if chair.wheels.has_rims { 44 } else { 16 }
+
+  <path class="fork" d="M {axle} {side} V {tire}"/>
+  <path class="tire edge" d="M {axle + 16 - radius} {tire} h {2 * (radius - 16)}"/>
+  if chair.wheels.has_rims {
+    <path class="rim" d="M {axle + rim_inset - radius} {outside - 7} h {2 * (radius - rim_inset)}"/>
+  }
+  <path class="tube" d="M -100 {side} H {chair.seat_depth - 30}"/>
+  <path class="grip" d="M -85 {side} H {axle + 17 - handle_reach}"/>
+  if sketch.has_plates_down {
+    inside = if chair.footrests.clears_floor { 14 } else { -8 }
+    <path class="tube" d="M {chair.seat_depth - 30} {side} h 80"/>
+    <rect
+      class="plate"
+      x={chair.seat_depth + 20}
+      y={inside}
+      width={plate_reach - 20}
+      height={side - inside}
+      rx="7"
+    />
+  }
+  <rect class="padding" x="0" y={side - 24} width={chair.armrests.length} height="56" rx="20"/>
+}
+
+view Leg(sketch: Sketch) {
+  (hip, knee) = (sketch.size(:hip_width) / 2, sketch.knee_back)
+
+  <rect
+    class="shoe"
+    x={knee}
+    y={hip / 2 - 48}
+    width={sketch.size(:shoe_length)}
+    height="96"
+    rx="46"
+  />
+  <path
+    class="trousers"
+    d="M {sketch.slide()} 0 V {hip} h 200 L {knee + 50} {hip / 2 + 70} a 70 70 0 0 0 0 -140 L {knee - 180} 0 Z"
+  />
+}
+
+view Arm(sketch: Sketch) {
+  elbow = sketch.size(:elbow_width) / 2 - 38
+  hand = if sketch.is_pushing {
+    at(axle + 150, sketch.chair.overall_width() / 2 + knuckle_width - 34)
+  } else {
+    at(sketch.resting_hand().x, sketch.size(:hip_width) / 3)
+  }
+
+  <path class="limb wrist" d="M 100 {elbow} L {hand.x} {hand.y}"/>
+  <path class="limb sleeve" d="M 100 {elbow} L {(100 + hand.x) / 2} {(elbow + hand.y) / 2}"/>
+  <circle class="skin" cx={hand.x} cy={hand.y} r="34"/>
+}
+
+view Head(x: Int) {
+  <path class="skin" d="M {x + 80} -26 l 40 26 l -40 26 Z"/>
+  <ellipse class="hair" cx={x} rx="96" ry="82"/>
+}
+
+view Helper(back: Int, grip: Int) {
+  hand = 40 - handle_reach
+
+  <g class="helper">
+    <BothSides>
+      <path class="limb sleeve" d="M {back + 100} 180 L {hand - 70} {grip}"/>
+      <circle class="skin" cx={hand} cy={grip} r="34"/>
+    </BothSides>
+    <ellipse class="cardigan" cx={back + 105} rx="105" ry="210"/>
+    <Head x={back + 120}/>
+  </g>
+}
