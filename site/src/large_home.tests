@@ -45,6 +45,7 @@ test "each of forty doors has its own scene and its own card" {
   tab = open_large_home()
   expect tab.texts(css(".scene-title"))[1..] == numbers.map(it => "Door {it}")
   expect verdicts(tab)[1..] == numbers.map(marked)
+  expect tab.texts(css(".scene-count")) == ["41 scenes in all 10 not usable"]
   show_scene(tab, "Door 40")
   expect finding(tab, "doorway")
     == "There's 39 mm to spare on each side. Your clearance is 25 mm. Any turn into the doorway has checks of its own."

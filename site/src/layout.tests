@@ -99,3 +99,17 @@ test "a turn's labels can be read on a phone and on paper, however wide the corr
   tab.set_printing(true)
   expect_readable_plan(tab, ".home")
 }
+
+test "on a desktop, a sixth scene is in view, and an eleventh shows that there are more" {
+  set_time_limit(120s)
+  var fitting = example()
+  for _ in 0..6 { _ = fitting.add_place(:door) }
+
+  tab = open_with(fitting)
+  tab.resize(1280, 800)
+  frame = tab.bounding_box(css(".scenes"))
+  scenes = List.filled_by(11, at => tab.bounding_box(css(".scenes > :nth-child({at + 1})")))
+  expect scenes[..10].all(it => encloses(frame, it))
+  expect frame.overlaps(scenes[10]) and not encloses(frame, scenes[10])
+  expect tab.texts(css(".scene-count")) == ["11 scenes in all 1 not usable"]
+}

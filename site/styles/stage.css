@@ -10,7 +10,7 @@
   box-shadow: none;
 
   [role="tab"] {
-    flex: 1 0 10.4rem;
+    flex: 1 0 10rem;
     display: grid;
     grid-template: auto auto / minmax(2rem, 4.25rem) minmax(6.9rem, 1fr);
     gap: 0.15rem 0.5rem;
@@ -29,6 +29,23 @@
   [aria-selected="true"] { border-color: var(--primary); box-shadow: 0 0 0 1px var(--primary) }
   .scene-title { align-self: end; overflow: hidden; text-overflow: ellipsis; font-weight: 600 }
   .pills { align-self: start }
+}
+
+.scene-count { padding: 0 2px 0.25rem; color: var(--muted-foreground); font-size: 0.83rem }
+
+/* Scenes that don't fit go on further rows. The third is cut in half, to show that they scroll. */
+@media screen and (min-width: 60rem) {
+  .scenes { flex-wrap: wrap }
+
+  .scene-count + .scenes {
+    display: grid;
+    grid-template-columns: repeat(auto-fill, minmax(10rem, 1fr));
+    grid-auto-rows: max-content;
+    max-height: 13.5rem;
+    margin-bottom: 0.6rem;
+    padding-bottom: 2px;
+    overflow-y: auto;
+  }
 }
 
 .thumbnail {
@@ -110,6 +127,7 @@
 
 @media screen and (width < 60rem) {
   .stage, .scene, .drawings { display: contents }
+  .scene-count { padding: 0.5rem 0.75rem 0 }
   .scenes { padding: 0.6rem 0.75rem }
   .scenes [role="tab"] { flex-shrink: 0; flex-basis: 11rem }
 

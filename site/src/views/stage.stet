@@ -9,10 +9,14 @@ import ../rules/fitting { Scene }
 import ../rules/verdict { Status }
 import ../rules/wording { describe, turn_remark }
 import ../session
-import ./status { Pills, StatusIcon }
+import ./status { Pill, Pills, StatusIcon }
+
+// This many fit side by side in a window that's 1280 px wide.
+const scenes_in_a_row = 5
 
 pub view Stage() {
   <section class="stage" aria-label="Preview">
+    if session.scenes.size > scenes_in_a_row { <SceneCount/> }
     <tabs.Tabs
       id="scenes"
       class="scenes"
@@ -36,6 +40,16 @@ pub view Stage() {
       if session.scene.has_turn() { <p class="turn-remark">{turn_remark}</p> }
     </tabs.Panel>
   </section>
+}
+
+// In a large home, some scenes have to be scrolled to.
+view SceneCount() {
+  live unusable = session.scenes.count(it => it.group != :body and it.verdict().concerns > 0)
+
+  <p class="scene-count">
+    "{session.scenes.size} scenes in all "
+    if @unusable > 0 { <Pill status={:concern} text="{@unusable} not usable"/> }
+  </p>
 }
 
 view Drawing(scene: Scene) {
