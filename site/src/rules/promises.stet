@@ -1,11 +1,12 @@
 // What someone who reads a verdict can rely on. These start again from the tape measure and the
-// range's own figures, and use none of the sums in seated.stet or checks.stet, so that a slip there
-// can't hide here.
+// range's own figures, and use none of the sums in seated.stet, turn.stet or checks.stet, so that a
+// slip there can't hide here.
 import ./chair { Chair }
 import ./checks { Topic, check }
 import ./fitting { Fitting }
 import ./measures { Group, Measure, number_typed }
 import ./seated { Seated }
+import ./turn { End, root }
 import ./verdict { Finding, findings, verdict }
 
 // Each claim that uses this also says that the measurement is there.
@@ -74,10 +75,58 @@ spec fn passes(topic: Topic, seated: Seated) -> Bool {
   not topic.applies_to(seated) or (check(topic, seated) is some(outcome) and outcome.is_fine())
 }
 
+const turn_measures: List<Measure> = [
+  :corridor, :opening, :door_clearance, :hip_width, :elbow_width, :thigh_length, :shoe_length,
+]
+
+spec fn front_reach(seated: Seated) -> Int {
+  toes = max(taken(seated, :thigh_length), seated.chair.seat_depth) + taken(seated, :shoe_length)
+  plates = if has_plates_down(seated) { seated.chair.seat_depth + 200 } else { 0 }
+  max(toes, plates) - 60
+}
+
+spec fn back_reach(seated: Seated) -> Int {
+  if seated.mobility == :pushed { 530 } else { max(seated.chair.wheels.diameter / 2, 230) }
+}
+
+spec fn half_width(seated: Seated) -> Int {
+  chair = seated.chair
+  hands = if seated.mobility.uses_hands and chair.wheels.has_rims { 50 } else { 0 }
+  body = max(taken(seated, :elbow_width), taken(seated, :hip_width))
+  (max(chair.seat_width + chair.wheels.adds + hands, body) + 1) / 2
+}
+
+spec fn swing(seated: Seated, reach: Int) -> Int {
+  root(reach * reach + half_width(seated) * half_width(seated)) + taken(seated, :door_clearance)
+}
+
+spec fn tucked_swing(seated: Seated, reach: Int) -> Int {
+  (radius, jamb) = (swing(seated, reach), taken(seated, :opening) / 2)
+  max(root(radius * radius - jamb * jamb), half_width(seated) + taken(seated, :door_clearance))
+}
+
+spec fn to_turn_in(seated: Seated) -> Int {
+  tucked_swing(seated, front_reach(seated)) + swing(seated, back_reach(seated))
+}
+
+spec fn to_turn_out(seated: Seated) -> Int {
+  tucked_swing(seated, back_reach(seated)) + swing(seated, front_reach(seated))
+}
+
+spec fn suits_approach(seated: Seated) -> Bool {
+  match seated.approach {
+    :not_said => false
+    :straight => true
+    :turn => has_all(seated, turn_measures)
+      and max(to_turn_in(seated), to_turn_out(seated)) <= taken(seated, :corridor)
+  }
+}
+
 spec fn suits_door(seated: Seated) -> Bool {
   passes_between(seated, :opening, :door_clearance)
     and seated.readings.has(:threshold)
     and taken(seated, :threshold) <= 15
+    and suits_approach(seated)
 }
 
 spec fn suits_table(seated: Seated) -> Bool {
@@ -257,6 +306,33 @@ pub proof fn gaps_are_checked_against_the_chosen_clearance(seated: Seated) {
   )
 }
 
+pub proof fn a_turn_is_checked_against_the_corridor_that_it_needs(seated: Seated) {
+  spec corridor = taken(seated, :corridor)
+
+  claim if seated.approach == :turn {
+    gauges(:turning_in, seated, turn_measures, corridor, to_turn_in(seated), none)
+      and gauges(:turning_out, seated, turn_measures, corridor, to_turn_out(seated), none)
+  }
+
+  swings_are_as_measured(seated, :front)
+  swings_are_as_measured(seated, :back)
+}
+
+proof fn swings_are_as_measured(seated: Seated, end: End) {
+  spec reach = if end == :front { front_reach(seated) } else { back_reach(seated) }
+
+  claim if has_all(seated, turn_measures) {
+    turn.swing(end, seated) == swing(seated, reach)
+      and turn.tucked_swing(end, seated) == tucked_swing(seated, reach)
+  }
+
+  if has_all(seated, turn_measures) {
+    prove turn.reach(end, seated) == reach
+    prove seated.width() is some(width) and width.ceil_div(2) == half_width(seated)
+    prove turn.swing(end, seated) == swing(seated, reach)
+  }
+}
+
 // A verdict can't show this, since one concern is enough to make it right while another is lost.
 pub proof fn no_check_is_left_out(seated: Seated, topic: Topic) {
   spec uses_feet = seated.mobility is :feet | :both
@@ -270,12 +346,13 @@ pub proof fn no_check_is_left_out(seated: Seated, topic: Topic) {
     :feet_carried => not uses_feet and not has_plates
     :rims => uses_hands and not has_rims
     :reach => uses_hands and has_rims
+    :turning_in | :turning_out => seated.approach is :turn | :not_said
     else => true
   }
 
   spec group = match topic {
     :knees | :armrests | :table_legs | :toes | :eating => Group.table
-    :doorway | :threshold => Group.door
+    :doorway | :threshold | :turning_in | :turning_out => Group.door
     :transfer | :armrest_away | :footrest_away => Group.bed
     else => Group.body
   }
@@ -307,7 +384,12 @@ pub proof fn a_door_is_usable_just_when_it_has_the_clearance(seated: Seated) {
   claim verdict(:door, seated).is_clear() == suits_door(seated)
 
   prove verdict(:door, seated).is_clear()
-    == (passes(:doorway, seated) and passes(:threshold, seated))
+    == (passes(:doorway, seated)
+      and passes(:threshold, seated)
+      and passes(:turning_in, seated)
+      and passes(:turning_out, seated))
+
+  a_turn_is_checked_against_the_corridor_that_it_needs(seated)
 }
 
 pub proof fn a_table_is_usable_just_when_it_has_the_clearance(seated: Seated) {
@@ -396,6 +478,7 @@ pub proof fn feet_never_dangle_in_a_chair_that_fits(seated: Seated) {
 
 pub proof fn unmeasured_furniture_is_unchecked(seated: Seated, measure: Measure) {
   require measure.group is :table | :door | :bed and not seated.readings.has(measure)
+  require measure != :corridor or seated.approach != :straight
   claim verdict(measure.group, seated).unchecked > 0
 }
 
@@ -404,20 +487,43 @@ pub proof fn a_missing_clearance_leaves_tables_or_doors_unchecked(seated: Seated
   claim if not seated.readings.has(:door_clearance) { verdict(:door, seated).unchecked > 0 }
 }
 
-// The last two go the whole way, from the text in a place's fields to its scene's verdict.
+// The rest go the whole way, from the text in a place's fields to its scene's verdict.
 pub proof fn a_place_with_a_bad_field_is_unchecked(fitting: Fitting, at: Size, measure: Measure) {
   require at < fitting.places.size
 
   spec place = fitting.places[fitting.places.keys()[at]]
   spec scene = fitting.scenes()[at + 1]
+  spec is_needed =
+    measure.group == place.kind.group and (measure != :corridor or place.approach != :straight)
 
-  claim if measure.group == place.kind.group and number_typed(place.entries, measure) is none {
+  claim if is_needed and number_typed(place.entries, measure) is none {
     scene.verdict().unchecked > 0
   }
 
-  if measure.group == place.kind.group and not scene.seated.readings.has(measure) {
+  if is_needed and not scene.seated.readings.has(measure) {
     unmeasured_furniture_is_unchecked(scene.seated, measure)
   }
+}
+
+pub proof fn a_door_is_unchecked_until_its_approach_is_said_and_measured(
+  fitting: Fitting,
+  at: Size,
+) {
+  require at < fitting.places.size
+
+  spec place = fitting.places[fitting.places.keys()[at]]
+  spec scene = fitting.scenes()[at + 1]
+  spec lacks_a_measurement = any measure in turn_measures {
+    number_typed(if measure.group == :door { place.entries } else { fitting.entries }, measure)
+      is none
+  }
+
+  claim if place.kind == :door
+      and (place.approach == :not_said or (place.approach == :turn and lacks_a_measurement)) {
+    scene.verdict().unchecked > 0
+  }
+
+  prove fitting.is_scene_of(place, scene)
 }
 
 pub proof fn nobody_is_sent_through_a_door_that_is_too_narrow(fitting: Fitting, at: Size) {

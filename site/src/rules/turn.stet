@@ -33,12 +33,17 @@ fn half_width(seated: Seated) -> Int? { (try seated.width()).ceil_div(2) }
 
 // The radius that an end's corners sweep, with the clearance.
 pub fn swing(end: End, seated: Seated) -> Int? {
+  // This bound and the next tell the prover that a check's sums can't overflow.
+  claim if result is some(radius) { 0 <= radius <= 20_000 }
+
   (along, across) = (try reach(end, seated), try half_width(seated))
   root_up(along * along + across * across) + (try seated.amount(:door_clearance))
 }
 
 // How far the axle has to be from the door's wall, for this end to swing between the jambs.
 pub fn tucked_swing(end: End, seated: Seated) -> Int? {
+  claim if result is some(distance) { 0 <= distance <= 20_000 }
+
   (radius, half_opening) = (try swing(end, seated), (try seated.amount(:opening)) / 2)
   alongside = (try half_width(seated)) + (try seated.amount(:door_clearance))
   max(root_up(radius * radius - half_opening * half_opening), alongside)
@@ -49,9 +54,19 @@ pub fn corridor_needed(turn: Turn, seated: Seated) -> Int? {
 }
 
 // The square root, rounded up. That of a negative counts as 0.
-fn root_up(square: Int) -> Int {
+pub spec fn root(square: Int) -> Int {
+  opaque
+
   claim result >= 0 and result * result >= square
   claim result == 0 or (result - 1) * (result - 1) < square
+
+  if square <= 0 { return 0 }
+  below = root(square - 1)
+  if below * below >= square { below } else { below + 1 }
+}
+
+fn root_up(square: Int) -> Int {
+  claim result == root(square)
 
   if square <= 0 { 0 } else { (square - 1).isqrt() + 1 }
 }

@@ -54,8 +54,35 @@ pub fn verdict(group: Group, seated: Seated) -> Verdict {
   claim result.unchecked == findings(group, seated).count(it => it.status() == :unchecked)
 
   found = findings(group, seated)
+  proof counts_follow_the_checks(found, it => is_listed(it, group, seated), it => check(it, seated))
   Verdict {
     concerns: found.count(it => it.status() == :concern),
     unchecked: found.count(it => it.status() == :unchecked),
+  }
+}
+
+// This holds whatever the checks are, which keeps their arithmetic out of the proof.
+proof fn counts_follow_the_checks(
+  found: [Finding],
+  is_made: fn(Topic) -> Bool,
+  outcome_of: fn(Topic) -> Outcome?,
+) {
+  require every finding in found {
+    is_made(finding.topic) and finding.outcome == outcome_of(finding.topic)
+  }
+
+  require every topic: Topic {
+    if is_made(topic) { found.has(Finding { topic, outcome: outcome_of(topic) }) }
+  }
+
+  spec concerns = found.count(it => it.status() == :concern)
+  spec unchecked = found.count(it => it.status() == :unchecked)
+
+  claim (unchecked == 0) == every topic: Topic {
+    if is_made(topic) { outcome_of(topic) is not none }
+  }
+
+  claim (concerns == 0 and unchecked == 0) == every topic: Topic {
+    if is_made(topic) { outcome_of(topic) is some(outcome) and outcome.is_fine() }
   }
 }
