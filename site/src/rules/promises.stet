@@ -392,6 +392,90 @@ pub proof fn a_door_is_usable_just_when_it_has_the_clearance(seated: Seated) {
   a_turn_is_checked_against_the_corridor_that_it_needs(seated)
 }
 
+// Whether an end's corners keep the clearance from something whose distance from the axle is this.
+spec fn keeps_clear(seated: Seated, reach: Int, distance: Int) -> Bool {
+  room = distance - taken(seated, :door_clearance)
+  room >= 0 and room * room >= reach * reach + half_width(seated) * half_width(seated)
+}
+
+// This shows a spot to turn on, and judges it by distances alone, with no root to round.
+pub proof fn nobody_hits_a_wall_or_a_jamb_in_a_usable_turn(seated: Seated, is_going_in: Bool) {
+  require seated.approach == :turn and verdict(:door, seated).is_clear()
+
+  spec near = if is_going_in { front_reach(seated) } else { back_reach(seated) }
+  spec far = if is_going_in { back_reach(seated) } else { front_reach(seated) }
+  spec from_wall = tucked_swing(seated, near)
+  spec to_jamb = taken(seated, :opening) / 2
+  spec radius = swing(seated, near)
+
+  claim has_all(seated, turn_measures)
+  claim from_wall >= half_width(seated) + taken(seated, :door_clearance)
+  claim keeps_clear(seated, far, taken(seated, :corridor) - from_wall)
+  claim keeps_clear(seated, near, radius)
+    and from_wall * from_wall + to_jamb * to_jamb >= radius * radius
+
+  a_door_is_usable_just_when_it_has_the_clearance(seated)
+  squares_keep_their_order(
+    swing(seated, far) - taken(seated, :door_clearance),
+    taken(seated, :corridor) - from_wall - taken(seated, :door_clearance),
+  )
+  squares_keep_their_order(root(radius * radius - to_jamb * to_jamb), from_wall)
+}
+
+proof fn squares_keep_their_order(small: Int, large: Int) {
+  claim if 0 <= small <= large { small * small <= large * large }
+}
+
+proof fn roots_keep_their_order(small: Int, large: Int) {
+  claim if small <= large { root(small) <= root(large) }
+
+  squares_keep_their_order(root(large), root(small) - 1)
+}
+
+// Whether the two differ only by a wider corridor, a wider opening or a smaller clearance.
+spec fn is_roomier(roomy: Seated, tight: Seated) -> Bool {
+  roomy.chair == tight.chair
+    and roomy.mobility == tight.mobility
+    and roomy.approach == tight.approach
+    and every measure: Measure {
+      roomy.readings.has(measure) == tight.readings.has(measure) and match measure {
+        :corridor | :opening => taken(roomy, measure) >= taken(tight, measure)
+        :door_clearance | :table_clearance => taken(roomy, measure) <= taken(tight, measure)
+        else => taken(roomy, measure) == taken(tight, measure)
+      }
+    }
+}
+
+proof fn more_room_never_widens_a_swing(tight: Seated, roomy: Seated, reach: Int) {
+  require is_roomier(roomy, tight)
+  claim swing(roomy, reach) <= swing(tight, reach)
+  claim tucked_swing(roomy, reach) <= tucked_swing(tight, reach)
+
+  (small, large) = (swing(roomy, reach), swing(tight, reach))
+  (narrow, wide) = (taken(tight, :opening) / 2, taken(roomy, :opening) / 2)
+  prove half_width(roomy) == half_width(tight)
+  squares_keep_their_order(small, large)
+  squares_keep_their_order(narrow, wide)
+  roots_keep_their_order(small * small - wide * wide, large * large - narrow * narrow)
+}
+
+pub proof fn more_room_never_makes_a_concern(tight: Seated, roomy: Seated, topic: Topic) {
+  require is_roomier(roomy, tight)
+  claim if check(topic, tight) is some(before) and before.is_fine() {
+    check(topic, roomy) is some(after) and after.is_fine()
+  }
+
+  if topic is :turning_in | :turning_out {
+    prove front_reach(roomy) == front_reach(tight) and back_reach(roomy) == back_reach(tight)
+    more_room_never_widens_a_swing(tight, roomy, front_reach(tight))
+    more_room_never_widens_a_swing(tight, roomy, back_reach(tight))
+    a_turn_is_checked_against_the_corridor_that_it_needs(tight)
+    a_turn_is_checked_against_the_corridor_that_it_needs(roomy)
+  }
+
+  cases topic
+}
+
 pub proof fn a_table_is_usable_just_when_it_has_the_clearance(seated: Seated) {
   claim verdict(:table, seated).is_clear() == suits_table(seated)
 
