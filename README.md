@@ -5,7 +5,7 @@ A web page that seats a figure of a care home resident in a wheelchair, and chec
 It opens on an example, in which a deep cushion leaves Margaret's feet off the floor and her knees against the dining table. Try a lower frame, or press **Start your own**.
 
 1. **Resident.** Enter their measurements. The figure shows where the tape goes.
-2. **Home.** Choose the clearances, and add each table, door and bed.
+2. **Home.** Choose the clearances, and add each table, door and bed. Say whether each door takes a turn.
 3. **Chair.** Choose the cushion, seat, wheels, armrests and footrests. Each option shows how many concerns it would add ("+1") and how many it would remove ("−2"), and the page can suggest a chair.
 4. **Supplier list.** Print or copy the options, the open concerns and whatever is unchecked.
 
@@ -58,17 +58,23 @@ The chair makes a quarter turn on the spot, opposite the door's middle, about th
 - Turning in needs a corridor of the front's tucked swing plus the back's swing, and turning out the reverse. Exactly enough is fine.
 - Half the width and each root are rounded up, and half the opening down. The root of a negative is 0.
 
+A door with a turn is also drawn from above, in its scene and on the supplier's list. The drawing shows whichever turn needs the wider corridor, and the two checks give the numbers for each.
+
 ## The rules that it keeps
 
 These are proved for every chair in the range and every measurement, as statements about the model above. The claims about checks and verdicts are in site/src/rules/promises.stet, which starts again from the raw measurements. The others are beside their functions.
 
 **Every height includes the cushion as compressed by the sitter.** The seat, soles, knees, elbows, shoulders and hanging palm are worked out from the top of the compressed cushion. So are the checks of the feet, the armrest height, the reach, the knees, the eating height and the bed. Armrests and footplates are fixed to the frame, so the body moves against them. A chair that's marked "Fits" never leaves the feet dangling. With plates that are swung aside, every height and check is as with no footrests, and there's room to push with the feet.
 
-**A door or a table is usable only with the chosen clearance, to the millimeter.** A door is usable exactly when the wheels, hands, elbows and hips all have the clearance on both sides, and its threshold is low enough. A table is usable exactly when the knees, armrests, sides, toes and any footplates that are in place all have it, and its top is low enough to eat at. When a bed is usable, and when a chair fits, are proved both ways too. Each check is made whenever it applies, and is held to its amount and its limits.
+**A door or a table is usable only with the chosen clearance, to the millimeter.** A door is usable exactly when the wheels, hands, elbows and hips all have the clearance on both sides, its threshold is low enough, and either it's straight on or its corridor is wide enough for both turns. A table is usable exactly when the knees, armrests, sides, toes and any footplates that are in place all have it, and its top is low enough to eat at. When a bed is usable, and when a chair fits, are proved both ways too. Each check is made whenever it applies, and is held to its amount and its limits.
 
-**A missing measurement shows as unchecked.** The checks use a number exactly when it's the whole number in that field, it's within the field's limits, and it isn't one of a pair that's the wrong way round. Nothing stands in for any other. A check has no answer exactly when a measurement that it needs is missing, and a place with such a check is always labeled unchecked, even if it also has a concern. Any missing measurement of a table, door or bed leaves it unchecked, as a missing clearance does each table or door. A missing measurement that no check needs, such as the arm length of someone who is pushed, is still an unchecked point on the supplier's list.
+**A usable turn hits nothing.** Going in and going out, there's a spot to turn on where one end's corners keep the clearance from the far wall, the other's from both jambs, and the chair's side from the door's wall.
 
-**No place and no open point is left out.** However many places there are, each has one scene, with its own name and measurements. A new one has no measurements, and replaces no other. The supplier's list has every concern and every unchecked point of every scene, and no others but those measurements, and the text that's copied has them all.
+**More room never makes a concern.** A check that's fine stays fine with a wider corridor, a wider opening or a smaller clearance.
+
+**A missing measurement shows as unchecked.** The checks use a number exactly when it's the whole number in that field, it's within the field's limits, and it isn't one of a pair that's the wrong way round. Nothing stands in for any other. A check has no answer exactly when a measurement that it needs is missing, or it's a turn at a door whose approach isn't said. A place with such a check is always labeled unchecked, even if it also has a concern. Any missing measurement of a table, door or bed leaves it unchecked, as a missing clearance does each table or door. A door that's straight on needs no corridor width. A missing measurement that no check needs, such as the arm length of someone who is pushed, is still an unchecked point on the supplier's list.
+
+**No place and no open point is left out.** However many places there are, each has one scene, with its own name, approach and measurements. A new one has no measurements, and replaces no other. The supplier's list has every concern and every unchecked point of every scene, and no others but those measurements, and the text that's copied has them all.
 
 **An option that would add a concern always counts it, whatever else it removes.** A concern is one check in one scene. It's added if it's a concern with the option and isn't now, and removed if the reverse. Both counts are exact, and they're never netted. The two sliders have no numbers. A cushion or a seat width, chosen or not, is called overloaded exactly when the weight is entered and is over its rating.
 
@@ -81,21 +87,22 @@ They begin at a fitting, with the text of its fields, and end at the labels, the
 ## What's only tested
 
 - That what's typed reaches the right field of the right place, also from two tabs at once, and that a blank or mistyped field is itself marked unchecked.
-- That the screens show every scene, check and point that they're given, with the right color and shape. One home in the tests has forty doors.
+- That the screens show every scene, check and point that they're given, with the right color and shape. One home in the tests has forty doors. On a wide screen, scenes that don't fit go on further rows, and more than five are counted above them.
 - The drawings, the numbers on them, and the wording of each point.
 - That each option is counted with the chair that it would give, and is shown with those counts and any overload. No number covers another or a label.
-- That a file which lacks a choice is refused, and that every saved file opens.
-- The rest of the supplier's list: the options, the heights under "In this chair", and each place's line under "Home".
+- That a file which lacks a choice or has an unknown approach is refused, and that every saved file opens.
+- That a new door's approach isn't said, nor that of a door in an older file or browser storage.
+- The rest of the supplier's list: the options, the heights, width and length under "In this chair", and each place's line under "Home".
 - The range's figures and each field's limits.
 - That a suggestion finds a better chair: no one option would clear another of its concerns at no cost.
 - That a place can be added however a file has numbered the others.
-- Saving, files, the questions before work is lost, and fitting a phone's width.
+- Saving, files, the questions before work is lost, fitting a phone's width, and that a turn's labels can be read on a phone and on paper.
 
-A drawing needs every size, so it uses a typical one for any that's missing. That figure or furniture turns gray, and no number is written from the guess.
+A drawing needs every size, so it uses a typical one for any that's missing. That figure, swing or furniture turns gray, and no number is written from the guess.
 
 ## The code
 
-- site/src/rules has the measurements, the range, the checks, what another chair would change, and the report. It has no vars or views.
+- site/src/rules has the measurements, the range, the turn, the checks, what another chair would change, and the report. It has no vars or views.
 - site/src/drawing has the scale drawings, in millimeters.
 - site/src/views has the forms, the preview and the supplier's list. site/src/session.stet has the state.
 
