@@ -325,12 +325,6 @@ proof fn swings_are_as_measured(seated: Seated, end: End) {
     turn.swing(end, seated) == swing(seated, reach)
       and turn.tucked_swing(end, seated) == tucked_swing(seated, reach)
   }
-
-  if has_all(seated, turn_measures) {
-    prove turn.reach(end, seated) == reach
-    prove seated.width() is some(width) and width.ceil_div(2) == half_width(seated)
-    prove turn.swing(end, seated) == swing(seated, reach)
-  }
 }
 
 // A verdict can't show this, since one concern is enough to make it right while another is lost.
@@ -426,12 +420,6 @@ proof fn squares_keep_their_order(small: Int, large: Int) {
   claim if 0 <= small <= large { small * small <= large * large }
 }
 
-proof fn roots_keep_their_order(small: Int, large: Int) {
-  claim if small <= large { root(small) <= root(large) }
-
-  squares_keep_their_order(root(large), root(small) - 1)
-}
-
 // Whether the two differ only by a wider corridor, a wider opening or a smaller clearance.
 spec fn is_roomier(roomy: Seated, tight: Seated) -> Bool {
   roomy.chair == tight.chair
@@ -452,11 +440,7 @@ proof fn more_room_never_widens_a_swing(tight: Seated, roomy: Seated, reach: Int
   claim tucked_swing(roomy, reach) <= tucked_swing(tight, reach)
 
   (small, large) = (swing(roomy, reach), swing(tight, reach))
-  (narrow, wide) = (taken(tight, :opening) / 2, taken(roomy, :opening) / 2)
-  prove half_width(roomy) == half_width(tight)
   squares_keep_their_order(small, large)
-  squares_keep_their_order(narrow, wide)
-  roots_keep_their_order(small * small - wide * wide, large * large - narrow * narrow)
 }
 
 pub proof fn more_room_never_makes_a_concern(tight: Seated, roomy: Seated, topic: Topic) {
@@ -472,8 +456,6 @@ pub proof fn more_room_never_makes_a_concern(tight: Seated, roomy: Seated, topic
     a_turn_is_checked_against_the_corridor_that_it_needs(tight)
     a_turn_is_checked_against_the_corridor_that_it_needs(roomy)
   }
-
-  cases topic
 }
 
 pub proof fn a_table_is_usable_just_when_it_has_the_clearance(seated: Seated) {
