@@ -94,6 +94,14 @@ fn search(now: Seated, scenes: [Scene]) -> Chair {
   ranked = found.min_by(it => (score(it, now, scenes, concerns_now), changes(now.chair, it).size))
   var best = ranked else now.chair
 
+  // Another depth may suit the thighs as well, and bring the plates in enough to turn.
+  for seat_depth in seat_depths {
+    other = Chair { ..best, seat_depth }
+    if score(other, now, scenes, concerns_now) < score(best, now, scenes, concerns_now) {
+      best = other
+    }
+  }
+
   // Whatever didn't need to change is put back.
   for choice in choices(now.chair) {
     restored = choice.applied_to(best)
@@ -126,7 +134,7 @@ fn candidates(base: Chair, now: Seated) -> List<Chair> {
 }
 
 // The narrowest seat that best suits the hips and the weight, since the width decides the frame,
-// and the deepest that stays clear of the knees.
+// and the deepest that stays clear of the knees, or else the shallowest.
 fn sized(now: Seated) -> Chair {
   var chair = now.chair
   if now.readings.has(:hip_width) {
@@ -135,7 +143,7 @@ fn sized(now: Seated) -> Chair {
   }
 
   if now.amount(:thigh_length) is some(thigh) {
-    chair.seat_depth = seat_depths.last_where(it => it <= thigh - 25) else chair.seat_depth
+    chair.seat_depth = seat_depths.last_where(it => it <= thigh - 25) else seat_depths[0]
   }
 
   chair

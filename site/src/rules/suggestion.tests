@@ -70,6 +70,24 @@ test "a heavy sitter is offered the wider seat, if that also suits their hips" {
   expect suggested(fitting).seat_width == 500
 }
 
+// Every seat is too deep for these thighs, and a deeper one pushes the toes further forward.
+test "a seat that's still too deep is shortened, if that makes room to turn" {
+  var fitting = Fitting { ..example(), chair: suggested(example()) }
+  fitting.entries[:thigh_length] = "401"
+  expect suggested(fitting) == fitting.chair
+  fitting.places[2].entries[:corridor] = "1080"
+  expect changes(fitting.chair, suggested(fitting)) == [Choice.seat_depth(380)]
+}
+
+// The plates reach past these shoes, and seats of 410 and 440 mm both suit the thighs.
+test "the shallower of two good seats is offered, if only its plates have room to turn" {
+  var fitting = Fitting { ..example(), mobility: :hands }
+  fitting.entries[:shoe_length] = "130"
+  expect suggested(fitting).seat_depth == 440
+  fitting.places[2].entries[:corridor] = "1060"
+  expect suggested(fitting).seat_depth == 410
+}
+
 fn misfits(fitting: Fitting) -> List<Int> {
   fitting.scenes().flat_map(scene => {
     Topic.all.filter(it => it.group == scene.group).map(it => misfit(it, scene.seated))
