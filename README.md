@@ -7,7 +7,7 @@ It opens on an example, in which a deep cushion leaves Margaret's feet off the f
 1. **Resident.** Enter their measurements. The figure shows where the tape goes.
 2. **Home.** Choose the clearances, and add each table, door and bed. Say whether each door takes a turn.
 3. **Chair.** Choose the cushion, seat, wheels, armrests and footrests. Each option shows how many concerns it would add ("+1") and how many it would remove ("−2"), and the page can suggest a chair.
-4. **Supplier list.** Print or copy the options, the open concerns and whatever is unchecked.
+4. **Supplier list.** Print or copy the options, the open concerns and whatever is unchecked, in full or as a short list.
 
 **Save file** and **Open file** pass a fitting between relatives and the therapist. A file is refused if it lacks any of the chair's nine choices, or how the resident moves the chair. Every tab shows the same fitting. The page asks before it removes a place or replaces a fitting, and does neither if another tab has changed it since it asked.
 
@@ -17,6 +17,10 @@ It's written in Stet, whose pages are experimental, and has been tried only in C
     stet test           # runs the tests
     stet prove          # proves the claims
     stet release        # writes the site to site/dist
+
+## A question for the owner
+
+**Should the short list also gather the places that are unchecked and have no concern?** It was asked to name every place without a concern as "Usable". But a missing measurement always shows as unchecked, and a place is only marked usable once it has the clearance. So such a place, like the example's garden door, stays in full. It could instead go on an "Unchecked" line of its own.
 
 ## What the owner has settled
 
@@ -58,7 +62,16 @@ The chair makes a quarter turn on the spot, opposite the door's middle, about th
 - Turning in needs a corridor of the front's tucked swing plus the back's swing, and turning out the reverse. Exactly enough is fine.
 - Half the width and each root are rounded up, and half the opening down. The root of a negative is 0.
 
-A door with a turn is also drawn from above, in its scene and on the supplier's list. The drawing shows whichever turn needs the wider corridor, and the two checks give the numbers for each.
+A door with a turn is also drawn from above, in its scene and on the supplier's list. The drawing shows whichever turn needs the wider corridor, and the two checks give the numbers for each. On a phone, it's the drawing that stays in view while that door's corridor width has the focus.
+
+## The short list
+
+**Short list** shortens "Home" on the supplier's list, on the screen, on paper and in the copied text.
+
+- A place that has a concern, or anything unchecked, keeps its drawings and measurements.
+- The usable places are named in one line after those, in the order of their scenes, as in "Usable: Bedroom door, Bed". Places that share a name are each named. With none, there's no line.
+- The clearances and the rest of the list stay as they are.
+- The tick isn't part of the fitting, and isn't saved or printed. It lasts until its tab is reloaded.
 
 ## The rules that it keeps
 
