@@ -203,12 +203,37 @@ pub fn Report.places(self) -> List<Scene> {
   @scenes.filter(scene => scene.group != :body)
 }
 
-pub fn Report.plain_text(self) -> Text {
+// The places under "Home". Those that are gathered are only named, in one line after the others.
+pub data Listing { in_full: List<Scene>, gathered: List<Scene> }
+
+// The gathered places are called usable, so one that's unchecked stays in full, concern or not.
+pub fn Report.listing(self, is_short: Bool) -> Listing {
+  places = @places()
+  if not is_short { return Listing { in_full: places, gathered: [] } }
+
+  Listing {
+    in_full: places.filter(it => not it.verdict().is_clear()),
+    gathered: places.filter(it => it.verdict().is_clear()),
+  }
+}
+
+pub fn Listing.gathered_line(self) -> Text? {
+  if @gathered.is_empty() { return none }
+  "Usable: {@gathered.map(it => copy it.title).join(", ")}"
+}
+
+fn Listing.lines(self) -> List<Text> {
+  var lines = @in_full.map(place_line)
+  if @gathered_line() is some(line) { lines.push(line) }
+  lines
+}
+
+pub fn Report.plain_text(self, is_short: Bool = false) -> Text {
   claim result.contains(section("Open concerns", @concerns.map(point_line), if_none: no_concerns))
   claim result.contains(
     section("Unchecked", @unchecked.map(point_line), if_none: nothing_unchecked)
   )
-  claim result.contains(section("Home", @clearances.map(figure_line) + @places().map(place_line)))
+  claim result.contains(section("Home", @clearances.map(figure_line) + @listing(is_short).lines()))
 
   var parts: List<Text> = ["{@title}\n{@mobility}"]
   if @warning is some(warning) { parts.push(warning) }
@@ -218,7 +243,7 @@ pub fn Report.plain_text(self) -> Text {
   parts.push(section("Unchecked", @unchecked.map(point_line), if_none: nothing_unchecked))
   parts.push(section("Resident", @body.map(figure_line)))
   parts.push(section("In this chair", @in_chair.map(figure_line)))
-  parts.push(section("Home", @clearances.map(figure_line) + @places().map(place_line)))
+  parts.push(section("Home", @clearances.map(figure_line) + @listing(is_short).lines()))
   if @places().is_empty() { parts.push(no_furniture) }
   if not @notes.is_empty() { parts.push("Notes\n{@notes}") }
   parts.push(small_print)

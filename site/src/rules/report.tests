@@ -124,3 +124,58 @@ test "the unchecked points name every missing measurement, and no other" (
     expect said.contains(unicode.lower(measure.label)) == (has_field and blanks.has(measure))
   }
 }
+
+fn home_lines(text: Str) -> List<Text> {
+  home = text.cut_text("\n\nHome\n").1 else panic("there's no Home")
+  home.cut_text("\n\n").0.lines().map(it => "{it}")
+}
+
+test "the short text gathers the usable places, and is otherwise the same" {
+  var fitting = Fitting { ..example(), notes: "Ask about a lap belt." }
+  fitting.places[3].entries[:threshold] = "10"
+  (full, short) = (Report(fitting).plain_text(), Report(fitting).plain_text(is_short: true))
+  expect home_lines(short) == [
+    "- Table clearance: 20 mm",
+    "- Door clearance: 25 mm",
+    "- Dining table: Not usable (Underside height: 620 mm; Top height: 720 mm; Gap between legs: 880 mm; Free depth: 560 mm)",
+    "- Usable: Bedroom door, Garden door, Bed",
+  ]
+  expect short == full.replace(home_lines(full).join("\n"), home_lines(short).join("\n"))
+}
+
+test "the short text never calls an unchecked place usable" {
+  expect home_lines(Report(example()).plain_text(is_short: true))[3..] == [
+    "- Garden door: 1 unchecked (Approach: Straight on; Clear opening: 762 mm; Threshold: Unchecked)",
+    "- Usable: Bedroom door, Bed",
+  ]
+
+  blank = Report(Fitting.blank())
+  expect blank.plain_text(is_short: true) == blank.plain_text()
+}
+
+type ExamplePlace = Int where 1 <= it <= 4
+
+test "the short text gathers just the places that the full one calls usable" (
+  chair: Chair,
+  mobility: Mobility,
+  approach: Approach,
+  blank: Measure?,
+  picks: List<ExamplePlace>,
+) {
+  var home = example()
+  home.places[2].approach = approach
+  var fitting = Fitting { ..home, chair, mobility, places: Map() }
+  for at, pick in picks { fitting.places[picks.size - at] = home.places[pick] }
+  if blank is some(measure) { fitting.entries[measure] = "" }
+
+  full = Report(fitting).plain_text()
+  var kept = List<Text>(), names = List<Text>()
+  for line in home_lines(full) {
+    (name, figures) = line[2..].cut_text(": Usable (")
+    if figures is none { kept.push(line) } else { names.push(name) }
+  }
+
+  if not names.is_empty() { kept.push("- Usable: {names.join(", ")}") }
+  expect Report(fitting).plain_text(is_short: true)
+    == full.replace(home_lines(full).join("\n"), kept.join("\n"))
+}
