@@ -27,6 +27,9 @@ var chosen_scene = chair_scene
 // The body measurement whose field has the focus.
 pub var measuring: Measure? = none
 
+// Whether the supplier's list is shortened. It's no part of the fitting, so it isn't saved.
+pub var is_list_short = false
+
 // The chosen place may have been removed, perhaps in another tab.
 pub live scene: Scene = scene_of(@chosen_scene) else @scenes[0]
 
@@ -34,6 +37,7 @@ pub fn scene_of(id: Int) -> Scene? { @scenes.first_where(it => it.id == id) }
 
 pub fn go_to(step: Step) { (@step, @measuring) = (step, none) }
 pub fn show_scene(id: Int) { @chosen_scene = id }
+pub fn set_list_short(is_short: Bool) { @is_list_short = is_short }
 
 pub fn start_measuring(measure: Measure) { (@measuring, @chosen_scene) = (measure, chair_scene) }
 pub fn stop_measuring() { @measuring = none }

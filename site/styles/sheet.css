@@ -22,6 +22,7 @@
   .pairs { font-size: 0.9rem }
   tr { --row-background: var(--card) }
   .chosen > p { margin-top: 0.5rem }
+  .gathered { margin-top: 1.5rem; font-weight: 600 }
   textarea { width: 100% }
 
   .halves {

@@ -20,7 +20,7 @@ pub view SupplierList() {
   action copy_text() {
     skip if running
 
-    if await Clipboard.write(@report.plain_text()) {
+    if await Clipboard.write(@report.plain_text(is_short: session.is_list_short)) {
       toasts.show("The list was copied.", kind: :success)
     } else {
       toasts.show("This browser wouldn't copy it. You can still print it.", kind: :error)
@@ -30,10 +30,20 @@ pub view SupplierList() {
   <div id="desk" class="desk" tabindex="-1">
     <div class="row sheet-tools">
       <p class="muted">"Take this to the supplier, on paper or in an email."</p>
-      <button class="end" on.click={copy_text()}>
-        <Icon name={icons.clipboard}/>"Copy as text"
-      </button>
-      <button class="primary" on.click={Window.print()}><Icon name={icons.printer}/>"Print"</button>
+      <div class="row end">
+        <label>
+          <input
+            type="checkbox"
+            checked={session.is_list_short}
+            on.change={session.set_list_short(checked)}
+          />
+          "Short list"
+        </label>
+        <button on.click={copy_text()}>
+          <Icon name={icons.clipboard}/>"Copy as text"
+        </button>
+        <button class="primary" on.click={Window.print()}><Icon name={icons.printer}/>"Print"</button>
+      </div>
     </div>
     <Sheet report={@report}/>
   </div>
@@ -108,11 +118,13 @@ view Options(options: List<Option>) {
 }
 
 view Home(report: Report) {
+  live listing = report.listing(session.is_list_short)
+
   <section class="home">
     <h3>"Home"</h3>
     <div class="halves">
       for figure in report.clearances { <Figures figures={[figure]}/> }
-      for scene in report.places() {
+      for scene in @listing.in_full {
         <div class="sheet-place">
           <h4>"{scene.title} " <Pills scene={scene}/></h4>
           <Drawn scene={scene}/>
@@ -121,6 +133,7 @@ view Home(report: Report) {
         </div>
       }
     </div>
+    if @listing.gathered_line() is some(line) { <p class="gathered">{line}</p> }
     if report.places().is_empty() { <p class="muted">{no_furniture}</p> }
   </section>
 }
