@@ -93,11 +93,66 @@ test "a turn's labels can be read on a phone and on paper, however wide the corr
   tab = open_corridor(each("500", "1200", "4000"))
   tab.resize(320, 740)
   expect_readable_plan(tab, "html")
+
+  // Once the corridor width loses the focus, the plan is back in its own frame.
+  tab.focus("Bedroom door: Clear opening")
+  expect_readable_plan(tab, "html")
   tab.click("Supplier list")
   expect_readable_plan(tab, "html")
   tab.resize(718, 1000)
   tab.set_printing(true)
   expect_readable_plan(tab, ".home")
+}
+
+const phone = BoundingBox { x: 0.0, y: 0.0, width: 390.0, height: 800.0 }
+
+// Expects the field and this drawing to be whole and apart on the phone, and the other to be off
+// it.
+fn expect_in_view(tab: BrowserTab, field: Str, drawing: Str, other: Str) {
+  (input, frame) = (tab.bounding_box(field), tab.bounding_box(css(drawing)))
+  expect tab.is_focused(field) and encloses(phone, input) and encloses(phone, frame)
+  expect not frame.overlaps(input) and not phone.overlaps(tab.bounding_box(css(other)))
+}
+
+test "on a phone, the drawing from above stays in view while a corridor width has the focus" {
+  set_time_limit(120s)
+  tab = open_tab("/")
+  tab.resize(390, 800)
+  tab.click("Home")
+  tab.type("Bedroom door: Corridor width", "1100")
+  expect_in_view(tab, "Bedroom door: Corridor width", ".turn-drawing", ".drawing")
+  expect tab.texts(css(".plan [data-status=concern] text")) == ["49 mm short"]
+  expect encloses(tab.bounding_box(css(".turn-drawing")), tab.bounding_box(css(".plan")))
+  expect_readable_plan(tab, "html")
+
+  // The form doesn't move under a finger as the drawings change over.
+  before = tab.bounding_box("Bedroom door: Clear opening")
+  tab.click("Bedroom door: Clear opening")
+  expect_in_view(tab, "Bedroom door: Clear opening", ".drawing", ".turn-drawing")
+  expect tab.bounding_box("Bedroom door: Clear opening") == before
+}
+
+test "each corridor width brings its own door into view, and is never covered by it" {
+  set_time_limit(120s)
+  var fitting = example()
+  fitting.places[3].approach = :turn
+  tab = open_with(fitting)
+  tab.resize(390, 800)
+  tab.click("Home")
+
+  // Going up the form, each field comes in from under the drawing.
+  tab.click("Bed: Highest height")
+  for door in ["Garden door", "Bedroom door"] {
+    tab.click("{door}: Corridor width")
+    expect_in_view(tab, "{door}: Corridor width", ".turn-drawing", ".drawing")
+    expect tab.attribute(css(".plan"), "aria-label") == "Scale drawing from above: {door}"
+  }
+
+  // Another tab can take the field away while it has the focus.
+  other = open_tab("/")
+  other.click("Home")
+  other.type("Bedroom door: Approach", "Straight on")
+  expect tab.count(css(".plan")) == 0 and encloses(phone, tab.bounding_box(css(".drawing")))
 }
 
 test "on a desktop, a sixth scene is in view, and an eleventh shows that there are more" {

@@ -127,6 +127,7 @@
 
 @media screen and (width < 60rem) {
   .stage, .scene, .drawings { display: contents }
+  .drawings { --pinned-height: min(62.5vw, 34dvh); --turn-height: min(100vw + 2.5rem, 23rem) }
   .scene-count { padding: 0.5rem 0.75rem 0 }
   .scenes { padding: 0.6rem 0.75rem }
   .scenes [role="tab"] { flex-shrink: 0; flex-basis: 11rem }
@@ -135,7 +136,7 @@
     position: sticky;
     top: 0;
     z-index: 2;
-    height: min(62.5vw, 34dvh);
+    height: var(--pinned-height);
     border-width: 1px 0;
     border-radius: 0;
 
@@ -147,7 +148,30 @@
   }
 
   .drawing, .turn-drawing { flex: none }
-  .turn-drawing { height: min(100vw + 2.5rem, 23rem); border-width: 0 0 1px; border-radius: 0; isolation: isolate }
+  .turn-drawing { height: var(--turn-height); border-width: 0 0 1px; border-radius: 0; isolation: isolate }
+
+  /* While a corridor width has the focus, the drawing from above stays in view instead. It takes the
+     same frame, so that it covers no field, and its margin keeps the form from moving. */
+  .workspace:has([data-measure="corridor"]:focus-within) .drawings:has(.turn-drawing) {
+    .drawing { position: relative; z-index: 0 }
+
+    .turn-drawing {
+      position: sticky;
+      top: 0;
+      z-index: 2;
+      height: var(--pinned-height);
+      margin-bottom: calc(var(--turn-height) - var(--pinned-height));
+
+      /* For its labels to be read in that frame, they're enlarged, and the caption goes beside it. */
+      .plan .mark text { font-size: 1.27em; translate: 0 -0.2em }
+      .overhead { grid-template: 100% / 6.25rem minmax(0, 1fr) }
+      figcaption { padding: 0.5rem 0.25rem 0 0.75rem; line-height: 1.3 }
+
+      /* Pressing one would take the focus, and so the drawing, away. */
+      .zoomable-buttons { display: none }
+    }
+  }
+
   .guess-note { display: none }
   .checks { display: flex; margin: 0; padding: 0.6rem 0.75rem; overflow-x: auto }
   .checks li { flex: 0 0 17rem }
