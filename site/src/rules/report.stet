@@ -199,6 +199,7 @@ pub fn place_figures(scene: Scene) -> List<Figure> {
 
 pub fn Report.places(self) -> List<Scene> {
   claim every scene in @scenes { result.has(scene) == (scene.group != :body) }
+  claim result.size == @scenes.count(scene => scene.group != :body)
 
   @scenes.filter(scene => scene.group != :body)
 }
@@ -208,6 +209,16 @@ pub data Listing { in_full: List<Scene>, gathered: List<Scene> }
 
 // The gathered places are called usable, so one that's unchecked stays in full, concern or not.
 pub fn Report.listing(self, is_short: Bool) -> Listing {
+  // Each place is there exactly once, and each part is in the order of the scenes.
+  claim is_permutation(result.in_full + result.gathered, @places())
+  claim result.gathered == @places().filter(it => is_short and it.verdict().is_clear())
+  claim result.in_full == @places().filter(it => not (is_short and it.verdict().is_clear()))
+
+  // The supplier never takes a place for usable when a check there failed, or couldn't be made.
+  claim every scene in result.gathered {
+    every finding in scene.findings() { finding.status() == :fine }
+  }
+
   places = @places()
   if not is_short { return Listing { in_full: places, gathered: [] } }
 
@@ -218,11 +229,18 @@ pub fn Report.listing(self, is_short: Bool) -> Listing {
 }
 
 pub fn Listing.gathered_line(self) -> Text? {
+  claim (result is none) == @gathered.is_empty()
+  claim every scene in @gathered { result is some(line) and line.contains(scene.title) }
+
   if @gathered.is_empty() { return none }
   "Usable: {@gathered.map(it => copy it.title).join(", ")}"
 }
 
 fn Listing.lines(self) -> List<Text> {
+  claim result.size == @in_full.size + if @gathered.is_empty() { 0 } else { 1 }
+  claim every at, scene in @in_full { result[at] == place_line(scene) }
+  claim if @gathered_line() is some(line) { result.last() == line }
+
   var lines = @in_full.map(place_line)
   if @gathered_line() is some(line) { lines.push(line) }
   lines

@@ -42,7 +42,9 @@ pub view SupplierList() {
         <button on.click={copy_text()}>
           <Icon name={icons.clipboard}/>"Copy as text"
         </button>
-        <button class="primary" on.click={Window.print()}><Icon name={icons.printer}/>"Print"</button>
+        <button class="primary" on.click={Window.print()}>
+          <Icon name={icons.printer}/>"Print"
+        </button>
       </div>
     </div>
     <Sheet report={@report}/>
