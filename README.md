@@ -89,6 +89,8 @@ These are proved for every chair in the range and every measurement, as statemen
 
 **No place and no open point is left out.** However many places there are, each has one scene, with its own name, approach and measurements. A new one has no measurements, and replaces no other. The supplier's list has every concern and every unchecked point of every scene, and no others but those measurements, and the text that's copied has them all.
 
+**The short list hides no problem.** Short or full, the copied text has every concern and every unchecked point. Each place is either in full or gathered, exactly once. A place is gathered exactly when the list is short and every one of its checks was made and is fine. The gathered line has each of their names, and is there only if there are some. Its wording and order, and what the screen and the paper show, are only tested.
+
 **An option that would add a concern always counts it, whatever else it removes.** A concern is one check in one scene. It's added if it's a concern with the option and isn't now, and removed if the reverse. Both counts are exact, and they're never netted. The two sliders have no numbers. A cushion or a seat width, chosen or not, is called overloaded exactly when the weight is entered and is over its rating.
 
 **A suggestion never changes the cushion,** since that's chosen to protect the skin. It has fewer concerns than the present chair, and no concern about how the person sits is new or larger. So it never gives up the rims that they push or, once their weight is entered, a frame that carries them. A check that can't be made doesn't hold it back. It may give up a door, a table or a bed to seat them better, and shows that first: each scene's labels before and after, and every concern that the chair would have, with the new ones marked. Which concerns those are, and which are new, is proved for each scene. The labels in the dialog are only tested. The search isn't proved, and may miss a better chair: its answer is checked on every call, and dropped if it breaks these rules.
@@ -106,6 +108,8 @@ They begin at a fitting, with the text of its fields, and end at the labels, the
 - That a file which lacks a choice or has an unknown approach is refused, and that every saved file opens.
 - That a new door's approach isn't said, nor that of a door in an older file or browser storage.
 - The rest of the supplier's list: the options, the heights, width and length under "In this chair", and each place's line under "Home".
+- That ticking "Short list" changes nothing outside "Home", nor the fitting, its file or the browser's storage, and that a line of 43 names isn't cut off.
+- Which drawing stays in view on a phone, and that it doesn't cover the field.
 - The range's figures and each field's limits.
 - That a suggestion finds a better chair: no one option would clear another of its concerns at no cost.
 - That a place can be added however a file has numbered the others.
