@@ -81,23 +81,32 @@ These are proved for every chair in the range and every measurement, as statemen
 
 **A door or a table is usable only with the chosen clearance, to the millimeter.** A door is usable exactly when the wheels, hands, elbows and hips all have the clearance on both sides, its threshold is low enough, and either it's straight on or its corridor is wide enough for both turns. A table is usable exactly when the knees, armrests, sides, toes and any footplates that are in place all have it, and its top is low enough to eat at. When a bed is usable, and when a chair fits, are proved both ways too. Each check is made whenever it applies, and is held to its amount and its limits.
 
-**A usable turn hits nothing.** Going in and going out, there's a spot to turn on where one end's corners keep the clearance from the far wall, the other's from both jambs, and the chair's side from the door's wall.
+**A usable turn clears the walls and the door's frame.** Going in and going out, there's a spot to turn on where one end's corners keep the clearance from the far wall, the other's from both jambs, and the chair's side from the door's wall. The door itself, as it swings open, isn't checked.
 
 **More room never makes a concern.** A check that's fine stays fine with a wider corridor, a wider opening or a smaller clearance.
 
-**A missing measurement shows as unchecked.** The checks use a number exactly when it's the whole number in that field, it's within the field's limits, and it isn't one of a pair that's the wrong way round. Nothing stands in for any other. A check has no answer exactly when a measurement that it needs is missing, or it's a turn at a door whose approach isn't said. A place with such a check is always labeled unchecked, even if it also has a concern. Any missing measurement of a table, door or bed leaves it unchecked, as a missing clearance does each table or door. A door that's straight on needs no corridor width. A missing measurement that no check needs, such as the arm length of someone who is pushed, is still an unchecked point on the supplier's list.
+**A missing measurement shows as unchecked.** A measurement counts as missing if its field is blank, isn't a whole number within the field's limits, or is one of a pair that's the wrong way round, such as a table's top and underside. Otherwise the checks use just what was typed.
 
-**No place and no open point is left out.** However many places there are, each has one scene, with its own name, approach and measurements. A new one has no measurements, and replaces no other. The supplier's list has every concern and every unchecked point of every scene, and no others but those measurements, and the text that's copied has them all.
+- A check is unchecked exactly when a measurement that it needs is missing, or it's a turn at a door whose approach isn't said.
+- A place with such a check is labeled unchecked, even if it also has a concern.
+- A place needs every measurement of its own, and a table or a door needs its clearance too. Only a door that's straight on can do without a corridor width.
+- A missing measurement that no check needs, such as the arm length of someone who is pushed, is still an unchecked point on the supplier's list.
 
-**The short list hides no problem.** Short or full, the copied text has every concern and every unchecked point. Each place is either in full or gathered, exactly once. A place is gathered exactly when the list is short and every one of its checks was made and is fine. The gathered line has each of their names, and is there only if there are some. Its wording and order, and what the screen and the paper show, are only tested.
+**No place and no open point is left out.** However many places there are, each has one scene, with its own name, approach and measurements. A new one has no measurements, and replaces no other. The supplier's list has every concern and every unchecked point of every scene. Its only other points are the missing measurements that no check needs. The copied text has them all.
 
-**An option that would add a concern always counts it, whatever else it removes.** A concern is one check in one scene. It's added if it's a concern with the option and isn't now, and removed if the reverse. Both counts are exact, and they're never netted. The two sliders have no numbers. A cushion or a seat width, chosen or not, is called overloaded exactly when the weight is entered and is over its rating.
+**The short list hides no problem.** Short or full, the copied text has every concern and every unchecked point. Each place is either given in full or gathered for the "Usable" line, never both. It's gathered exactly when the list is short and all of its checks were made and are fine. The line is there only if some are gathered, and has each of their names. That it names no other place is only tested, as are its wording and order.
 
-**A suggestion never changes the cushion,** since that's chosen to protect the skin. It has fewer concerns than the present chair, and no concern about how the person sits is new or larger. So it never gives up the rims that they push or, once their weight is entered, a frame that carries them. A check that can't be made doesn't hold it back. It may give up a door, a table or a bed to seat them better, and shows that first: each scene's labels before and after, and every concern that the chair would have, with the new ones marked. Which concerns those are, and which are new, is proved for each scene. The labels in the dialog are only tested. The search isn't proved, and may miss a better chair: its answer is checked on every call, and dropped if it breaks these rules.
+**An option that would add a concern always counts it, whatever else it removes.** A concern is one check in one scene. It's added if it's a concern with the option and isn't now, and removed if the reverse. Both counts are exact, and they're never netted. A check that can't be made isn't counted, and the two sliders have no numbers. A cushion or a seat width, chosen or not, is called overloaded exactly when the weight is entered and is over its rating.
+
+**A suggestion never changes the cushion,** since that's chosen to protect the skin. It has fewer concerns than the present chair, and no concern about how the person sits is new or larger. So it never gives up the rims that they push or, once their weight is entered, a frame that carries them. The search isn't proved, and may miss a better chair: its answer is checked on every call, and dropped if it breaks these rules.
+
+- These rules cover only the checks that can be made. With the lower leg missing, a suggestion can leave the feet off the floor.
+- It may give up a door, a table or a bed to seat them better. That it does so only for that reason isn't proved, and today it can do so just to lower the count of concerns (REVIEWS.md, bug 1).
+- It first shows each scene's labels before and after, and every concern that the chair would have, with the new ones marked. Which concerns those are, and which are new, is proved for each scene. The labels are only tested.
 
 ### Where the proofs stop
 
-They begin at a fitting, with the text of its fields, and end at the labels, the supplier's list and its copied text. No claim covers a handler or what a view draws. They take the range's figures and each field's limits from their tables, and the sentence for each point from the code that writes it. They say nothing about a call that panics or runs out of memory.
+They begin at a fitting, with the text of its fields, and end at the labels, the supplier's list and its copied text. No claim covers what a button or a field does, or what the screen and the paper show. They take the range's figures and each field's limits from their tables, and the sentence for each point from the code that writes it. They say nothing about a call that panics or runs out of memory.
 
 ## What's only tested
 
@@ -111,7 +120,7 @@ They begin at a fitting, with the text of its fields, and end at the labels, the
 - That ticking "Short list" changes nothing outside "Home", nor the fitting, its file or the browser's storage, and that a line of 43 names isn't cut off.
 - Which drawing stays in view on a phone, and that it doesn't cover the field.
 - The range's figures and each field's limits.
-- That a suggestion finds a better chair: no one option would clear another of its concerns at no cost.
+- That a suggestion finds a better chair: no one option would clear another of its concerns at no cost. That's tested only for a fully measured resident, and fails with no hip width (REVIEWS.md, bug 2).
 - That a place can be added however a file has numbered the others.
 - Saving, files, the questions before work is lost, fitting a phone's width, and that a turn's labels can be read on a phone and on paper.
 
