@@ -40,3 +40,49 @@ Three bugs were seen on the built page, in Chromium. None marks a place usable w
 - Tapping between places at 390 by 800 px, with no on-screen keyboard. A home with 300 more doors, where the slowest step took 2.3 s.
 
 One blemish: at a table whose top is 1050 mm high, the drawing's "armrest room" label is out of the frame. The check under it still gives the number.
+
+## 2027-01-09, second review, at bda4e57
+
+This looked where the review above didn't. Its three bugs are still open, since no code has changed. Three more were seen on the built page, in Chromium. None marks a place usable when it isn't. Each input starts from the example.
+
+### Bugs, worst first
+
+**4. For a fully measured resident, the page finds "no better chair" and leaves the frame overloaded, though the next seat up costs nothing.**
+
+- Input: enter a weight of 130 and a hip width of 490. Give the garden door an opening of 800 and a threshold of 0. Choose frame height 380, seat width 470 and armrest height 240. All four places are "Usable", and the chair has two concerns: the seat is 20 mm narrower than the hips, and the frame is rated for 125 kg. Press "Suggest a fit with this cushion".
+- Right: the 500 mm seat, which shows "−1" and no "+". Choosing it clears the overload, brings the seat to 10 mm wider than the hips, and keeps all four places usable. README.md says that for a fully measured resident, no one option would clear another concern at no cost.
+- Seen: "No better chair was found. You could try another cushion, or other furniture." Unlike in bug 2, nothing is missing.
+
+**5. On a phone, scrolling the "Chair" step can change the chair.**
+
+- Input: at 390 by 800 px, with Chromium's emulated touch screen, choose frame height 340, so that the chair "Fits". Scroll with a finger that moves straight up, and happens to start on the "Armrest height" slider, near its right end and away from its knob.
+- Right: the page scrolls and the chair stays as it was, as it does when the finger starts on a size or a kind of wheel.
+- Seen: the page scrolls, and the armrest height goes from 270 to 350 mm. That's saved, and there's no undo. The drawing that stays in view shows no concern, and the first plain warning is on the supplier's list, which now asks for 350 mm. The same swipe took "Footplate height" from 70 to 190 mm. This may be how Chromium treats any slider, and it wasn't tried on a real phone.
+
+**6. In high contrast mode, nothing shows which seat width, seat depth or frame height is chosen.**
+
+- Input: open "Chair" with forced colors on, as Windows' contrast themes set them. It was emulated, both light and dark.
+- Right: 440, 440 and 400 stand out from the other sizes, as the chosen cushion does.
+- Seen: every size looks the same. The lack of a "+" or "−" doesn't tell either, since depth 410 and height 420 have none. The present step's name, "Chair", can't be read: it's white on pale gray, or black on near black.
+
+### For the owner to decide
+
+- **Should a very low threshold be questioned?** Type 2 for the garden door's, meaning 2 cm, and the door is "Usable", though 20 mm is over the limit. The field does say "mm". But the page catches centimeters in most other fields, and here the slip gives a wrong "Usable".
+- **Should a suggestion find what one notch of a slider would mend?** Choose frame height 340. Enter an elbow height of 199 and a table clearance of 110, and give the dining table an underside of 715 and a gap between legs of 1000. It says "No better chair was found", yet armrest height 260, in place of 270, makes the table "Usable" and leaves no concern. The sliders have no numbers, so nothing else points to it. README.md allows a miss, and this one was only seen with a clearance over 100 mm.
+- **Should a table's drawing show every reason that it isn't usable?** With frame height 340, an underside of 700 and a gap between legs of 600, the table is "Not usable", and every mark on its drawing is green or plain. Only the words give the reason.
+- **Should the drawing from above stay in view on a tablet too?** At 1024 by 768 px, a corridor of 1100 gives what the ticket mended for phones: "Not usable" beside the drawing from the front, where nothing is wrong. The one from above starts at the foot of the window.
+
+### What was tried
+
+- 9,300 suggestions on the page, each against a separate search that changes all the parts together. In 2,500 ordinary homes, none was beaten. In about 2,200 homes made tight on purpose, 12 were: one as in bug 4, ten by lower armrests, and one by two changes at once.
+- Printing to PDF on A4, A5 and Letter on its side, from dark mode, straight after copying, and with 42 gathered names and pages of notes. Nothing was lost.
+- The drawings' labels for 500 residents of ordinary sizes on the list, and 200 on a phone. None was cut off or covered another.
+- Six screens from 320 px wide to a tablet, including a phone on its side and one as short as a keyboard leaves it. Tabbing both ways through "Resident" never hid the focused field.
+- Real key presses, an input method, and Ctrl+Z after opening another file. Double clicks on "Next", "Add door", "Remove" and the suggestion's buttons. Going back to the page after another tab had changed it. Storage that's blocked or unreadable, and odd names in "Save file".
+
+Blemishes:
+
+- With "No footrests", using a suggestion also resets the hidden footplate height, as from 110 to 50, and doesn't list that change.
+- On A5, or Letter on its side, a turn's drawing goes on the page after its caption and its door's name.
+- At an elbow height of 80, the "elbow" and "seat" labels overlap.
+- With a resident's name of 300 letters, or 90 Chinese characters, "Save file" gave no file and no message in headless Chromium.
