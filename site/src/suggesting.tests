@@ -1,0 +1,66 @@
+// What the page suggests, starting each time from the example.
+import test_tabs { BrowserTab, css, open_tab }
+import ./helpers { numbers, verdicts }
+
+with test_tabs
+
+// Fills in some of a step's fields, and goes back to the chair.
+fn enter(tab: BrowserTab, step: Str, fields: [(Str, Str)]) {
+  tab.click(step)
+  for (field, text) in fields { tab.type(field, text) }
+  tab.click("Chair")
+}
+
+// Returns the changes that are offered.
+fn ask(tab: BrowserTab) -> List<Text> {
+  tab.click("Suggest a fit with this cushion")
+  tab.texts(css(".changes li"))
+}
+
+fn expect_none_better(tab: BrowserTab) {
+  expect ask(tab).is_empty() and tab.is_visible("No better chair was found")
+  tab.click("Close")
+}
+
+test "an overloaded frame is replaced, though the wider seat is still too narrow" {
+  tab = open_tab("/")
+  enter(tab, "Resident", [("Weight", "130"), ("Hip width", "490")])
+  enter(tab, "Home", [("Garden door: Clear opening", "800"), ("Garden door: Threshold", "0")])
+  tab.click("Frame height: 380 mm")
+  tab.click("Seat width: 470 mm")
+  tab.type("Armrest height", "240")
+  expect numbers(tab, "Seat width: 500 mm") == "−1"
+
+  expect ask(tab) == ["Seat width 470 mm → 500 mm"]
+  expect tab.texts(css(".suggestion .points li")) == [
+    "In the chair · Seat width. The seat is 10 mm wider than the hips. Aim for 20 to 60 mm wider.",
+  ]
+  tab.click("Use this chair")
+  expect verdicts(tab) == ["1 concern", "Usable", "Usable", "Usable", "Usable"]
+  expect_none_better(tab)
+}
+
+test "an overloaded frame is replaced, though the hips aren't measured" {
+  tab = open_tab("/")
+  enter(tab, "Resident", [("Weight", "130"), ("Hip width", "")])
+  expect ask(tab) == [
+    "Seat width 440 mm → 500 mm",
+    "Frame height 400 mm → 380 mm",
+    "Armrest height 270 mm → 230 mm",
+  ]
+  expect tab.texts(css(".suggestion .points p")) == ["None in what was checked."]
+}
+
+test "the armrests are lowered by one notch, if that gets them under the table" {
+  tab = open_tab("/")
+  tab.click("Frame height: 340 mm")
+  enter(tab, "Resident", [("Elbow height", "199")])
+  enter(tab, "Home", [
+    ("Table clearance", "110"),
+    ("Dining table: Underside height", "715"),
+    ("Dining table: Gap between legs", "1000"),
+  ])
+  expect ask(tab) == ["Armrest height 270 mm → 260 mm"]
+  expect tab.texts(css(".outcome li"))[..2]
+    == ["In the chair Fits", "Dining table Not usable → Usable"]
+}
