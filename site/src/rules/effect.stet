@@ -39,7 +39,7 @@ fn count_arising(scene: Scene, from: Chair, to: Chair) -> Int {
 }
 
 // Whether the check is a concern in this scene with the chair `to`, and isn't with `from`.
-fn arises(scene: Scene, topic: Topic, from: Chair, to: Chair) -> Bool {
+pub fn arises(scene: Scene, topic: Topic, from: Chair, to: Chair) -> Bool {
   claim result == (lists_concern(scene, topic, to) and not lists_concern(scene, topic, from))
 
   is_concern(scene, topic, to) and not is_concern(scene, topic, from)

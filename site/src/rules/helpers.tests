@@ -4,7 +4,7 @@ import ./chair {
 }
 import ./choices { Choice }
 import ./fitting { Fitting, Place, PlaceId }
-import ./measures { Amount, Entries, Measure }
+import ./measures { Amount, Entries, Group, Measure }
 import ./seated { Mobility, Seated }
 
 // No two body measurements are alike, so that using the wrong one gives a wrong answer.
@@ -84,6 +84,35 @@ pub fn resized(take fitting: Fitting, seed: u32) -> Fitting {
   var rng = random.new(seed)
   for (measure, least, most) in builds {
     fitting.entries[measure] = "{least + rng.below(most - least + 1)}"
+  }
+
+  fitting
+}
+
+// Some chairs in the range meet each of these, and others don't.
+const tight_spots: List<(Measure, Int, Int)> = [
+  (:table_clearance, 0, 130), (:door_clearance, 0, 60), (:underside, 600, 720),
+  (:leg_gap, 650, 1000), (:free_depth, 350, 600), (:opening, 650, 900), (:corridor, 1000, 1400),
+  (:bed_lowest, 380, 560), (:bed_highest, 480, 640),
+]
+
+// The same fitting in a tighter home, with about one measurement of the body in six left out.
+pub fn unsettled(take fitting: Fitting, seed: u32) -> Fitting {
+  var rng = random.new(Int(seed) + 1)
+  for (measure, least, most) in tight_spots {
+    if fitting.entries.has(measure) {
+      fitting.entries[measure] = "{least + rng.below(most - least + 1)}"
+    }
+
+    for _, edit place in fitting.places {
+      if place.entries.has(measure) {
+        place.entries[measure] = "{least + rng.below(most - least + 1)}"
+      }
+    }
+  }
+
+  for measure in Group.body.measures() {
+    if rng.below(6) == 0 { fitting.entries[measure] = "" }
   }
 
   fitting

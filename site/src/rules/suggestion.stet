@@ -6,6 +6,7 @@ import ./chair {
 }
 import ./checks { Topic, check }
 import ./choices { Choice, choices }
+import ./effect { arises }
 import ./fitting { Scene, concerns_with }
 import ./seated { Seated }
 import ./verdict { Finding, verdict }
@@ -35,10 +36,34 @@ pub fn suggest(now: Seated, scenes: [Scene]) -> Chair {
     result.footrests.has_plates
   }
 
+  // Whether it finds a chair or not, no single change is left that would clear a concern for free.
+  claim every choice: Choice {
+    if choice is not :cushion(_) {
+      not clears_at_no_cost(result, choice.applied_to(result), now, scenes)
+    }
+  }
+
   found = Chair { ..search(now, scenes), cushion: now.chair.cushion }
   has_fewer = concerns_with(found, scenes) < concerns_with(now.chair, scenes)
   sits_as_well = seating_concerns(found, now) <= seating_concerns(now.chair, now)
   if has_fewer and sits_as_well and not sits_worse(found, now) { found } else { now.chair }
+}
+
+// Whether `to` clears a concern, adds none, and makes none about how they sit larger.
+spec fn clears_at_no_cost(from: Chair, to: Chair, now: Seated, scenes: [Scene]) -> Bool {
+  clears_one = any scene in scenes {
+    any topic: Topic { arises(scene, topic, to, from) }
+  }
+
+  adds_one = any scene in scenes {
+    any topic: Topic { arises(scene, topic, from, to) }
+  }
+
+  clears_one and not adds_one and every topic: Topic {
+    if topic.group == :body {
+      misfit(topic, now.in_chair(to)) <= misfit(topic, now.in_chair(from))
+    }
+  }
 }
 
 // The choices in `to` that `from` doesn't have.

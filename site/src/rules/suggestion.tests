@@ -1,6 +1,7 @@
+import ./effect { effect_of }
 import ./example { example }
 import ./fitting { Fitting }
-import ./helpers { every_option, resized }
+import ./helpers { every_option, resized, unsettled }
 import ./seated { Mobility }
 
 fn suggested(fitting: Fitting) -> Chair { suggest(fitting.seated(), fitting.scenes()) }
@@ -88,25 +89,30 @@ test "the shallower of two good seats is offered, if only its plates have room t
   expect suggested(fitting).seat_depth == 410
 }
 
-fn misfits(fitting: Fitting) -> List<Int> {
-  fitting.scenes().flat_map(scene => {
-    Topic.all.filter(it => it.group == scene.group).map(it => misfit(it, scene.seated))
-  })
+// Every option but the cushion, and every position of each slider.
+fn every_change() -> List<Choice> {
+  heights = List.filled_by(400, it => it)
+  every_option().filter(it => it is not :cushion(_))
+    + heights.filter_map(it => Choice.armrest_height(try ArmrestHeight.of(it)))
+    + heights.filter_map(it => Choice.plate_height(try PlateHeight.of(it)))
 }
 
-// The claims would let it find nothing at all.
-test "no one option would clear another concern from a suggestion, at no cost" (
+// The claim can't see the page, so this goes by the numbers that each option is shown with.
+test "no single change would clear another concern from a suggestion, at no cost" (
   chair: Chair,
   mobility: Mobility,
   seed: u32,
 ) {
   set_time_limit(120s)
   var fitting = resized(Fitting { ..example(), chair, mobility }, seed)
+  if each(false, true) { fitting = unsettled(fitting, seed) }
   fitting.chair = suggested(fitting)
-  left = misfits(fitting)
-  for option in every_option().filter(it => it is not :cushion(_)) {
-    then = misfits(Fitting { ..fitting, chair: option.applied_to(fitting.chair) })
-    clears_one = then.count(it => it > 0) < left.count(it => it > 0)
-    expect not clears_one or any at in 0..left.size { then[at] > left[at] }
+  (seated, scenes) = (fitting.seated(), fitting.scenes())
+  for change in every_change() {
+    other = change.applied_to(fitting.chair)
+    effect = effect_of(other, scenes)
+    expect effect.removed == 0 or effect.added > 0 or any topic in Topic.all {
+      topic.group == :body and misfit(topic, seated.in_chair(other)) > misfit(topic, seated)
+    }
   }
 }
