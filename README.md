@@ -98,11 +98,13 @@ These are proved for every chair in the range and every measurement, as statemen
 
 **An option that would add a concern always counts it, whatever else it removes.** A concern is one check in one scene. It's added if it's a concern with the option and isn't now, and removed if the reverse. Both counts are exact, and they're never netted. A check that can't be made isn't counted, and the two sliders have no numbers. A cushion or a seat width, chosen or not, is called overloaded exactly when the weight is entered and is over its rating.
 
-**A suggestion never changes the cushion,** since that's chosen to protect the skin. It has fewer concerns than the present chair, and no concern about how the person sits is new or larger. So it never gives up the rims that they push or, once their weight is entered, a frame that carries them. The search isn't proved, and may miss a better chair: its answer is checked on every call, and dropped if it breaks these rules.
+**A suggestion never changes the cushion,** since that's chosen to protect the skin. It has fewer concerns than the present chair, and no concern about how the person sits is new or larger. So it never gives up the rims that they push or, once their weight is entered, a frame that carries them.
 
 - These rules cover only the checks that can be made. With the lower leg missing, a suggestion can leave the feet off the floor.
 - It may give up a door, a table or a bed to seat them better. That it does so only for that reason isn't proved, and today it can do so just to lower the count of concerns (REVIEWS.md, bug 1).
 - It first shows each scene's labels before and after, and every concern that the chair would have, with the new ones marked. Which concerns those are, and which are new, is proved for each scene. The labels are only tested.
+
+**A suggestion never leaves a concern that one change would clear at no cost,** and nor does "No better chair was found". One change is any option but the cushion, or any position of one slider. No cost means that it adds no concern, and makes none about how they sit larger. This holds with measurements missing too. The search may still miss a better chair that takes several changes at once.
 
 ### Where the proofs stop
 
@@ -120,7 +122,7 @@ They begin at a fitting, with the text of its fields, and end at the labels, the
 - That ticking "Short list" changes nothing outside "Home", nor the fitting, its file or the browser's storage, and that a line of 43 names isn't cut off.
 - Which drawing stays in view on a phone, and that it doesn't cover the field.
 - The range's figures and each field's limits.
-- That a suggestion finds a better chair: no one option would clear another of its concerns at no cost. That's tested only for a fully measured resident, and fails with no hip width (REVIEWS.md, bug 2).
+- That a suggestion finds a chair which takes several changes at once, and puts back whatever didn't need to change.
 - That a place can be added however a file has numbered the others.
 - Saving, files, the questions before work is lost, fitting a phone's width, and that a turn's labels can be read on a phone and on paper.
 

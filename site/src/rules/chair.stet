@@ -18,6 +18,8 @@ pub type PlateHeight = Int where 50 <= it <= 200 and it % 10 == 0
 pub const seat_widths: List<SeatWidth> = [380, 410, 440, 470, 500, 530, 560]
 pub const seat_depths: List<SeatDepth> = [380, 410, 440, 470, 500]
 pub const frame_heights: List<FrameHeight> = [340, 360, 380, 400, 420, 440, 460, 480, 500]
+pub const armrest_heights: List<ArmrestHeight> = List.filled_by(19, notch => 180 + 10 * notch)
+pub const plate_heights: List<PlateHeight> = List.filled_by(16, notch => 50 + 10 * notch)
 
 // `adds` is how much wider than its seat the wheels make the chair.
 pub table Wheels | label: Str          | diameter: Amount | adds: Amount | has_rims: Bool {

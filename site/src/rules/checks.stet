@@ -140,6 +140,12 @@ pub fn check(topic: Topic, seated: Seated) -> Outcome? {
     == (topic.lacks_approach(seated)
       or needs(topic).any(measure => not seated.readings.has(measure)))
 
+  // These let a proof speak of a chair that the code never tried.
+  claim never panics
+  claim if result is some(:measured(gauge)) {
+    [gauge.amount, gauge.least else 0, gauge.most else 0].all(it => -50_000 <= it <= 50_000)
+  }
+
   if topic.lacks_approach(seated) { return none }
   chair = seated.chair
   match topic {

@@ -194,6 +194,7 @@ pub fn concerns_with(chair: Chair, scenes: [Scene]) -> Int {
   // A suggestion's claims are stated with this, so it has one of its own.
   claim result
     == scenes.sum(scene => verdict(scene.group, Seated { ..scene.seated, chair }).concerns)
+  claim never panics
 
   scenes.sum(scene => Int(verdict(scene.group, scene.seated.in_chair(chair)).concerns))
 }

@@ -1,11 +1,12 @@
 // Looks through the range for a chair with fewer concerns. It never changes the cushion, which is
 // chosen to protect the skin, and nothing here knows about that.
 import ./chair {
-  ArmrestHeight, Armrests, Chair, Footrests, PlateHeight, Wheels, frame_heights, seat_depths,
-  seat_widths,
+  ArmrestHeight, Armrests, Chair, Footrests, FrameHeight, PlateHeight, SeatDepth, SeatWidth, Wheels,
+  armrest_heights, frame_heights, plate_heights, seat_depths, seat_widths,
 }
 import ./checks { Topic, check }
 import ./choices { Choice, choices }
+import ./counting { clearing_leaves_fewer, clearing_lowers_the_count }
 import ./effect { arises }
 import ./fitting { Scene, concerns_with }
 import ./seated { Seated }
@@ -43,10 +44,26 @@ pub fn suggest(now: Seated, scenes: [Scene]) -> Chair {
     }
   }
 
-  found = Chair { ..search(now, scenes), cushion: now.chair.cushion }
-  has_fewer = concerns_with(found, scenes) < concerns_with(now.chair, scenes)
-  sits_as_well = seating_concerns(found, now) <= seating_concerns(now.chair, now)
-  if has_fewer and sits_as_well and not sits_worse(found, now) { found } else { now.chair }
+  // Each step improves the score, so this ends.
+  var best = best_of(now.chair, first_guesses(now), now, scenes)
+  loop {
+    invariant may_offer(best, now, scenes)
+
+    next = best_of(best, one_change_from(best), now, scenes)
+    if next == best { break }
+    best = next
+  }
+
+  proof clearing_lowers_the_count(:body, now, now.in_chair(best))
+  prove every choice: Choice {
+    if choice is not :cushion(_) {
+      not clears_at_no_cost(best, choice.applied_to(best), now, scenes)
+    }
+  } by {
+    a_free_gain_scores_better(best, choice.applied_to(best), now, scenes)
+  }
+
+  best
 }
 
 // Whether `to` clears a concern, adds none, and makes none about how they sit larger.
@@ -86,6 +103,8 @@ fn misfit(topic: Topic, seated: Seated) -> Int {
     gauge.least == gauge.amount + result or gauge.most == gauge.amount - result
   }
 
+  claim never panics
+
   if not topic.applies_to(seated) { return 0 }
   match check(topic, seated) {
     some(:measured(gauge)) => gauge.excess().abs()
@@ -99,43 +118,88 @@ fn sits_worse(chair: Chair, now: Seated) -> Bool {
   Topic.all.any(topic => topic.group == :body and misfit(topic, then) > misfit(topic, now))
 }
 
-// Lower is better. A chair that can't be offered comes last, and sitting well comes before the
-// furniture.
-fn score(chair: Chair, now: Seated, scenes: [Scene], concerns_now: Int) -> (Bool, Int, Int) {
-  concerns = concerns_with(chair, scenes)
-  (concerns >= concerns_now or sits_worse(chair, now), seating_concerns(chair, now), concerns)
+fn may_offer(chair: Chair, now: Seated, scenes: [Scene]) -> Bool {
+  claim never panics
+
+  chair == now.chair
+    or (chair.cushion == now.chair.cushion
+      and not sits_worse(chair, now)
+      and concerns_with(chair, scenes) < concerns_with(now.chair, scenes))
 }
 
-fn search(now: Seated, scenes: [Scene]) -> Chair {
-  concerns_now = concerns_with(now.chair, scenes)
+// Lower is better, and sitting well comes before the furniture. Counting the choices that are
+// changed puts back whatever didn't need to be.
+fn score(chair: Chair, now: Seated, scenes: [Scene]) -> (Int, Int, Int) {
+  claim never panics
 
-  // The seat that suits the sitter may cost too many doors, so the present width is tried too.
+  changed = choices(now.chair).count(it => it.applied_to(chair) != chair)
+  (seating_concerns(chair, now), concerns_with(chair, scenes), changed)
+}
+
+// The best of `others` that may be offered, or `start` if none of them beats it.
+fn best_of(start: Chair, others: [Chair], now: Seated, scenes: [Scene]) -> Chair {
+  claim result == start or may_offer(result, now, scenes)
+  claim every other in others {
+    if may_offer(other, now, scenes) { score(result, now, scenes) <= score(other, now, scenes) }
+  }
+
+  var best = start, lowest = score(start, now, scenes)
+  for at, other in others {
+    invariant best == start or may_offer(best, now, scenes)
+    invariant lowest == score(best, now, scenes)
+    invariant every tried in others[..at] {
+      if may_offer(tried, now, scenes) { lowest <= score(tried, now, scenes) }
+    }
+
+    // Most chairs fall here, before the places are looked at, of which there can be many.
+    if seating_concerns(other, now) > lowest.0 { continue }
+    found = score(other, now, scenes)
+    if found < lowest and may_offer(other, now, scenes) { (best, lowest) = (other, found) }
+  }
+
+  best
+}
+
+// The seat that suits the sitter may cost too many doors, so the present width is tried too.
+fn first_guesses(now: Seated) -> List<Chair> {
   base = sized(now)
   var found = candidates(base, now)
   if base.seat_width != now.chair.seat_width {
     found.extend(candidates(Chair { ..base, seat_width: now.chair.seat_width }, now))
   }
 
-  ranked = found.min_by(it => (score(it, now, scenes, concerns_now), changes(now.chair, it).size))
-  var best = ranked else now.chair
+  found
+}
 
-  // Another depth may suit the thighs as well, and bring the plates in enough to turn.
-  for seat_depth in seat_depths {
-    other = Chair { ..best, seat_depth }
-    if score(other, now, scenes, concerns_now) < score(best, now, scenes, concerns_now) {
-      best = other
-    }
+// The chair with each option but the cushion, and with each position of each slider. The nearest
+// come first, so that a size which can't be checked is moved no further than it has to be.
+fn one_change_from(chair: Chair) -> List<Chair> {
+  claim every choice: Choice {
+    choice is :cushion(_) or result.has(choice.applied_to(chair))
   }
 
-  // Whatever didn't need to change is put back.
-  for choice in choices(now.chair) {
-    restored = choice.applied_to(best)
-    if score(restored, now, scenes, concerns_now) <= score(best, now, scenes, concerns_now) {
-      best = restored
-    }
+  found = seat_widths.map(seat_width => Chair { ..chair, seat_width })
+    + seat_depths.map(seat_depth => Chair { ..chair, seat_depth })
+    + frame_heights.map(frame_height => Chair { ..chair, frame_height })
+    + Wheels.all.map(wheels => Chair { ..chair, wheels })
+    + Armrests.all.map(armrests => Chair { ..chair, armrests })
+    + armrest_heights.map(armrest_height => Chair { ..chair, armrest_height })
+    + Footrests.all.map(footrests => Chair { ..chair, footrests })
+    + plate_heights.map(plate_height => Chair { ..chair, plate_height })
+  prove every width: SeatWidth { seat_widths.has(width) }
+  prove every depth: SeatDepth { seat_depths.has(depth) }
+  prove every height: FrameHeight { frame_heights.has(height) }
+  prove every height: ArmrestHeight { armrest_heights.has(height) }
+  prove every height: PlateHeight { plate_heights.has(height) }
+  prove every choice: Choice { choice is :cushion(_) or found.has(choice.applied_to(chair)) } by {
+    cases choice
   }
 
-  best
+  found.sorted_by(it => (sum_of_sizes(it) - sum_of_sizes(chair)).abs())
+}
+
+fn sum_of_sizes(chair: Chair) -> Int {
+  chair.seat_width + chair.seat_depth + chair.armrest_top() + chair.plate_height
 }
 
 // Every frame with every kind of part, under this seat, and adjusted to the sitter.
@@ -188,4 +252,17 @@ fn adjusted(seated: Seated) -> Chair {
   }
 
   chair
+}
+
+// So the search can't stop while there's one to be had.
+proof fn a_free_gain_scores_better(from: Chair, to: Chair, now: Seated, scenes: [Scene]) {
+  require may_offer(from, now, scenes)
+  claim if to.cushion == from.cushion and clears_at_no_cost(from, to, now, scenes) {
+    may_offer(to, now, scenes) and score(to, now, scenes) < score(from, now, scenes)
+  }
+
+  if clears_at_no_cost(from, to, now, scenes) {
+    clearing_lowers_the_count(:body, now.in_chair(from), now.in_chair(to))
+    clearing_leaves_fewer(from, to, scenes)
+  }
 }

@@ -89,6 +89,18 @@ test "the shallower of two good seats is offered, if only its plates have room t
   expect suggested(fitting).seat_depth == 410
 }
 
+// The armrests' top is at 670 mm, and any height up to 630 mm would go under the table.
+test "armrests that can't be checked against the elbows are lowered no further than needed" {
+  var fitting = example()
+  fitting.chair = Chair { ..fitting.chair, frame_height: 340, armrest_height: 330 }
+  fitting.entries[:elbow_height] = ""
+  fitting.entries[:table_clearance] = "110"
+  fitting.places[1].entries[:underside] = "740"
+  fitting.places[1].entries[:table_top] = "780"
+  fitting.places[1].entries[:leg_gap] = "1000"
+  expect changes(fitting.chair, suggested(fitting)) == [Choice.armrest_height(290)]
+}
+
 // Every option but the cushion, and every position of each slider.
 fn every_change() -> List<Choice> {
   heights = List.filled_by(400, it => it)

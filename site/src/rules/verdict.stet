@@ -53,6 +53,9 @@ pub fn verdict(group: Group, seated: Seated) -> Verdict {
   claim result.concerns == findings(group, seated).count(it => it.status() == :concern)
   claim result.unchecked == findings(group, seated).count(it => it.status() == :unchecked)
 
+  claim never panics
+  claim result.concerns <= Topic.all.size
+
   found = findings(group, seated)
   proof counts_follow_the_checks(found, it => is_listed(it, group, seated), it => check(it, seated))
   Verdict {
