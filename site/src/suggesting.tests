@@ -64,3 +64,50 @@ test "the armrests are lowered by one notch, if that gets them under the table" 
   expect tab.texts(css(".outcome li"))[..2]
     == ["In the chair Fits", "Dining table Not usable → Usable"]
 }
+
+// Her chair fits and the bed is usable. A lower frame would free her knees at both tables, but
+// she'd still be too wide for their legs.
+fn open_with_narrow_tables() -> BrowserTab {
+  tab = open_tab("/")
+  enter(tab, "Resident", [("How they move the chair", "With their hands")])
+  tab.click("Home")
+  tab.click("Add table")
+  enter(tab, "Home", [
+    ("Dining table: Underside height", "690"),
+    ("Dining table: Gap between legs", "700"),
+    ("Bed: Lowest height", "550"),
+    ("Bed: Highest height", "550"),
+    ("Table: Underside height", "690"),
+    ("Table: Top height", "720"),
+    ("Table: Gap between legs", "700"),
+    ("Table: Free depth", "560"),
+  ])
+  tab.click("Frame height: 460 mm")
+  tab.click("Wheels: Self-propel 24 in")
+  tab.click("Footrests: Swing-away plates")
+  tab.type("Footplate height", "110")
+  expect verdicts(tab) == ["Fits", "Not usable", "Usable", "1 unchecked", "Usable", "Not usable"]
+  tab
+}
+
+test "the bed isn't given up when the chair already fits" {
+  expect_none_better(open_with_narrow_tables())
+}
+
+test "the bed isn't given up when she can be seated as well without that" {
+  tab = open_with_narrow_tables()
+  tab.type("Armrest height", "350")
+  expect ask(tab) == ["Armrest height 350 mm → 270 mm"]
+  tab.click("Use this chair")
+  expect verdicts(tab) == ["Fits", "Not usable", "Usable", "1 unchecked", "Usable", "Not usable"]
+}
+
+test "the bed is given up to get her feet on the floor" {
+  tab = open_tab("/")
+  enter(tab, "Home", [("Bed: Lowest height", "470"), ("Bed: Highest height", "470")])
+  expect ask(tab) == ["Frame height 400 mm → 340 mm"]
+  expect tab.texts(css(".outcome li")) == [
+    "In the chair 1 concern → Fits", "Dining table Not usable → Usable", "Bedroom door Usable",
+    "Garden door 1 unchecked", "Bed Usable → Not usable",
+  ]
+}
