@@ -37,6 +37,15 @@ pub fn suggest(now: Seated, scenes: [Scene]) -> Chair {
     result.footrests.has_plates
   }
 
+  // A place that has no concern, checked or not, is only given one to seat them better.
+  claim every scene in scenes {
+    if scene.group != :body
+        and scene.in_chair(now.chair).verdict().concerns == 0
+        and scene.in_chair(result).verdict().concerns > 0 {
+      seating_concerns(result, now) < seating_concerns(now.chair, now)
+    }
+  }
+
   // Whether it finds a chair or not, no single change is left that would clear a concern for free.
   claim every choice: Choice {
     if choice is not :cushion(_) {

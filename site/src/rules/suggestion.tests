@@ -128,3 +128,45 @@ test "no single change would clear another concern from a suggestion, at no cost
     }
   }
 }
+
+// What a chair is judged by, in order: concerns about how they sit, places given up, and concerns
+// in all.
+fn standing(chair: Chair, fitting: Fitting) -> (Int, Int, Int) {
+  before = fitting.scenes().map(it => Int(it.verdict().concerns))
+  after = Fitting { ..fitting, chair }.scenes().map(it => Int(it.verdict().concerns))
+  given_up = List.filled_by(before.size, at => at > 0 and before[at] == 0 and after[at] > 0)
+  (after[0], given_up.count(it => it), after.sum())
+}
+
+// The chair suits the sitter as far as it can, and the bed is fixed at its height. So the bed is
+// there to be lost, and the concerns at three tables can outnumber it.
+fn with_a_bed_to_lose(take fitting: Fitting) -> Fitting {
+  fitting.chair = suggested(Fitting { ..fitting, places: Map() })
+  if fitting.seated().seat_height() is some(seat) {
+    fitting.places[4].entries[:bed_lowest] = "{seat}"
+    fitting.places[4].entries[:bed_highest] = "{seat}"
+  }
+
+  for id in 5..=6 { fitting.places[id] = fitting.places[1] }
+  fitting
+}
+
+test "how they sit comes first, then keeping the places, and then the count of concerns" (
+  chair: Chair,
+  mobility: Mobility,
+  seed: u32,
+) {
+  set_time_limit(120s)
+  var fitting = unsettled(resized(Fitting { ..example(), chair, mobility }, seed), seed)
+  if each(false, true) { fitting = with_a_bed_to_lose(fitting) }
+  offered = suggested(fitting)
+  (present, best) = (standing(fitting.chair, fitting), standing(offered, fitting))
+  expect best.1 == 0 or best.0 < present.0
+  for change in every_change() {
+    for other in [change.applied_to(fitting.chair), change.applied_to(offered)] {
+      rival = standing(other, fitting)
+      is_allowed = rival.2 < present.2 and not sits_worse(other, fitting.seated())
+      if is_allowed and (rival.1 == 0 or rival.0 < present.0) { expect best <= rival }
+    }
+  }
+}
