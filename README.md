@@ -26,7 +26,7 @@ It's written in Stet, whose pages are experimental, and has been tried only in C
 
 - **Concerns are never netted.** An option shows those that it adds apart from those that it removes, and an overload is said in words.
 - **Swing-away plates are swung aside** for someone who pushes with their feet.
-- **A suggestion may give up furniture** to seat someone better, and says what it costs.
+- **A suggestion may give up furniture** only to seat someone better, and says what it costs.
 - **A door that opens off a corridor is checked for the turn,** both in and out.
 - **A file without the way of moving is refused,** and the sliders stay without numbers.
 - **The sample range and the limits stay,** as stated rules of thumb.
@@ -101,10 +101,11 @@ These are proved for every chair in the range and every measurement, as statemen
 **A suggestion never changes the cushion,** since that's chosen to protect the skin. It has fewer concerns than the present chair, and no concern about how the person sits is new or larger. So it never gives up the rims that they push or, once their weight is entered, a frame that carries them.
 
 - These rules cover only the checks that can be made. With the lower leg missing, a suggestion can leave the feet off the floor.
-- It may give up a door, a table or a bed to seat them better. That it does so only for that reason isn't proved, and today it can do so just to lower the count of concerns (REVIEWS.md, bug 1).
 - It first shows each scene's labels before and after, and every concern that the chair would have, with the new ones marked. Which concerns those are, and which are new, is proved for each scene. The labels are only tested.
 
 **A suggestion never leaves a concern that one change would clear at no cost,** and nor does "No better chair was found". One change is any option but the cushion, or any position of one slider. No cost means that it adds no concern, and makes none about how they sit larger. This holds with measurements missing too. The search may still miss a better chair that takes several changes at once.
+
+**A suggestion never gives up a place unless it seats them better.** To give up a place is to give a concern to one that has none now, even if it has something unchecked. Better means fewer concerns about how they sit. Among the chairs that it weighs, it prefers the fewest concerns about how they sit, then the fewest places given up, then the fewest concerns in all. That order is only tested.
 
 ### Where the proofs stop
 

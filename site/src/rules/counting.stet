@@ -8,7 +8,7 @@ import ./seated { Seated }
 import ./measures { Group }
 import ./verdict { Finding, findings, verdict }
 
-// A chair that clears a concern and adds none has fewer in all.
+// A chair that clears a concern and adds none has fewer in all, and no more in any scene.
 pub proof fn clearing_leaves_fewer(from: Chair, to: Chair, scenes: [Scene]) {
   require every scene in scenes {
     every topic: Topic { not arises(scene, topic, from, to) }
@@ -19,6 +19,7 @@ pub proof fn clearing_leaves_fewer(from: Chair, to: Chair, scenes: [Scene]) {
   }
 
   claim concerns_with(to, scenes) < concerns_with(from, scenes)
+  claim every scene in scenes { concerns_at(scene, to) <= concerns_at(scene, from) }
 
   prove every scene in scenes { concerns_at(scene, to) <= concerns_at(scene, from) } by {
     in_one_scene(from, to, scene)
@@ -35,7 +36,7 @@ pub proof fn clearing_leaves_fewer(from: Chair, to: Chair, scenes: [Scene]) {
   smaller_sum(scenes, it => concerns_at(it, to), it => concerns_at(it, from))
 }
 
-spec fn concerns_at(scene: Scene, chair: Chair) -> Int {
+pub spec fn concerns_at(scene: Scene, chair: Chair) -> Int {
   verdict(scene.group, Seated { ..scene.seated, chair }).concerns
 }
 
@@ -123,4 +124,12 @@ proof fn smaller_sum<T: Exact>(items: [T], less: fn(T) -> Int, more: fn(T) -> In
   require every item in items { less(item) <= more(item) }
   claim items.sum(less) <= items.sum(more)
   claim if any item in items { less(item) < more(item) } { items.sum(less) < items.sum(more) }
+}
+
+pub proof fn smaller_count<T: Exact>(items: [T], strict: fn(T) -> Bool, loose: fn(T) -> Bool) {
+  require every item in items {
+    if strict(item) { loose(item) }
+  }
+
+  claim items.count(strict) <= items.count(loose)
 }

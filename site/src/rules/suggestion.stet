@@ -6,7 +6,7 @@ import ./chair {
 }
 import ./checks { Topic, check }
 import ./choices { Choice, choices }
-import ./counting { clearing_leaves_fewer, clearing_lowers_the_count }
+import ./counting { clearing_leaves_fewer, clearing_lowers_the_count, smaller_count }
 import ./effect { arises }
 import ./fitting { Scene, concerns_with }
 import ./seated { Seated }
@@ -53,16 +53,20 @@ pub fn suggest(now: Seated, scenes: [Scene]) -> Chair {
     }
   }
 
-  // Each step improves the score, so this ends.
-  var best = best_of(now.chair, first_guesses(now), now, scenes)
-  loop {
-    invariant may_offer(best, now, scenes)
+  // A guess can lead away from a small change to their own chair that's better, so those are tried
+  // too.
+  guessed = improved(best_of(now.chair, first_guesses(now), now, scenes), now, scenes)
+  best = improved(best_of(guessed, one_change_from(now.chair), now, scenes), now, scenes)
 
-    next = best_of(best, one_change_from(best), now, scenes)
-    if next == best { break }
-    best = next
+  prove may_offer(best, now, scenes)
+  prove not sits_worse(best, now)
+  prove every scene in scenes {
+    if gives_up(best, now, scene) {
+      seating_concerns(best, now) < seating_concerns(now.chair, now)
+    }
   }
 
+  proof sitting_no_worse_loses_nothing(best, now)
   proof clearing_lowers_the_count(:body, now, now.in_chair(best))
   prove every choice: Choice {
     if choice is not :cushion(_) {
@@ -123,6 +127,10 @@ fn misfit(topic: Topic, seated: Seated) -> Int {
 }
 
 fn sits_worse(chair: Chair, now: Seated) -> Bool {
+  claim result == any topic: Topic {
+    topic.group == :body and misfit(topic, Seated { ..now, chair }) > misfit(topic, now)
+  }
+
   then = now.in_chair(chair)
   Topic.all.any(topic => topic.group == :body and misfit(topic, then) > misfit(topic, now))
 }
@@ -133,16 +141,45 @@ fn may_offer(chair: Chair, now: Seated, scenes: [Scene]) -> Bool {
   chair == now.chair
     or (chair.cushion == now.chair.cushion
       and not sits_worse(chair, now)
-      and concerns_with(chair, scenes) < concerns_with(now.chair, scenes))
+      and concerns_with(chair, scenes) < concerns_with(now.chair, scenes)
+      and (not scenes.any(it => gives_up(chair, now, it))
+        or seating_concerns(chair, now) < seating_concerns(now.chair, now)))
+}
+
+// Whether the scene is a place that has no concern now, and would have one with this chair.
+fn gives_up(chair: Chair, now: Seated, scene: Scene) -> Bool {
+  claim never panics
+
+  scene.group != :body
+    and scene.in_chair(chair).verdict().concerns > 0
+    and scene.in_chair(now.chair).verdict().concerns == 0
 }
 
 // Lower is better, and sitting well comes before the furniture. Counting the choices that are
 // changed puts back whatever didn't need to be.
-fn score(chair: Chair, now: Seated, scenes: [Scene]) -> (Int, Int, Int) {
+fn score(chair: Chair, now: Seated, scenes: [Scene]) -> (Int, Int, Int, Int) {
   claim never panics
 
+  given_up = scenes.count(it => gives_up(chair, now, it))
   changed = choices(now.chair).count(it => it.applied_to(chair) != chair)
-  (seating_concerns(chair, now), concerns_with(chair, scenes), changed)
+  (seating_concerns(chair, now), given_up, concerns_with(chair, scenes), changed)
+}
+
+// Makes one change after another, for as long as that lowers the score.
+fn improved(start: Chair, now: Seated, scenes: [Scene]) -> Chair {
+  claim result == start or may_offer(result, now, scenes)
+  claim every other in one_change_from(result) {
+    if may_offer(other, now, scenes) { score(result, now, scenes) <= score(other, now, scenes) }
+  }
+
+  var best = start
+  loop {
+    invariant best == start or may_offer(best, now, scenes)
+
+    next = best_of(best, one_change_from(best), now, scenes)
+    if next == best { return best }
+    best = next
+  }
 }
 
 // The best of `others` that may be offered, or `start` if none of them beats it.
@@ -263,6 +300,22 @@ fn adjusted(seated: Seated) -> Chair {
   chair
 }
 
+proof fn sitting_no_worse_loses_nothing(chair: Chair, now: Seated) {
+  require not sits_worse(chair, now)
+  claim if now.readings.get(:weight) is some(weight) and weight > chair.rated_load() {
+    chair.rated_load() >= now.chair.rated_load()
+  }
+
+  claim if now.mobility.uses_hands and now.chair.wheels.has_rims { chair.wheels.has_rims }
+  claim if not now.mobility.uses_feet and now.chair.footrests.has_plates {
+    chair.footrests.has_plates
+  }
+
+  prove misfit(:frame_load, now.in_chair(chair)) <= misfit(:frame_load, now)
+  prove misfit(:rims, now.in_chair(chair)) <= misfit(:rims, now)
+  prove misfit(:feet_carried, now.in_chair(chair)) <= misfit(:feet_carried, now)
+}
+
 // So the search can't stop while there's one to be had.
 proof fn a_free_gain_scores_better(from: Chair, to: Chair, now: Seated, scenes: [Scene]) {
   require may_offer(from, now, scenes)
@@ -273,5 +326,22 @@ proof fn a_free_gain_scores_better(from: Chair, to: Chair, now: Seated, scenes: 
   if clears_at_no_cost(from, to, now, scenes) {
     clearing_lowers_the_count(:body, now.in_chair(from), now.in_chair(to))
     clearing_leaves_fewer(from, to, scenes)
+    prove every scene in scenes {
+      if gives_up(to, now, scene) { gives_up(from, now, scene) }
+    }
+
+    smaller_count(scenes, it => gives_up(to, now, it), it => gives_up(from, now, it))
+    prove not sits_worse(from, now)
+    prove not sits_worse(to, now)
+    prove seating_concerns(to, now) <= seating_concerns(from, now)
+    prove concerns_with(to, scenes) < concerns_with(now.chair, scenes)
+    prove every scene in scenes {
+      if gives_up(from, now, scene) {
+        seating_concerns(from, now) < seating_concerns(now.chair, now)
+      }
+    }
+
+    prove not scenes.any(it => gives_up(to, now, it))
+      or seating_concerns(to, now) < seating_concerns(now.chair, now)
   }
 }
