@@ -1,7 +1,9 @@
 // Scrolling and dragging with a finger, on a phone.
-import test_tabs { BrowserTab, css, open_blank_tab, open_tab }
+import test_tabs { BoundingBox, BrowserTab, css, open_blank_tab, open_tab }
 
 with test_tabs
+
+const page = css(".app")
 
 fn open_phone() -> BrowserTab {
   tab = open_blank_tab()
@@ -59,4 +61,59 @@ test "a finger that drags the knob sideways sets a slider" {
   expect_height(tab, "Armrest height", "360")
   tab.reload()
   expect_height(tab, "Armrest height", "360")
+}
+
+// Where these elements are, measured from the top of the page.
+fn boxes_on_page(tab: BrowserTab, selector: Str) -> List<BoundingBox> {
+  top = tab.bounding_box(page).y
+  tab.bounding_boxes(css(selector)).map(box => BoundingBox { ..box, y: box.y - top })
+}
+
+// Moves a finger from this fraction of the way along the box, through each of these offsets.
+// Expects that the page scrolls, and that nothing is saved, even for a moment.
+fn expect_only_a_scroll(tab: BrowserTab, box: BoundingBox, along: F64, path: [(F64, F64)]) {
+  (x, y) = (box.x + box.width * along, box.y + box.height / 2.0)
+  tab.scroll_by(page, 0.0, y + tab.bounding_box(page).y - 500.0)
+  (saved, top) = (tab.stored(:local, "fitting"), tab.bounding_box(page).y)
+
+  // It goes whichever way has room.
+  way = if top < -100.0 { 1.0 } else { -1.0 }
+  tab.finger_down(page, x, y)
+  for (across, down) in path {
+    expect tab.stored(:local, "fitting") == saved
+    tab.finger_move(page, x + across, y + down * way)
+  }
+
+  tab.finger_up()
+  expect tab.bounding_box(page).y != top and tab.stored(:local, "fitting") == saved
+}
+
+test "no scroll changes the fitting, whichever control it starts on" {
+  set_time_limit(120s)
+  tab = open_phone()
+  tab.tap("Footrests: Swing-away plates")
+  expect tab.stored(:local, "fitting") is not none
+  tab.tap(each("Resident", "Home", "Chair", "Supplier list"))
+
+  // The first of each set of options or fields stands for the rest.
+  controls = "main :is(input, select, textarea, button):not(label + label *)"
+  for box in boxes_on_page(tab, controls).filter(it => it.x + it.width <= 390.0) {
+    expect_only_a_scroll(tab, box, 0.8, [(0.0, 80.0)])
+  }
+}
+
+test "nor does one that slants, wobbles at first or turns sideways, anywhere on a slider" {
+  set_time_limit(120s)
+  tab = open_phone()
+  tab.tap("Footrests: Swing-away plates")
+  paths: List<List<(F64, F64)>> = [
+    [(50.0, 80.0)],
+    [(-80.0, 80.0)],
+    [(10.0, 0.0), (0.0, 80.0)],
+    [(0.0, 40.0), (-90.0, 50.0)],
+  ]
+  along = each(0.3, 0.52, 0.8)
+  for box in boxes_on_page(tab, "[type=range]") {
+    for path in paths { expect_only_a_scroll(tab, box, along, path) }
+  }
 }
