@@ -121,6 +121,7 @@ They begin at a fitting, with the text of its fields, and end at the labels, the
 - That a new door's approach isn't said, nor that of a door in an older file or browser storage.
 - The rest of the supplier's list: the options, the heights, width and length under "In this chair", and each place's line under "Home".
 - That ticking "Short list" changes nothing outside "Home", nor the fitting, its file or the browser's storage, and that a line of 43 names isn't cut off.
+- That scrolling never changes the fitting, wherever it starts. A finger sets a slider by dragging it sideways, and the mouse and the keys set it too. Touch has only been emulated.
 - Which drawing stays in view on a phone, and that it doesn't cover the field.
 - The range's figures and each field's limits.
 - That a suggestion finds a chair which takes several changes at once, and puts back whatever didn't need to change.

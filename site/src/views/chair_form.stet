@@ -6,6 +6,7 @@ import ../rules/choices { Choice }
 import ../rules/effect { Effect, effect_of, is_overloaded }
 import ../rules/wording { plates_remark }
 import ../session
+import ./slider { RangeInput }
 import ./suggester { Suggester }
 
 pub view ChairForm() {
@@ -34,14 +35,13 @@ pub view ChairForm() {
     options={Armrests.all.map(it => Choice.armrests(it))}
   />
   <Slider chosen={:armrest_height(@chair.armrest_height)}>
-    <input
-      type="range"
+    <RangeInput
       aria-label="Armrest height"
       min="180"
       max="360"
       step="10"
-      value={@chair.armrest_height}
-      on.input={session.choose(:armrest_height(value))}
+      amount={@chair.armrest_height}
+      on.set={session.choose(:armrest_height(value))}
     />
   </Slider>
   <Options
@@ -50,14 +50,13 @@ pub view ChairForm() {
   />
   if @chair.footrests.has_plates {
     <Slider chosen={:plate_height(@chair.plate_height)}>
-      <input
-        type="range"
+      <RangeInput
         aria-label="Footplate height"
         min="50"
         max="200"
         step="10"
-        value={@chair.plate_height}
-        on.input={session.choose(:plate_height(value))}
+        amount={@chair.plate_height}
+        on.set={session.choose(:plate_height(value))}
       />
       if plates_remark(session.scenes[0].seated) is some(remark) { <small>{remark}</small> }
     </Slider>
