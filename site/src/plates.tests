@@ -63,6 +63,50 @@ test "a fixed footboard is never out of the way" {
   expect tab.count(css(".drawing .plate")) == 3
 }
 
+fn set_lower_leg(tab: BrowserTab, length: Int) {
+  tab.click("Resident")
+  tab.type("Lower leg", "{length}")
+  tab.click("Chair")
+}
+
+const aim = "They should touch, and lift the knees by 30 mm at most."
+
+test "with a footboard, the reach to the floor is said as what would happen without it" {
+  tab = open_tab("/")
+  tab.click("Footrests: Fixed footboard")
+  expect tab.texts(css("[data-topic=floor] h3")) == ["Feet to the floor Concern"]
+  expect finding(tab, "floor")
+    == "Without the footboard, the feet would hang 41 mm above the floor. {aim}"
+  expect tab.texts(css(".drawing .mark text")).has("41 mm short without the footboard")
+
+  tab.click("Frame height: 340 mm")
+  set_lower_leg(tab, 411)
+  expect tab.texts(css("[data-topic=floor] h3")) == ["Feet to the floor Fine"]
+  expect finding(tab, "floor")
+    == "Without the footboard, the feet would just reach the floor. {aim}"
+}
+
+test "feet on a footboard aren't also said to rest on the floor, on the page or the list" {
+  tab = open_tab("/")
+  tab.click("Footrests: Fixed footboard")
+  tab.click("Frame height: 340 mm")
+  set_lower_leg(tab, 450)
+  floor = "Without the footboard, the feet would rest on the floor, which would lift the knees 39 mm. {aim}"
+  plates = "The feet rest on the footplates, which lifts the knees 109 mm. {aim}"
+  expect finding(tab, "floor") == floor and finding(tab, "plates") == plates
+  expect verdicts(tab)[0] == "3 concerns"
+
+  tab.click("Supplier list")
+  expect tab.texts(css(".points[data-status=concern] li"))[..2] == [
+    "In the chair · Feet to the floor. {floor}",
+    "In the chair · Feet on the footplates. {plates}",
+  ]
+  tab.click("Copy as text")
+  expect (tab.copied() else "").contains(
+    "- In the chair, feet to the floor: {floor}\n- In the chair, feet on the footplates: {plates}\n"
+  )
+}
+
 const remark =
   "The plates are taken as swung aside, to push with the feet, so their height isn't checked."
 
