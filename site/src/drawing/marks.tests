@@ -2,7 +2,8 @@ import ../rules/chair { Chair }
 import ../rules/helpers { any_sitter, sitter }
 import ../rules/measures { Measure }
 import ../rules/seated { Mobility }
-import ../rules/verdict { verdict }
+import ../rules/verdict { findings, verdict }
+import ../rules/wording { describe }
 
 fn written(group: Group, seated: Seated) -> List<Text> {
   marks(group, seated).map(mark => "{mark.figure} {mark.caption}")
@@ -55,6 +56,29 @@ test "feet on a footboard are measured to the floor, if they have to push" {
   expect written(:body, high).has("65 mm short of the floor")
   low = sitter(chair: Chair { frame_height: 380, footrests: :footboard }, mobility: :feet)
   expect written(:body, low).has("Feet down knees lifted 85 mm")
+}
+
+// A sentence about where they would be doesn't count, but a label has to be true as it stands.
+test "the feet are only ever said to be where they're drawn" (
+  chair: Chair,
+  mobility: Mobility,
+  seed: u32,
+) {
+  seated = any_sitter(chair, mobility, seed)
+  sole = Sketch(seated).sole
+  gap = sole - seated.foot_support()
+  support = if seated.has_plates_down() { "the footplates" } else { "the floor" }
+  said = findings(:body, seated)
+    .map(it => describe(it, seated))
+    .filter(it => it.starts_with("The feet "))
+  expect said.size == 1 and said[0].contains(support)
+  expect said[0].starts_with("The feet hang {gap} mm") == (gap > 0)
+
+  for group in [Group.body, :table, :bed] {
+    for mark in marks(group, seated).filter(it => it.caption.ends_with("the floor")) {
+      expect mark.figure == "{sole} mm"
+    }
+  }
 }
 
 test "plates that are swung aside leave every scene as it is with no footrests" (
