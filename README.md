@@ -39,7 +39,7 @@ The brief gives no figures, so these were chosen for the page, and no clinician 
 
 - A cushion sinks in proportion to the sitter's weight, until a fifth of it is left. The sinking is rounded down to a millimeter.
 - The sitter is upright, with their shins vertical. A floor or a footplate that's too close lifts their knees.
-- Someone who pushes with their feet, or with hands and feet, has swing-away plates swung aside in every scene. They aren't drawn, and their height isn't checked. The slider and the supplier's list say so, in a remark that isn't an unchecked point. A fixed footboard is always in place.
+- Someone who pushes with their feet, or with hands and feet, has swing-away plates swung aside in every scene. They aren't drawn, and their height isn't checked. The slider and the supplier's list say so, in a remark that isn't an unchecked point. A fixed footboard is always in place, so with one, "Feet to the floor" is worded as what would happen without it. It still says whether the seat is low enough to push from.
 - At a table, the edge is 350 mm from the backrest. Armrests have to pass under it, or end before it, by the clearance.
 - Hands on the push rims add 25 mm to each side.
 - A bed is for a level, sideways transfer. Hoists aren't covered.
@@ -115,7 +115,7 @@ They begin at a fitting, with the text of its fields, and end at the labels, the
 
 - That what's typed reaches the right field of the right place, also from two tabs at once, and that a blank or mistyped field is itself marked unchecked.
 - That the screens show every scene, check and point that they're given, with the right color and shape. One home in the tests has forty doors. On a wide screen, scenes that don't fit go on further rows, and more than five are counted above them.
-- The drawings, the numbers on them, and the wording of each point.
+- The drawings, the numbers on them, and the wording of each point, which only ever puts the feet where they're drawn.
 - That each option is counted with the chair that it would give, and is shown with those counts and any overload. No number covers another or a label.
 - That a file which lacks a choice or has an unknown approach is refused, and that every saved file opens.
 - That a new door's approach isn't said, nor that of a door in an older file or browser storage.

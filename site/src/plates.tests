@@ -77,7 +77,7 @@ test "with a footboard, the reach to the floor is said as what would happen with
   expect tab.texts(css("[data-topic=floor] h3")) == ["Feet to the floor Concern"]
   expect finding(tab, "floor")
     == "Without the footboard, the feet would hang 41 mm above the floor. {aim}"
-  expect tab.texts(css(".drawing .mark text")).has("41 mm short without the footboard")
+  expect tab.texts(css(".drawing .mark text")).has("41 mm short without board")
 
   tab.click("Frame height: 340 mm")
   set_lower_leg(tab, 411)

@@ -135,7 +135,7 @@ fn feet(seated: Seated, sketch: Sketch, label_x: Int) -> Mark {
   (topic, support, caption) = if not seated.has_plates_down() {
     (Topic.floor, 0, "feet off the floor")
   } else if misses_floor {
-    (Topic.floor, 0, "short of the floor")
+    (Topic.floor, 0, "short without board")
   } else {
     (Topic.plates, seated.foot_support(), "feet off the plates")
   }

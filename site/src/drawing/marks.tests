@@ -53,7 +53,7 @@ test "every span is as long as its label says" (
 
 test "feet on a footboard are measured to the floor, if they have to push" {
   high = sitter(chair: Chair { footrests: :footboard }, mobility: :feet)
-  expect written(:body, high).has("65 mm short of the floor")
+  expect written(:body, high).has("65 mm short without board")
   low = sitter(chair: Chair { frame_height: 380, footrests: :footboard }, mobility: :feet)
   expect written(:body, low).has("Feet down knees lifted 85 mm")
 }

@@ -61,6 +61,7 @@ fn turn_in_words(corridor: Gauge) -> Text {
 
 fn state(topic: Topic, amount: Int, seated: Seated) -> Text {
   match topic {
+    :floor if seated.chair.footrests == :footboard => feet_without_footboard(amount)
     :floor => feet(amount, "the floor")
     :plates => feet(amount, "the footplates")
     :reach => "A hanging palm is {signed(amount, "below", "above")} the top of the push rim"
@@ -84,6 +85,14 @@ fn feet(gap: Int, support: Str) -> Text {
   if gap > 0 { return "The feet hang {gap} mm above {support}" }
   if gap == 0 { return "The feet just reach {support}" }
   "The feet rest on {support}, which lifts the knees {-gap} mm"
+}
+
+// The feet are on the board, but this still says whether the seat is low enough to push from.
+fn feet_without_footboard(gap: Int) -> Text {
+  start = "Without the footboard, the feet would"
+  if gap > 0 { return "{start} hang {gap} mm above the floor" }
+  if gap == 0 { return "{start} just reach the floor" }
+  "{start} rest on the floor, which would lift the knees {-gap} mm"
 }
 
 fn armrests(room: Int, seated: Seated) -> Text {
