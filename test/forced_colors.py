@@ -26,7 +26,8 @@ def step(number):
 
 
 def choose(tab, element):
-    tab.run(f"{element}.click()")
+    # A place's card becomes the current one when it has the focus.
+    tab.run(f"(it => it.matches('.place') ? it.querySelector('input').focus() : it.click())({element})")
     tab.settle()
     tab.run("document.activeElement.blur()")  # Or the focus ring would pass for a mark.
 
@@ -81,9 +82,32 @@ def the_chair_step(tab, scheme):
         expect_marked(tab, f"{scheme}, {name}", element, unchosen)
 
 
+# The last of each set of things to choose from, of those that aren't chosen.
+CHOICES = """[...document.querySelectorAll(
+  'main :is([role=tab][aria-selected=false], label:has([type=radio]:not(:checked)), [type=checkbox], .place:not(.shown))'
+)].filter((it, at, all) => all[at + 1]?.parentNode != it.parentNode)"""
+
+
+def every_step(tab, scheme):
+    for number in [4, 1, 2, 3]:
+        unchosen = picture(tab, step(number))
+        choose(tab, step(number))
+        expect_marked(tab, f"{scheme}, step {number}", step(number), unchosen)
+
+        count = tab.run(f"(choices = {CHOICES}).length")
+        assert count > 0
+        for at in range(count):
+            element = f"choices[{at}]"
+            name = tab.run(f"{element}.ariaLabel ?? ({element}.textContent || {element}.type)")
+            unchosen = picture(tab, element)
+            choose(tab, element)
+            expect_marked(tab, f"{scheme}, step {number}, {name}", element, unchosen)
+
+
 with Tab() as tab:
     for scheme in ["light", "dark"]:
         tab.open_example({"forced-colors": "active", "prefers-color-scheme": scheme})
         the_chair_step(tab, scheme)
+        every_step(tab, scheme)
 
 sys.exit("\n".join(failures) or None)
