@@ -14,7 +14,7 @@ It opens on an example, in which a deep cushion leaves Margaret's feet off the f
 It's written in Stet, whose pages are experimental, and has been tried only in Chromium.
 
     stet run --watch    # serves it at http://127.0.0.1:8080
-    stet test           # runs the tests
+    stet test           # runs the tests, and with --scripts the one of high contrast mode too
     stet prove          # proves the claims
     stet release        # writes the site to site/dist
 
@@ -123,6 +123,7 @@ They begin at a fitting, with the text of its fields, and end at the labels, the
 - That ticking "Short list" changes nothing outside "Home", nor the fitting, its file or the browser's storage, and that a line of 43 names isn't cut off.
 - That scrolling never changes the fitting, wherever it starts. A finger sets a slider by dragging it sideways, and the mouse and the keys set it too. Touch has only been emulated.
 - Which drawing stays in view on a phone, and that it doesn't cover the field.
+- That in high contrast mode, light or dark, whatever is chosen or current stands out and can be read. That mode has only been emulated.
 - The range's figures and each field's limits.
 - That a suggestion finds a chair which takes several changes at once, and puts back whatever didn't need to change.
 - That a place can be added however a file has numbered the others.

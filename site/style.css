@@ -4,6 +4,7 @@
 @import "./styles/stage.css";
 @import "./styles/sheet.css";
 @import "./styles/picture.css";
+@import "./styles/forced_colors.css";
 
 @palette { color: #1f6f6b; gray: warm }
 

@@ -94,10 +94,12 @@ def every_step(tab, scheme):
         choose(tab, step(number))
         expect_marked(tab, f"{scheme}, step {number}", step(number), unchosen)
 
-        count = tab.run(f"(choices = {CHOICES}).length")
+        count = tab.run(f"{CHOICES}.length")
         assert count > 0
         for at in range(count):
-            element = f"choices[{at}]"
+            # They're found afresh, since choosing a card also chooses its scene.
+            element = "choice"
+            tab.run(f"void ({element} = {CHOICES}[{at}])")
             name = tab.run(f"{element}.ariaLabel ?? ({element}.textContent || {element}.type)")
             unchosen = picture(tab, element)
             choose(tab, element)
