@@ -18,10 +18,6 @@ It's written in Stet, whose pages are experimental, and has been tried only in C
     stet prove          # proves the claims
     stet release        # writes the site to site/dist
 
-## A question for the owner
-
-**Should the short list also gather the places that are unchecked and have no concern?** It was asked to name every place without a concern as "Usable". But a missing measurement always shows as unchecked, and a place is only marked usable once it has the clearance. So such a place, like the example's garden door, stays in full. It could instead go on an "Unchecked" line of its own.
-
 ## What the owner has settled
 
 - **Concerns are never netted.** An option shows those that it adds apart from those that it removes, and an overload is said in words.
@@ -32,6 +28,12 @@ It's written in Stet, whose pages are experimental, and has been tried only in C
 - **The sample range and the limits stay,** as stated rules of thumb.
 - **"Every height" means the sitter's heights.**
 - **Hoists stay out.**
+- **Unchecked places stay in full on the short list,** so the supplier sees which measurement is missing.
+- **A suggestion goes by the checks that can be made,** and may change a part that it can't check.
+- **A check that lacks a measurement stays unchecked,** even where a misfit is certain.
+- **"Usable" doesn't cover the door's own swing.**
+- **A threshold is taken as typed,** so 2 means 2 mm.
+- **A drawing needn't mark every concern.** Only a phone keeps the drawing from above in view.
 
 ## What it assumes
 

@@ -1,5 +1,7 @@
 # Reviews
 
+The six bugs below have been fixed, and README.md has the owner's answers to the questions. The blemishes remain.
+
 ## 2027-01-09, at 00ca77c
 
 Three bugs were seen on the built page, in Chromium. None marks a place usable when it isn't, or loses data. Each input starts from the example.
