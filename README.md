@@ -138,5 +138,6 @@ A drawing needs every size, so it uses a typical one for any that's missing. Tha
 - site/src/rules has the measurements, the range, the turn, the checks, what another chair would change, and the report. It has no vars or views.
 - site/src/drawing has the scale drawings, in millimeters.
 - site/src/views has the forms, the preview and the supplier's list. site/src/session.stet has the state.
+- test has a Python script that drives Chromium in high contrast mode, which a page test can't turn on.
 
-It uses Stet's look, tabs, dialogs, toasts, icons, zoomable, data_table (for the options) and the file button from uploads. It leaves out extra/panes, since the form has one useful width and moves under the drawing on a phone, and tooltips, since each hint is always on show, where a finger can't miss it. The lists of a name and a value aren't tables, so they don't use data_table.
+It uses Stet's look, tabs, dialogs, toasts, icons, zoomable, data_table (for the options) and the file button from uploads. It leaves out extra/panes, since the form has one useful width and moves under the drawing on a phone, and tooltips, since each hint is always on show, where a finger can't miss it. widgets/range_slider is for two thumbs, so the sliders are the browser's own, kept from moving under a scroll. The lists of a name and a value aren't tables, so they don't use data_table.

@@ -4,8 +4,8 @@ import ./chair { Chair }
 import ./checks { Topic, check }
 import ./effect { arises }
 import ./fitting { Scene, concerns_with }
-import ./seated { Seated }
 import ./measures { Group }
+import ./seated { Seated }
 import ./verdict { Finding, findings, verdict }
 
 // A chair that clears a concern and adds none has fewer in all, and no more in any scene.
@@ -63,6 +63,7 @@ pub proof fn clearing_lowers_the_count(group: Group, from: Seated, to: Seated) {
     }
   }
 
+  // Each count is a sum over the same topics, so the two can be compared term by term.
   counted_by_topic(group, from)
   counted_by_topic(group, to)
   smaller_sum(
@@ -107,6 +108,7 @@ proof fn counted_after_filtering(
   claim topics.filter(keep).map(find).count(passes)
     == topics.sum(it => Int(keep(it) and passes(find(it))))
 
+  // As a sum, the count can go through the filter.
   count_as_sum(topics.filter(keep), find, passes)
   filter_sum(topics, keep, it => Int(passes(find(it))))
   sum_same(

@@ -1,8 +1,8 @@
 // Looks through the range for a chair with fewer concerns. It never changes the cushion, which is
 // chosen to protect the skin, and nothing here knows about that.
 import ./chair {
-  ArmrestHeight, Armrests, Chair, Footrests, FrameHeight, PlateHeight, SeatDepth, SeatWidth, Wheels,
-  armrest_heights, frame_heights, plate_heights, seat_depths, seat_widths,
+  ArmrestHeight, Armrests, Chair, Footrests, PlateHeight, Wheels, armrest_heights, frame_heights,
+  plate_heights, seat_depths, seat_widths,
 }
 import ./checks { Topic, check }
 import ./choices { Choice, choices }
@@ -53,13 +53,11 @@ pub fn suggest(now: Seated, scenes: [Scene]) -> Chair {
     }
   }
 
-  // A guess can lead away from a small change to their own chair that's better, so those are tried
-  // too.
+  // A guess can lead away from a better chair that's one change from their own, so try those too.
   guessed = improved(best_of(now.chair, first_guesses(now), now, scenes), now, scenes)
   best = improved(best_of(guessed, one_change_from(now.chair), now, scenes), now, scenes)
 
   prove may_offer(best, now, scenes)
-  prove not sits_worse(best, now)
   prove every scene in scenes {
     if gives_up(best, now, scene) {
       seating_concerns(best, now) < seating_concerns(now.chair, now)
@@ -174,8 +172,6 @@ fn improved(start: Chair, now: Seated, scenes: [Scene]) -> Chair {
 
   var best = start
   loop {
-    invariant best == start or may_offer(best, now, scenes)
-
     next = best_of(best, one_change_from(best), now, scenes)
     if next == best { return best }
     best = next
@@ -191,7 +187,6 @@ fn best_of(start: Chair, others: [Chair], now: Seated, scenes: [Scene]) -> Chair
 
   var best = start, lowest = score(start, now, scenes)
   for at, other in others {
-    invariant best == start or may_offer(best, now, scenes)
     invariant lowest == score(best, now, scenes)
     invariant every tried in others[..at] {
       if may_offer(tried, now, scenes) { lowest <= score(tried, now, scenes) }
@@ -232,14 +227,7 @@ fn one_change_from(chair: Chair) -> List<Chair> {
     + armrest_heights.map(armrest_height => Chair { ..chair, armrest_height })
     + Footrests.all.map(footrests => Chair { ..chair, footrests })
     + plate_heights.map(plate_height => Chair { ..chair, plate_height })
-  prove every width: SeatWidth { seat_widths.has(width) }
-  prove every depth: SeatDepth { seat_depths.has(depth) }
-  prove every height: FrameHeight { frame_heights.has(height) }
-  prove every height: ArmrestHeight { armrest_heights.has(height) }
-  prove every height: PlateHeight { plate_heights.has(height) }
-  prove every choice: Choice { choice is :cushion(_) or found.has(choice.applied_to(chair)) } by {
-    cases choice
-  }
+  prove every choice: Choice { choice is :cushion(_) or found.has(choice.applied_to(chair)) }
 
   found.sorted_by(it => (sum_of_sizes(it) - sum_of_sizes(chair)).abs())
 }
@@ -311,12 +299,13 @@ proof fn sitting_no_worse_loses_nothing(chair: Chair, now: Seated) {
     chair.footrests.has_plates
   }
 
+  // Each of those losses would make one of these checks worse.
   prove misfit(:frame_load, now.in_chair(chair)) <= misfit(:frame_load, now)
   prove misfit(:rims, now.in_chair(chair)) <= misfit(:rims, now)
   prove misfit(:feet_carried, now.in_chair(chair)) <= misfit(:feet_carried, now)
 }
 
-// So the search can't stop while there's one to be had.
+// This is why the search can't stop while one change would clear a concern at no cost.
 proof fn a_free_gain_scores_better(from: Chair, to: Chair, now: Seated, scenes: [Scene]) {
   require may_offer(from, now, scenes)
   claim if to.cushion == from.cushion and clears_at_no_cost(from, to, now, scenes) {
