@@ -138,3 +138,24 @@ test "a concern that's already there isn't marked new, even at a place with the 
   expect tab.texts(css(".suggestion .points li")).map(it => copy it.cut('.').0)
     == ["New Door · Through the opening", "Door · Through the opening"]
 }
+
+test "each slider runs from its lowest notch to its highest" {
+  tab = open_tab("/")
+  tab.click("Footrests: Swing-away plates")
+  readouts = css(".slider :is(output, small:last-child)")
+  for slider in ["Armrest height", "Footplate height"] { tab.press_in(slider, "home") }
+  expect tab.texts(readouts) == [
+    "180 mm",
+    "Above the frame, so 580 mm from the floor",
+    "50 mm",
+    "From the floor, so 350 mm below the frame",
+  ]
+
+  for slider in ["Armrest height", "Footplate height"] { tab.press_in(slider, "end") }
+  expect tab.texts(readouts) == [
+    "360 mm",
+    "Above the frame, so 760 mm from the floor",
+    "200 mm",
+    "From the floor, so 200 mm below the frame",
+  ]
+}

@@ -128,3 +128,13 @@ test "the largest fitting that a browser can keep opens from a file" {
   tab.click("Resident")
   expect tab.value("Resident's name") == "Tom"
 }
+
+test "a file is named for the resident, if they have a name" {
+  tab = open_tab("/")
+  tab.click("Start your own")
+  tab.click("Save file")
+  tab.type("Resident's name", "  Tom  ")
+  tab.click("Save file")
+  expect tab.downloads().map(it => copy it.name)
+    == ["Wheelchair fitting.json", "Wheelchair for Tom.json"]
+}

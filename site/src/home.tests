@@ -118,3 +118,13 @@ test "a late answer doesn't remove a place from another resident's fitting" {
   tab.click("Remove")
   expect other.texts(css(".scene-title")) == ["In the chair", "Table", "Lift", "Bed"]
 }
+
+test "the scenes are counted from the sixth, and one that's unchecked isn't counted as unusable" {
+  tab = open_tab("/")
+  expect tab.count(css(".scene-count")) == 0
+  tab.click("Frame height: 340 mm")
+  tab.click("Home")
+  tab.click("Add bed")
+  expect tab.texts(css(".scene-title"))[5] == "Bed 2" and verdicts(tab)[5] == "1 unchecked"
+  expect tab.texts(css(".scene-count")) == ["6 scenes in all"]
+}

@@ -55,3 +55,17 @@ test "the figure shows where the tape goes, until the field is left" {
   tab.focus("Resident's name")
   expect figures(tab).size == 7
 }
+
+test "an elbow that's above the shoulder leaves both unused" {
+  tab = open_tab("/")
+  tab.click("Resident")
+  tab.type("Elbow height", "401")
+  tab.type("Shoulder height", "400")
+  expect tab.texts(css(".field .problem")) == [
+    "This and the shoulder height are the wrong way round.",
+    "This and the elbow height are the wrong way round.",
+  ]
+  expect verdicts(tab)[..2] == ["1 concern, 2 unchecked", "Not usable, 1 unchecked"]
+  expect finding(tab, "elbows") == "Needs elbow height."
+  expect finding(tab, "reach") == "Needs shoulder height."
+}

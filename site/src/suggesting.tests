@@ -111,3 +111,44 @@ test "the bed is given up to get her feet on the floor" {
     "Garden door 1 unchecked", "Bed Usable → Not usable",
   ]
 }
+
+test "plates that are new are listed with their height, and no height before it" {
+  tab = open_tab("/")
+  enter(tab, "Resident", [("How they move the chair", "Someone pushes")])
+  enter(tab, "Home", [
+    ("Bedroom door: Corridor width", "1400"),
+    ("Dining table: Underside height", "700"),
+    ("Dining table: Top height", "740"),
+  ])
+  expect ask(tab) == ["Footrests No footrests → Swing-away plates", "Footplate height 50 mm"]
+  expect tab.texts(css(".outcome li"))[0] == "In the chair 2 concerns → Fits"
+  expect tab.texts(css(".suggestion .points p")) == ["None in what was checked."]
+}
+
+test "the armrests go as far as their lowest notch, and no further than their highest" {
+  tab = open_tab("/")
+  tab.click("Frame height: 340 mm")
+  enter(tab, "Resident", [("Elbow height", "80")])
+  expect ask(tab) == ["Armrest height 270 mm → 180 mm"]
+  expect tab.texts(css(".outcome li"))[0] == "In the chair 1 concern → Fits"
+  expect tab.texts(css(".suggestion .points li")) == [
+    "Dining table · Height for eating. The top is 229 mm above the elbows. The limit is 120 mm above.",
+  ]
+
+  tab.click("Leave it as it is")
+  enter(tab, "Resident", [("Elbow height", "400")])
+  expect_none_better(tab)
+}
+
+test "an open suggestion follows a cushion that's chosen in another tab" {
+  (tab, other) = (open_tab("/"), open_tab("/"))
+  expect ask(tab) == ["Frame height 400 mm → 340 mm"]
+  other.click("Cushion: Standard foam")
+  expect tab.texts(css(".changes li")) == ["Armrest height 270 mm → 220 mm"]
+
+  tab.click("Use this chair")
+  for either in [tab, other] {
+    expect either.is_checked("Cushion: Standard foam")
+    expect verdicts(either)[..2] == ["Fits", "Usable"]
+  }
+}
