@@ -2,7 +2,7 @@
 // suggestion's search compares.
 import ./chair { Chair }
 import ./checks { Topic, check }
-import ./effect { arises }
+import ./effect { arises, clears }
 import ./fitting { Scene, concerns_with }
 import ./measures { Group }
 import ./seated { Seated }
@@ -15,7 +15,7 @@ pub proof fn clearing_leaves_fewer(from: Chair, to: Chair, scenes: [Scene]) {
   }
 
   require any scene in scenes {
-    any topic: Topic { arises(scene, topic, to, from) }
+    any topic: Topic { clears(scene, topic, from, to) }
   }
 
   claim concerns_with(to, scenes) < concerns_with(from, scenes)
@@ -27,7 +27,7 @@ pub proof fn clearing_leaves_fewer(from: Chair, to: Chair, scenes: [Scene]) {
 
   prove every scene in scenes {
     every topic: Topic {
-      if arises(scene, topic, to, from) { concerns_at(scene, to) < concerns_at(scene, from) }
+      if clears(scene, topic, from, to) { concerns_at(scene, to) < concerns_at(scene, from) }
     }
   } by {
     in_one_scene(from, to, scene)
@@ -44,7 +44,7 @@ proof fn in_one_scene(from: Chair, to: Chair, scene: Scene) {
   require every topic: Topic { not arises(scene, topic, from, to) }
   claim concerns_at(scene, to) <= concerns_at(scene, from)
   claim every topic: Topic {
-    if arises(scene, topic, to, from) { concerns_at(scene, to) < concerns_at(scene, from) }
+    if clears(scene, topic, from, to) { concerns_at(scene, to) < concerns_at(scene, from) }
   }
 
   clearing_lowers_the_count(scene.group, scene.seated.in_chair(from), scene.seated.in_chair(to))

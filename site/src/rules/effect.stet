@@ -14,7 +14,7 @@ pub fn effect_of(chair: Chair, scenes: [Scene]) -> Effect {
   claim result.added
     == scenes.sum(scene => Topic.all.count(it => arises(scene, it, scene.seated.chair, chair)))
   claim result.removed
-    == scenes.sum(scene => Topic.all.count(it => arises(scene, it, chair, scene.seated.chair)))
+    == scenes.sum(scene => Topic.all.count(it => clears(scene, it, scene.seated.chair, chair)))
 
   // A chair that would add a concern always shows that it would, whatever else it removes.
   claim every scene in scenes {
@@ -25,7 +25,7 @@ pub fn effect_of(chair: Chair, scenes: [Scene]) -> Effect {
 
   Effect {
     added: scenes.sum(scene => count_arising(scene, scene.seated.chair, chair)),
-    removed: scenes.sum(scene => count_arising(scene, chair, scene.seated.chair)),
+    removed: scenes.sum(scene => count_cleared(scene, scene.seated.chair, chair)),
   }
 }
 
@@ -38,11 +38,22 @@ fn count_arising(scene: Scene, from: Chair, to: Chair) -> Int {
   Topic.all.count(it => arises(scene, it, from, to))
 }
 
+fn count_cleared(scene: Scene, from: Chair, to: Chair) -> Int {
+  Topic.all.count(it => clears(scene, it, from, to))
+}
+
 // Whether the check is a concern in this scene with the chair `to`, and isn't with `from`.
 pub fn arises(scene: Scene, topic: Topic, from: Chair, to: Chair) -> Bool {
   claim result == (lists_concern(scene, topic, to) and not lists_concern(scene, topic, from))
 
   is_concern(scene, topic, to) and not is_concern(scene, topic, from)
+}
+
+// Whether the check is a concern in this scene with the chair `from`, and isn't with `to`.
+pub fn clears(scene: Scene, topic: Topic, from: Chair, to: Chair) -> Bool {
+  claim result == (lists_concern(scene, topic, from) and not lists_concern(scene, topic, to))
+
+  is_concern(scene, topic, from) and not is_concern(scene, topic, to)
 }
 
 spec fn lists_concern(scene: Scene, topic: Topic, chair: Chair) -> Bool {

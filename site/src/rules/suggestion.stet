@@ -7,7 +7,7 @@ import ./chair {
 import ./checks { Topic, check }
 import ./choices { Choice, choices }
 import ./counting { clearing_leaves_fewer, clearing_lowers_the_count, smaller_count }
-import ./effect { arises }
+import ./effect { arises, clears }
 import ./fitting { Scene, concerns_with }
 import ./seated { Seated }
 import ./verdict { Finding, verdict }
@@ -80,7 +80,7 @@ pub fn suggest(now: Seated, scenes: [Scene]) -> Chair {
 // Whether `to` clears a concern, adds none, and makes none about how they sit larger.
 spec fn clears_at_no_cost(from: Chair, to: Chair, now: Seated, scenes: [Scene]) -> Bool {
   clears_one = any scene in scenes {
-    any topic: Topic { arises(scene, topic, to, from) }
+    any topic: Topic { clears(scene, topic, from, to) }
   }
 
   adds_one = any scene in scenes {
