@@ -51,7 +51,7 @@ test "no number covers another, or an option's label, on a phone or a desktop" {
   tab = open_with(fitting)
   tab.resize(each(320, 390, 1280), 800)
   expect numbers(tab, "Frame height: 340 mm") == "+11 −12"
-  boxes = every_option().map(it => tidy_box(tab, "{it.part()}: {it.label()}"))
+  boxes = every_option().map(it => tidy_box(tab, "{it.part().label}: {it.label()}"))
   for at, box in boxes { expect not boxes[..at].any(it => it.overlaps(box)) }
   expect not tab.overflows_horizontally(css("#panel"))
 }

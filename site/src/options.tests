@@ -79,7 +79,7 @@ test "every option shows the concerns that choosing it would add, and those it w
     then = concerns_of(Fitting { ..fitting, chair: option.applied_to(fitting.chair) })
     (added, removed) = (then.count(it => not now.has(it)), now.count(it => not then.has(it)))
     expected: List<Text> = ["+{added}", "−{removed}"]
-    expect numbers(tab, "{option.part()}: {option.label()}")
+    expect numbers(tab, "{option.part().label}: {option.label()}")
       == expected.filter(it => it != "+0" and it != "−0").join(" ")
   }
 }

@@ -15,11 +15,14 @@ pub type ArmrestHeight = Int where 180 <= it <= 360 and it % 10 == 0
 // From the floor to the top of the footplates.
 pub type PlateHeight = Int where 50 <= it <= 200 and it % 10 == 0
 
-pub const seat_widths: List<SeatWidth> = [380, 410, 440, 470, 500, 530, 560]
-pub const seat_depths: List<SeatDepth> = [380, 410, 440, 470, 500]
-pub const frame_heights: List<FrameHeight> = [340, 360, 380, 400, 420, 440, 460, 480, 500]
-pub const armrest_heights: List<ArmrestHeight> = List.filled_by(19, notch => 180 + 10 * notch)
-pub const plate_heights: List<PlateHeight> = List.filled_by(16, notch => 50 + 10 * notch)
+// The types above are the only place where the sizes are given, and none reaches a meter. These
+// list them, from the least.
+const lengths = List.filled_by(1000, millimeters => millimeters)
+pub const seat_widths = lengths.filter_map(it => SeatWidth.of(it))
+pub const seat_depths = lengths.filter_map(it => SeatDepth.of(it))
+pub const frame_heights = lengths.filter_map(it => FrameHeight.of(it))
+pub const armrest_heights = lengths.filter_map(it => ArmrestHeight.of(it))
+pub const plate_heights = lengths.filter_map(it => PlateHeight.of(it))
 
 // `adds` is how much wider than its seat the wheels make the chair.
 pub table Wheels | label: Str          | diameter: Amount | adds: Amount | has_rims: Bool {

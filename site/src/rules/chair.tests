@@ -15,3 +15,11 @@ test "each cushion has its thickness, bare and under 100 kg, and its load" {
 test "only desk armrests are short" {
   expect Armrests.all.map(it => Int(it.length)) == [400, 400, 250]
 }
+
+test "each size comes in these steps" {
+  expect seat_widths == [380, 410, 440, 470, 500, 530, 560]
+  expect seat_depths == [380, 410, 440, 470, 500]
+  expect frame_heights == [340, 360, 380, 400, 420, 440, 460, 480, 500]
+  expect armrest_heights.map(it => Int(it)) == List.filled_by(19, notch => 180 + 10 * notch)
+  expect plate_heights.map(it => Int(it)) == List.filled_by(16, notch => 50 + 10 * notch)
+}

@@ -1,9 +1,21 @@
 // A chair as a list of choices, each of which can be described and changed by itself.
 import ./chair {
   ArmrestHeight, Armrests, Chair, Cushion, Footrests, FrameHeight, PlateHeight, SeatDepth,
-  SeatWidth, Wheels,
+  SeatWidth, Wheels, armrest_heights, frame_heights, plate_heights, seat_depths, seat_widths,
 }
 import ./measures { Amount }
+
+pub table Part   | label: Str {
+  cushion        | "Cushion"
+  seat_width     | "Seat width"
+  seat_depth     | "Seat depth"
+  frame_height   | "Frame height"
+  wheels         | "Wheels"
+  armrests       | "Armrests"
+  armrest_height | "Armrest height"
+  footrests      | "Footrests"
+  plate_height   | "Footplate height"
+}
 
 pub type Choice =
   | cushion(Cushion)
@@ -16,6 +28,24 @@ pub type Choice =
   | footrests(Footrests)
   | plate_height(PlateHeight)
 
+// All that the range offers for this part. Sizes go from the least.
+pub fn Part.options(self) -> List<Choice> {
+  claim every choice: Choice { result.has(choice) == (choice.part() == self) }
+
+  match self {
+    :cushion => Cushion.all.map(it => Choice.cushion(it))
+    :seat_width => seat_widths.map(it => Choice.seat_width(it))
+    :seat_depth => seat_depths.map(it => Choice.seat_depth(it))
+    :frame_height => frame_heights.map(it => Choice.frame_height(it))
+    :wheels => Wheels.all.map(it => Choice.wheels(it))
+    :armrests => Armrests.all.map(it => Choice.armrests(it))
+    :armrest_height => armrest_heights.map(it => Choice.armrest_height(it))
+    :footrests => Footrests.all.map(it => Choice.footrests(it))
+    :plate_height => plate_heights.map(it => Choice.plate_height(it))
+  }
+}
+
+// A chair without plates has no choice of their height.
 pub fn choices(chair: Chair) -> List<Choice> {
   var found: List<Choice> = [
     :cushion(chair.cushion),
@@ -45,17 +75,29 @@ pub fn Choice.applied_to(self, chair: Chair) -> Chair {
   }
 }
 
-pub fn Choice.part(self) -> Str {
+pub fn Choice.part(self) -> Part {
   match self {
-    :cushion(_) => "Cushion"
-    :seat_width(_) => "Seat width"
-    :seat_depth(_) => "Seat depth"
-    :frame_height(_) => "Frame height"
-    :wheels(_) => "Wheels"
-    :armrests(_) => "Armrests"
-    :armrest_height(_) => "Armrest height"
-    :footrests(_) => "Footrests"
-    :plate_height(_) => "Footplate height"
+    :cushion(_) => :cushion
+    :seat_width(_) => :seat_width
+    :seat_depth(_) => :seat_depth
+    :frame_height(_) => :frame_height
+    :wheels(_) => :wheels
+    :armrests(_) => :armrests
+    :armrest_height(_) => :armrest_height
+    :footrests(_) => :footrests
+    :plate_height(_) => :plate_height
+  }
+}
+
+// In millimeters. This is none for a choice that's a kind of part, such as a cushion.
+pub fn Choice.size(self) -> Int? {
+  match self {
+    :seat_width(size) => size
+    :seat_depth(size) => size
+    :frame_height(size) => size
+    :armrest_height(size) => size
+    :plate_height(size) => size
+    :cushion(_) | :wheels(_) | :armrests(_) | :footrests(_) => none
   }
 }
 

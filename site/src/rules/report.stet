@@ -107,7 +107,7 @@ pub fn Report.new(fitting: Fitting) -> Report {
     },
     options: choices(fitting.chair).map(choice => {
       Option {
-        part: choice.part(),
+        part: choice.part().label,
         choice: choice.label(),
         detail: choice.detail(fitting.chair, weight),
       }

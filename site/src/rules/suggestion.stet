@@ -1,11 +1,11 @@
 // Looks through the range for a chair with fewer concerns. It never changes the cushion, which is
 // chosen to protect the skin, and nothing here knows about that.
 import ./chair {
-  ArmrestHeight, Armrests, Chair, Footrests, PlateHeight, Wheels, armrest_heights, frame_heights,
-  plate_heights, seat_depths, seat_widths,
+  Armrests, Chair, Footrests, Wheels, armrest_heights, frame_heights, plate_heights, seat_depths,
+  seat_widths,
 }
 import ./checks { Topic, check }
-import ./choices { Choice, choices }
+import ./choices { Choice, Part, choices }
 import ./counting { clearing_leaves_fewer, clearing_lowers_the_count, smaller_count }
 import ./effect { arises, clears }
 import ./fitting { Scene, concerns_with }
@@ -219,14 +219,8 @@ fn one_change_from(chair: Chair) -> List<Chair> {
     choice is :cushion(_) or result.has(choice.applied_to(chair))
   }
 
-  found = seat_widths.map(seat_width => Chair { ..chair, seat_width })
-    + seat_depths.map(seat_depth => Chair { ..chair, seat_depth })
-    + frame_heights.map(frame_height => Chair { ..chair, frame_height })
-    + Wheels.all.map(wheels => Chair { ..chair, wheels })
-    + Armrests.all.map(armrests => Chair { ..chair, armrests })
-    + armrest_heights.map(armrest_height => Chair { ..chair, armrest_height })
-    + Footrests.all.map(footrests => Chair { ..chair, footrests })
-    + plate_heights.map(plate_height => Chair { ..chair, plate_height })
+  options = Part.all.filter(part => part != :cushion).flat_map(part => part.options())
+  found = options.map(choice => choice.applied_to(chair))
   prove every choice: Choice { choice is :cushion(_) or found.has(choice.applied_to(chair)) }
 
   found.sorted_by(it => (sum_of_sizes(it) - sum_of_sizes(chair)).abs())
@@ -276,13 +270,14 @@ fn sized(now: Seated) -> Chair {
 fn adjusted(seated: Seated) -> Chair {
   var chair = seated.chair
   if seated.elbow() is some(elbow) {
-    notch = (elbow - chair.frame_height).floor_div(10) * 10
-    chair.armrest_height = ArmrestHeight.of(notch.clamp(180, 360)) else panic("that's a notch")
+    above_frame = elbow - chair.frame_height
+    chair.armrest_height =
+      armrest_heights.last_where(it => it <= above_frame) else armrest_heights[0]
   }
 
   if seated.hanging_sole() is some(sole) {
-    notch = (sole + 9).floor_div(10) * 10
-    chair.plate_height = PlateHeight.of(notch.clamp(50, 200)) else panic("that's a notch")
+    highest = plate_heights[plate_heights.size - 1]
+    chair.plate_height = plate_heights.first_where(it => it >= sole) else highest
   }
 
   chair

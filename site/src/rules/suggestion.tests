@@ -1,3 +1,4 @@
+import ./chair { ArmrestHeight, PlateHeight }
 import ./effect { effect_of }
 import ./example { example }
 import ./fitting { Fitting }

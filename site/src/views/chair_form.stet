@@ -1,8 +1,5 @@
 // The sample range. Each option says what it would do to the concerns before it's chosen.
-import ../rules/chair {
-  Armrests, Cushion, Footrests, Wheels, frame_heights, seat_depths, seat_widths,
-}
-import ../rules/choices { Choice }
+import ../rules/choices { Choice, choices }
 import ../rules/effect { Effect, effect_of, is_overloaded }
 import ../rules/wording { plates_remark }
 import ../session
@@ -10,56 +7,16 @@ import ./slider { RangeInput }
 import ./suggester { Suggester }
 
 pub view ChairForm() {
-  live chair = session.current.chair
-
   <p class="intro">
     "Try an option and watch the figure move. Beside each, a red + is how many concerns it would add, and a green − is how many it would remove."
   </p>
   <Suggester/>
-  <Options chosen={:cushion(@chair.cushion)} options={Cushion.all.map(it => Choice.cushion(it))}/>
-  <Sizes
-    chosen={:seat_width(@chair.seat_width)}
-    options={seat_widths.map(it => Choice.seat_width(it))}
-  />
-  <Sizes
-    chosen={:seat_depth(@chair.seat_depth)}
-    options={seat_depths.map(it => Choice.seat_depth(it))}
-  />
-  <Sizes
-    chosen={:frame_height(@chair.frame_height)}
-    options={frame_heights.map(it => Choice.frame_height(it))}
-  />
-  <Options chosen={:wheels(@chair.wheels)} options={Wheels.all.map(it => Choice.wheels(it))}/>
-  <Options
-    chosen={:armrests(@chair.armrests)}
-    options={Armrests.all.map(it => Choice.armrests(it))}
-  />
-  <Slider chosen={:armrest_height(@chair.armrest_height)}>
-    <RangeInput
-      aria-label="Armrest height"
-      min="180"
-      max="360"
-      step="10"
-      amount={@chair.armrest_height}
-      on.set={session.choose(:armrest_height(value))}
-    />
-  </Slider>
-  <Options
-    chosen={:footrests(@chair.footrests)}
-    options={Footrests.all.map(it => Choice.footrests(it))}
-  />
-  if @chair.footrests.has_plates {
-    <Slider chosen={:plate_height(@chair.plate_height)}>
-      <RangeInput
-        aria-label="Footplate height"
-        min="50"
-        max="200"
-        step="10"
-        amount={@chair.plate_height}
-        on.set={session.choose(:plate_height(value))}
-      />
-      if plates_remark(session.scenes[0].seated) is some(remark) { <small>{remark}</small> }
-    </Slider>
+  for chosen in choices(session.current.chair) key chosen.part() {
+    match chosen.part() {
+      :cushion | :wheels | :armrests | :footrests => <Options chosen={chosen}/>
+      :seat_width | :seat_depth | :frame_height => <Sizes chosen={chosen}/>
+      :armrest_height | :plate_height => <Slider chosen={chosen}/>
+    }
   }
 }
 
@@ -67,16 +24,18 @@ fn detail(choice: Choice) -> Text {
   choice.detail(session.current.chair, session.scene.seated.readings.get(:weight))
 }
 
-fn number(size: Choice) -> Text { size.label().replace(" mm", "") }
+fn size_of(choice: Choice) -> Int { choice.size() else panic("only a size is shown as a number") }
 
 const too_heavy = "Overloaded by their weight"
 
 fn overloads(option: Choice) -> Bool { is_overloaded(option, session.scenes[0].seated) }
 
-view Options(chosen: Choice, options: [Choice]) {
+view Options(chosen: Choice) {
+  live options = chosen.part().options()
+
   <fieldset class="options">
-    <legend>{chosen.part()}</legend>
-    for i, option in options key i {
+    <legend>{chosen.part().label}</legend>
+    for i, option in @options key i {
       <Offer option={option} chosen={chosen}>
         <b>{option.label()}</b><small>{detail(option)}</small>
         if overloads(option) {
@@ -87,13 +46,14 @@ view Options(chosen: Choice, options: [Choice]) {
   </fieldset>
 }
 
-view Sizes(chosen: Choice, options: [Choice]) {
-  live overloaded = options.filter(overloads).map(number)
+view Sizes(chosen: Choice) {
+  live options = chosen.part().options()
+  live overloaded = @options.filter(overloads).map(it => "{size_of(it)}")
 
   <fieldset class="sizes">
-    <legend>"{chosen.part()} " <small>"{detail(chosen)}, in mm"</small></legend>
-    for i, option in options key i {
-      <Offer option={option} chosen={chosen}>{number(option)}</Offer>
+    <legend>"{chosen.part().label} " <small>"{detail(chosen)}, in mm"</small></legend>
+    for i, option in @options key i {
+      <Offer option={option} chosen={chosen}>"{size_of(option)}"</Offer>
     }
     if not @overloaded.is_empty() {
       <strong class="overload" data-status="concern">
@@ -109,8 +69,8 @@ view Offer(option: Choice, chosen: Choice, children: view()) {
   <label>
     <input
       type="radio"
-      name="part-{option.part()}"
-      aria-label="{option.part()}: {option.label()}"
+      name="part-{option.part().label}"
+      aria-label="{option.part().label}: {option.label()}"
       aria-description={spoken(option, @effect)}
       checked={option == chosen}
       on.change={session.choose(option)}
@@ -136,10 +96,28 @@ fn spoken(option: Choice, effect: Effect) -> Text? {
   if parts.is_empty() { none } else { parts.join(". ") }
 }
 
-view Slider(chosen: Choice, children: view()) {
+view Slider(chosen: Choice) {
+  live notches = chosen.part().options()
+  live heights = @notches.map(size_of)
+
+  fn slide(height: Int) {
+    notch = @notches.first_where(it => size_of(it) == height) else panic("it only stops at a notch")
+    session.choose(notch)
+  }
+
   <div class="slider">
-    <p><b>{chosen.part()}</b><output>{chosen.label()}</output></p>
-    children()
+    <p><b>{chosen.part().label}</b><output>{chosen.label()}</output></p>
+    <RangeInput
+      aria-label={chosen.part().label}
+      min={@heights[0]}
+      max={@heights[@heights.size - 1]}
+      step={@heights[1] - @heights[0]}
+      amount={size_of(chosen)}
+      on.set={slide(value)}
+    />
+    if chosen.part() == :plate_height and plates_remark(session.scenes[0].seated) is some(remark) {
+      <small>{remark}</small>
+    }
     <small>{detail(chosen)}</small>
   </div>
 }

@@ -59,7 +59,7 @@ view Comparison(from: Chair, to: Chair) {
   <ul class="pairs changes">
     for i, change in changes(from, to) key i {
       <li>
-        "{change.part()} "
+        "{change.part().label} "
         <span>
           if choices(from).first_where(it => it.part() == change.part()) is some(before) {
             "{before.label()} → "
