@@ -5,7 +5,7 @@ import ./rules/choices { Choice }
 import ./rules/example { example }
 import ./rules/fitting { Fitting, Furniture, Place, PlaceId, Scene, chair_scene }
 import ./rules/measures { Measure }
-import ./rules/seated { Approach, Mobility }
+import ./rules/seated { Approach, Mobility, Seated }
 
 pub table Step | label: Str {
   resident     | "Resident"
@@ -20,6 +20,9 @@ pub live current: Fitting = @saved.value
 pub live is_unreadable = @saved.is_unreadable
 pub live scenes = @current.scenes()
 pub live total = fitting.total(@scenes)
+
+// The sitter in the chair, away from any furniture, as the first scene has them.
+pub live seated: Seated = @scenes[0].seated
 
 pub var step = Step.chair
 var chosen_scene = chair_scene

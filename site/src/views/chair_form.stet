@@ -21,14 +21,14 @@ pub view ChairForm() {
 }
 
 fn detail(choice: Choice) -> Text {
-  choice.detail(session.current.chair, session.scene.seated.readings.get(:weight))
+  choice.detail(session.current.chair, session.seated.readings.get(:weight))
 }
 
 fn size_of(choice: Choice) -> Int { choice.size() else panic("only a size is shown as a number") }
 
 const too_heavy = "Overloaded by their weight"
 
-fn overloads(option: Choice) -> Bool { is_overloaded(option, session.scenes[0].seated) }
+fn overloads(option: Choice) -> Bool { is_overloaded(option, session.seated) }
 
 view Options(chosen: Choice) {
   live options = chosen.part().options()
@@ -115,7 +115,7 @@ view Slider(chosen: Choice) {
       amount={size_of(chosen)}
       on.set={slide(value)}
     />
-    if chosen.part() == :plate_height and plates_remark(session.scenes[0].seated) is some(remark) {
+    if chosen.part() == :plate_height and plates_remark(session.seated) is some(remark) {
       <small>{remark}</small>
     }
     <small>{detail(chosen)}</small>

@@ -30,7 +30,7 @@ pub view Suggester() {
 }
 
 view Suggestion(on.close) {
-  live chair = suggest(session.current.seated(), session.scenes)
+  live chair = suggest(session.seated, session.scenes)
 
   fn accept() {
     session.set_chair(@chair)
