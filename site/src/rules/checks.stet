@@ -7,6 +7,9 @@ import ./turn { Turn, corridor_needed }
 // At a meal, the table's edge is this far in front of the backrest.
 pub const table_edge = 350
 
+// The seat has to end at least this far behind the back of the knees.
+pub const least_behind_knees = 25
+
 // A topic in the group `body` is about the sitter and the chair, wherever they are.
 pub table Topic | group: Group | label: Str {
   floor         | :body        | "Feet to the floor"
@@ -156,7 +159,8 @@ pub fn check(topic: Topic, seated: Seated) -> Outcome? {
     :rims => equipped(chair.wheels.has_rims)
     :reach => between(chair.rim_top() - (try seated.hanging_palm()), 70, 200)
     :hips => between(chair.seat_width - (try seated.amount(:hip_width)), 20, 60)
-    :thighs => between((try seated.amount(:thigh_length)) - chair.seat_depth, 25, 75)
+    :thighs =>
+      between((try seated.amount(:thigh_length)) - chair.seat_depth, least_behind_knees, 75)
     :elbows => between(chair.armrest_top() - (try seated.elbow()), -10, 30)
     :cushion_load => at_most(try seated.amount(:weight), chair.cushion.rated_load)
     :frame_load => at_most(try seated.amount(:weight), chair.rated_load())

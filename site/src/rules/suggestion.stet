@@ -4,7 +4,7 @@ import ./chair {
   Armrests, Chair, Footrests, Wheels, armrest_heights, frame_heights, plate_heights, seat_depths,
   seat_widths,
 }
-import ./checks { Topic, check }
+import ./checks { Topic, check, least_behind_knees }
 import ./choices { Choice, Part, choices }
 import ./counting { clearing_leaves_fewer, clearing_lowers_the_count, smaller_count }
 import ./effect { arises, clears }
@@ -153,14 +153,21 @@ fn gives_up(chair: Chair, now: Seated, scene: Scene) -> Bool {
     and scene.in_chair(now.chair).verdict().concerns == 0
 }
 
-// Lower is better, and sitting well comes before the furniture. Counting the choices that are
-// changed puts back whatever didn't need to be.
-fn score(chair: Chair, now: Seated, scenes: [Scene]) -> (Int, Int, Int, Int) {
+// Lower is better. The fields are compared in this order, so sitting well comes before the
+// furniture. Counting the choices that are changed puts back whatever didn't need to be.
+data Score { seating_concerns: Int, places_given_up: Int, concerns: Int, choices_changed: Int }
+
+Score is Ordered
+
+fn score(chair: Chair, now: Seated, scenes: [Scene]) -> Score {
   claim never panics
 
-  given_up = scenes.count(it => gives_up(chair, now, it))
-  changed = choices(now.chair).count(it => it.applied_to(chair) != chair)
-  (seating_concerns(chair, now), given_up, concerns_with(chair, scenes), changed)
+  Score {
+    seating_concerns: seating_concerns(chair, now),
+    places_given_up: scenes.count(it => gives_up(chair, now, it)),
+    concerns: concerns_with(chair, scenes),
+    choices_changed: choices(now.chair).count(it => it.applied_to(chair) != chair),
+  }
 }
 
 // Makes one change after another, for as long as that lowers the score.
@@ -193,7 +200,7 @@ fn best_of(start: Chair, others: [Chair], now: Seated, scenes: [Scene]) -> Chair
     }
 
     // Most chairs fall here, before the places are looked at, of which there can be many.
-    if seating_concerns(other, now) > lowest.0 { continue }
+    if seating_concerns(other, now) > lowest.seating_concerns { continue }
     found = score(other, now, scenes)
     if found < lowest and may_offer(other, now, scenes) { (best, lowest) = (other, found) }
   }
@@ -203,10 +210,10 @@ fn best_of(start: Chair, others: [Chair], now: Seated, scenes: [Scene]) -> Chair
 
 // The seat that suits the sitter may cost too many doors, so the present width is tried too.
 fn first_guesses(now: Seated) -> List<Chair> {
-  base = sized(now)
-  var found = candidates(base, now)
+  base = chair_with_seat_to_suit(now)
+  var found = chairs_with_seat_of(base, now)
   if base.seat_width != now.chair.seat_width {
-    found.extend(candidates(Chair { ..base, seat_width: now.chair.seat_width }, now))
+    found.extend(chairs_with_seat_of(Chair { ..base, seat_width: now.chair.seat_width }, now))
   }
 
   found
@@ -223,18 +230,24 @@ fn one_change_from(chair: Chair) -> List<Chair> {
   found = options.map(choice => choice.applied_to(chair))
   prove every choice: Choice { choice is :cushion(_) or found.has(choice.applied_to(chair)) }
 
-  found.sorted_by(it => (sum_of_sizes(it) - sum_of_sizes(chair)).abs())
+  found.sorted_by(it => millimeters_moved(chair, it))
 }
 
-fn sum_of_sizes(chair: Chair) -> Int {
-  chair.seat_width + chair.seat_depth + chair.armrest_top() + chair.plate_height
+// Another kind of wheel, armrest or footrest moves no size, so it's as near as a chair can be.
+fn millimeters_moved(from: Chair, to: Chair) -> Int {
+  (to.seat_width - from.seat_width).abs()
+    + (to.seat_depth - from.seat_depth).abs()
+    + (to.frame_height - from.frame_height).abs()
+    + (to.armrest_height - from.armrest_height).abs()
+    + (to.plate_height - from.plate_height).abs()
 }
 
-// Every frame with every kind of part, under this seat, and adjusted to the sitter.
-fn candidates(base: Chair, now: Seated) -> List<Chair> {
+// A chair for every frame and every kind of part, each with this seat, and with its rests set to
+// suit the sitter.
+fn chairs_with_seat_of(base: Chair, now: Seated) -> List<Chair> {
   var found = List<Chair>()
   for frame_height in frame_heights {
-    framed = adjusted(now.in_chair(Chair { ..base, frame_height }))
+    framed = chair_with_rests_to_suit(now.in_chair(Chair { ..base, frame_height }))
     for wheels in Wheels.all {
       for armrests in Armrests.all {
         found.extend(Footrests.all.map(footrests => Chair {
@@ -250,9 +263,9 @@ fn candidates(base: Chair, now: Seated) -> List<Chair> {
   found
 }
 
-// The narrowest seat that best suits the hips and the weight, since the width decides the frame,
-// and the deepest that stays clear of the knees, or else the shallowest.
-fn sized(now: Seated) -> Chair {
+// Their chair, with the narrowest seat that best suits the hips and the weight, since the width
+// decides the frame, and the deepest that stays clear of the knees, or else the shallowest.
+fn chair_with_seat_to_suit(now: Seated) -> Chair {
   var chair = now.chair
   if now.readings.has(:hip_width) {
     widths = seat_widths.map(seat_width => Chair { ..now.chair, seat_width })
@@ -260,14 +273,15 @@ fn sized(now: Seated) -> Chair {
   }
 
   if now.amount(:thigh_length) is some(thigh) {
-    chair.seat_depth = seat_depths.last_where(it => it <= thigh - 25) else seat_depths[0]
+    deepest = thigh - least_behind_knees
+    chair.seat_depth = seat_depths.last_where(it => it <= deepest) else seat_depths[0]
   }
 
   chair
 }
 
-// Brings the armrests to the elbows and the footplates to the soles, as far as they go.
-fn adjusted(seated: Seated) -> Chair {
+// Their chair, with the armrests at the elbows and the footplates at the soles, as far as they go.
+fn chair_with_rests_to_suit(seated: Seated) -> Chair {
   var chair = seated.chair
   if seated.elbow() is some(elbow) {
     above_frame = elbow - chair.frame_height
