@@ -61,6 +61,12 @@ pub fn choices(chair: Chair) -> List<Choice> {
   found
 }
 
+// The choices in `to` that `from` doesn't have.
+pub fn changes(from: Chair, to: Chair) -> List<Choice> {
+  before = choices(from)
+  choices(to).filter(choice => not before.has(choice))
+}
+
 pub fn Choice.applied_to(self, chair: Chair) -> Chair {
   match self {
     :cushion(cushion) => Chair { ..chair, cushion }

@@ -1,9 +1,11 @@
 import ./chair { ArmrestHeight, PlateHeight }
+import ./choices { changes }
 import ./effect { effect_of }
 import ./example { example }
 import ./fitting { Fitting }
 import ./helpers { every_option, resized, unsettled }
 import ./seated { Mobility }
+import ./suggestion/offer { sits_worse }
 
 fn suggested(fitting: Fitting) -> Chair { suggest(fitting.seated(), fitting.scenes()) }
 

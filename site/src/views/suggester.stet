@@ -2,11 +2,11 @@
 import icons { Icon }
 import widgets/dialog
 import ../rules/chair { Chair }
-import ../rules/choices { choices }
+import ../rules/choices { changes, choices }
 import ../rules/effect { foresee }
 import ../rules/fitting { Scene }
 import ../rules/report { no_concerns }
-import ../rules/suggestion { changes, suggest }
+import ../rules/suggestion { suggest }
 import ../rules/wording { labels }
 import ../session
 import ./status { Pills, Point }

@@ -1,12 +1,12 @@
 // Lemmas that tie single concerns, which the options' numbers go by, to the totals that a
 // suggestion's search compares.
-import ./chair { Chair }
-import ./checks { Topic, check }
-import ./effect { arises, clears }
-import ./fitting { Scene, concerns_with }
-import ./measures { Group }
-import ./seated { Seated }
-import ./verdict { Finding, findings, verdict }
+import ../chair { Chair }
+import ../checks { Topic, check }
+import ../effect { arises, clears }
+import ../fitting { Scene, concerns_with }
+import ../measures { Group }
+import ../seated { Seated }
+import ../verdict { Finding, findings, verdict }
 
 // A chair that clears a concern and adds none has fewer in all, and no more in any scene.
 pub proof fn clearing_leaves_fewer(from: Chair, to: Chair, scenes: [Scene]) {
