@@ -1,7 +1,7 @@
 // How a door's approach is chosen, saved and opened.
 import json
 import test_tabs { BrowserTab, css, open_tab }
-import ./helpers { finding, open_file, show_scene, verdicts }
+import ./helpers { copy_text, finding, open_file, show_scene, verdicts }
 import ./rules/example { example }
 
 with test_tabs
@@ -83,8 +83,7 @@ test "straight on, the corridor width is hidden and kept, and isn't an unchecked
 
   tab.click("Supplier list")
   expect tab.texts(css(".points[data-status=unchecked] b")) == ["Garden door · Over the threshold."]
-  tab.click("Copy as text")
-  expect (tab.copied() else "").contains(
+  expect copy_text(tab).contains(
     "Bedroom door: Usable (Approach: Straight on; Clear opening: 826 mm; Threshold: 0 mm)"
   )
 

@@ -1,6 +1,6 @@
 import test_tabs { css, open_tab }
-import ./helpers { drawn, figures, finding, open_with, show_scene, verdicts }
-import ./rules/helpers as rules { ann }
+import ./helpers { drawn, enter, figures, finding, open_with, show_scene, verdicts }
+import ./rules/helpers as rules { ann_in_a_narrow_seat }
 
 with test_tabs
 
@@ -29,9 +29,7 @@ test "an option says what it would do, and then does that" {
 
 test "footplates that are set too high push the knees into the table" {
   tab = open_tab("/")
-  tab.click("Resident")
-  tab.type("How they move the chair", "With their hands")
-  tab.click("Chair")
+  enter(tab, "Resident", [("How they move the chair", "With their hands")])
   expect not tab.is_visible("Footplate height")
   tab.click("Footrests: Swing-away plates")
   tab.type(css("[aria-label='Footplate height']"), "100")
@@ -71,9 +69,7 @@ test "a suggestion is shown first, and changes nothing until it's accepted" {
 test "when no chair helps, it says so" {
   tab = open_tab("/")
   tab.click("Frame height: 340 mm")
-  tab.click("Home")
-  tab.type("Garden door: Threshold", "40")
-  tab.click("Chair")
+  enter(tab, "Home", [("Garden door: Threshold", "40")])
   tab.click("Suggest a fit with this cushion")
   expect tab.is_visible("No better chair was found")
 }
@@ -113,10 +109,7 @@ test "a suggestion takes account of the last place in the home" {
 }
 
 test "a suggestion that gives up a door says so" {
-  var fitting = ann()
-  fitting.entries[:hip_width] = "445"
-  fitting.chair.seat_width = 440
-  tab = open_with(fitting)
+  tab = open_with(ann_in_a_narrow_seat())
   tab.click("Suggest a fit with this cushion")
   expect tab.texts(css(".changes li")) == ["Seat width 440 mm → 500 mm"]
   expect tab.texts(css(".outcome li"))
@@ -127,9 +120,7 @@ test "a suggestion that gives up a door says so" {
 }
 
 test "a concern that's already there isn't marked new, even at a place with the same name" {
-  var fitting = ann()
-  fitting.entries[:hip_width] = "445"
-  fitting.chair.seat_width = 440
+  var fitting = ann_in_a_narrow_seat()
   fitting.places[2] = fitting.places[1]
   fitting.places[2].entries[:opening] = "700"
   tab = open_with(fitting)

@@ -1,6 +1,6 @@
 // Reads the drawn shapes back, since a picture can be wrong while every label on it is right.
 import test_tabs { BrowserTab, css, open_tab }
-import ./helpers { drawn, enter_body, open_corridor, show_scene }
+import ./helpers { drawn, enter, open_corridor, show_scene }
 
 with test_tabs
 
@@ -78,7 +78,8 @@ test "the turn that needs more room is drawn to scale" {
   expect on_plan(tab, ".needed", "d").contains(" -1149 H ")
   expect tab.count(css(".plan :is(.helper, .plate)")) == 0
 
-  enter_body(tab, "How they move the chair", "Someone pushes")
+  enter(tab, "Resident", [("How they move the chair", "Someone pushes")])
+  show_scene(tab, "Bedroom door")
   tab.click("Chair")
   tab.click("Footrests: Swing-away plates")
   expect tab.is_visible("Turning in, from above")

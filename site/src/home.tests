@@ -1,5 +1,5 @@
 import test_tabs { css, open_tab }
-import ./helpers { figures, finding, verdicts }
+import ./helpers { figures, finding, remove_example_places, verdicts }
 
 with test_tabs
 
@@ -75,12 +75,7 @@ test "removing a place asks first, and goes back to the chair" {
 
 test "an empty home says what to do" {
   tab = open_tab("/")
-  tab.click("Home")
-  for title in ["Dining table", "Bedroom door", "Garden door", "Bed"] {
-    tab.click("Remove {title}")
-    tab.click("Remove")
-  }
-
+  remove_example_places(tab)
   expect tab.has_text(css(".places"), "There's no furniture to check yet.")
 }
 

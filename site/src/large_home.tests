@@ -1,7 +1,6 @@
 // No claim says what a view draws, so this reads every place of a large home back from each screen.
-import json
-import test_tabs { BrowserTab, css, open_tab }
-import ./helpers { finding, show_scene, verdicts }
+import test_tabs { BrowserTab, css }
+import ./helpers { copy_text, finding, open_with, show_scene, verdicts }
 import ./rules/example { example }
 import ./rules/fitting { Fitting }
 
@@ -34,10 +33,7 @@ fn open_large_home() -> BrowserTab {
     if has_threshold(number) { home.places[id].entries[:threshold] = "0" }
   }
 
-  tab = open_tab("/")
-  tab.add_file("fitting.json", "application/json", json.encode(home).bytes)
-  tab.type(css("input[type=file]"), "fitting.json")
-  tab
+  open_with(home)
 }
 
 test "each of forty doors has its own scene and its own card" {
@@ -70,8 +66,7 @@ test "each of forty doors is on the supplier's list, with its open points" {
   expect tab.count(css(".sheet-place")) == door_count
   expect tab.texts(css(".sheet-place .pill")).join(", ") == numbers.map(marked).join(", ")
 
-  tab.click("Copy as text")
-  copied = tab.copied() else ""
+  copied = copy_text(tab)
   for it in narrow {
     expect copied.contains("\n- Door {it}, through the opening: There's ")
   }

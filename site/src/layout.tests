@@ -1,7 +1,7 @@
 import test_tabs { BoundingBox, BrowserTab, css, open_tab }
 import ./helpers { numbers, open_corridor, open_with }
 import ./rules/example { example }
-import ./rules/helpers as rules { ann, every_option }
+import ./rules/helpers as rules { ann_in_a_narrow_seat, every_option }
 
 with test_tabs
 
@@ -58,9 +58,7 @@ test "no number covers another, or an option's label, on a phone or a desktop" {
 
 test "a suggestion that's longer than a phone's screen opens at its top" {
   set_time_limit(120s)
-  var fitting = ann()
-  fitting.entries[:hip_width] = "445"
-  fitting.chair.seat_width = 440
+  var fitting = ann_in_a_narrow_seat()
   for id in 2..=8 {
     fitting.places[id] = fitting.places[1]
     fitting.places[id].entries[:opening] = "700"

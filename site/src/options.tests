@@ -1,6 +1,6 @@
 // What's said beside each option, before it's chosen.
 import test_tabs { BrowserTab, css, open_tab }
-import ./helpers { finding, numbers, open_with }
+import ./helpers { enter, finding, numbers, open_with }
 import ./rules/chair { seat_widths }
 import ./rules/checks { Topic }
 import ./rules/example { example }
@@ -21,9 +21,7 @@ test "a seat that overloads the frame shows that concern, beside those that it r
 
 test "without the weight, a narrower seat adds no concern" {
   tab = open_with(ann())
-  tab.click("Resident")
-  tab.type("Weight", "")
-  tab.click("Chair")
+  enter(tab, "Resident", [("Weight", "")])
   expect numbers(tab, "Seat width: 440 mm") == "−2"
   expect finding(tab, "frame_load") == "Needs weight."
   expect tab.count(css(".overload")) == 0

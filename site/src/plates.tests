@@ -1,6 +1,6 @@
 // Someone who pushes with their feet swings their plates aside.
 import test_tabs { BrowserTab, css, open_tab }
-import ./helpers { drawn, finding, show_scene, verdicts }
+import ./helpers { copy_text, drawn, enter, finding, show_scene, verdicts }
 
 with test_tabs
 
@@ -15,12 +15,6 @@ fn open_with_plates() -> BrowserTab {
 
 fn set_plates(tab: BrowserTab, height: Int) {
   tab.type(css("[aria-label='Footplate height']"), "{height}")
-}
-
-fn set_mobility(tab: BrowserTab, mobility: Str) {
-  tab.click("Resident")
-  tab.type("How they move the chair", mobility)
-  tab.click("Chair")
 }
 
 test "a chair with swing-away plates fits someone whose feet reach the floor" {
@@ -47,7 +41,7 @@ test "plates that are swung aside don't hold up feet that miss the floor" {
 
 test "someone who pushes with their hands has their feet on the plates" {
   tab = open_with_plates()
-  set_mobility(tab, "With their hands")
+  enter(tab, "Resident", [("How they move the chair", "With their hands")])
   expect verdicts(tab)[..2] == ["1 concern", "Not usable"]
   expect finding(tab, "plates").contains("which lifts the knees 89 mm.")
   expect tab.count(css(".drawing .plate")) == 3
@@ -63,12 +57,6 @@ test "a fixed footboard is never out of the way" {
   expect tab.count(css(".drawing .plate")) == 3
 }
 
-fn set_lower_leg(tab: BrowserTab, length: Int) {
-  tab.click("Resident")
-  tab.type("Lower leg", "{length}")
-  tab.click("Chair")
-}
-
 const aim = "They should touch, and lift the knees by 30 mm at most."
 
 test "with a footboard, the reach to the floor is said as what would happen without it" {
@@ -80,7 +68,7 @@ test "with a footboard, the reach to the floor is said as what would happen with
   expect tab.texts(css(".drawing .mark text")).has("41 mm short without board")
 
   tab.click("Frame height: 340 mm")
-  set_lower_leg(tab, 411)
+  enter(tab, "Resident", [("Lower leg", "411")])
   expect tab.texts(css("[data-topic=floor] h3")) == ["Feet to the floor Fine"]
   expect finding(tab, "floor")
     == "Without the footboard, the feet would just reach the floor. {aim}"
@@ -90,7 +78,7 @@ test "feet on a footboard aren't also said to rest on the floor, on the page or 
   tab = open_tab("/")
   tab.click("Footrests: Fixed footboard")
   tab.click("Frame height: 340 mm")
-  set_lower_leg(tab, 450)
+  enter(tab, "Resident", [("Lower leg", "450")])
   floor = "Without the footboard, the feet would rest on the floor, which would lift the knees 39 mm. {aim}"
   plates = "The feet rest on the footplates, which lifts the knees 109 mm. {aim}"
   expect finding(tab, "floor") == floor and finding(tab, "plates") == plates
@@ -101,8 +89,7 @@ test "feet on a footboard aren't also said to rest on the floor, on the page or 
     "In the chair · Feet to the floor. {floor}",
     "In the chair · Feet on the footplates. {plates}",
   ]
-  tab.click("Copy as text")
-  expect (tab.copied() else "").contains(
+  expect copy_text(tab).contains(
     "- In the chair, feet to the floor: {floor}\n- In the chair, feet on the footplates: {plates}\n"
   )
 }
@@ -119,17 +106,15 @@ test "the slider and the list say that the plates are swung aside, which isn't a
   expect tab.is_visible(remark)
   expect tab.texts(css(".points h3")) == ["Open concerns (0)", "Unchecked (1)"]
 
-  tab.click("Copy as text")
-  expect (tab.copied() else "").contains(
-    "- Footplate height: 70 mm (From the floor, so 270 mm below the frame)\n\n{remark}"
-  )
+  expect copy_text(tab)
+    .contains("- Footplate height: 70 mm (From the floor, so 270 mm below the frame)\n\n{remark}")
 }
 
 test "plates that are down aren't said to be swung aside" {
   tab = open_with_plates()
   match each("With their hands", "Someone pushes", "Fixed footboard") {
     "Fixed footboard" => tab.click("Footrests: Fixed footboard")
-    mobility => set_mobility(tab, mobility)
+    mobility => enter(tab, "Resident", [("How they move the chair", mobility)])
   }
 
   expect not tab.is_visible(remark)

@@ -1,6 +1,5 @@
-import json
 import test_tabs { css, open_tab }
-import ./helpers { open_file }
+import ./helpers { copy_text, enter, open_with, remove_example_places }
 import ./rules/example { example }
 import ./rules/fitting { Fitting }
 
@@ -51,8 +50,7 @@ test "notes are kept, and copied with the rest" {
   tab.type("Notes", "Ask about a lap belt.")
   tab.reload()
   tab.click("Supplier list")
-  tab.click("Copy as text")
-  copied = tab.copied() else ""
+  copied = copy_text(tab)
   expect copied.contains("Notes\nAsk about a lap belt.") and copied.contains("16 mm short")
 }
 
@@ -92,9 +90,7 @@ test "the list only says that every check was made once it has been" {
   tab.click("Supplier list")
   expect tab.texts(css(".points .muted")).is_empty()
 
-  tab.click("Home")
-  tab.type("Garden door: Threshold", "0")
-  tab.click("Supplier list")
+  enter(tab, "Home", [("Garden door: Threshold", "0")])
   expect tab.texts(css(".points .muted")) == ["Every check was made."]
 }
 
@@ -118,22 +114,15 @@ test "a missing measurement is listed as unchecked, even if no check needs it" {
   expect tab.texts(css(".points[data-status=unchecked] :is(h3, p)"))
     == ["Unchecked (1)", "Resident · Arm length. It's missing, though no check here needs it."]
 
-  tab.click("Copy as text")
-  expect (tab.copied() else "").contains("Unchecked\n- Resident, arm length: It's missing")
+  expect copy_text(tab).contains("Unchecked\n- Resident, arm length: It's missing")
 }
 
 test "the copied text says when no furniture was checked" {
   tab = open_tab("/")
   tab.click("Frame height: 340 mm")
-  tab.click("Home")
-  for title in ["Dining table", "Bedroom door", "Garden door", "Bed"] {
-    tab.click("Remove {title}")
-    tab.click("Remove")
-  }
-
+  remove_example_places(tab)
   tab.click("Supplier list")
-  tab.click("Copy as text")
-  copied = tab.copied() else ""
+  copied = copy_text(tab)
   expect copied.contains("Open concerns\nNone in what was checked.")
   expect copied.contains("\n- Door clearance: 25 mm\n\nNo furniture was checked.")
 }
@@ -145,11 +134,10 @@ test "every remark on the page's list is in the copied text" {
   fitting.notes = "Ask about a lap belt."
   if each(false, true) { fitting.places.clear() }
 
-  tab = open_tab("/")
-  open_file(tab, json.encode(fitting))
+  tab = open_with(fitting)
   tab.click("Supplier list")
-  tab.click("Copy as text")
+  copied = copy_text(tab)
   remarks = tab.texts(css(".sheet :is(h2, header > p, section > p, small)"))
   expect remarks.size >= 4
-  for remark in remarks { expect (tab.copied() else "").contains(remark) }
+  for remark in remarks { expect copied.contains(remark) }
 }

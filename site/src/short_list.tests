@@ -1,5 +1,5 @@
 import test_tabs { BrowserTab, TabStorageArea, css, open_tab }
-import ./helpers { open_with }
+import ./helpers { copy_text, enter, open_with, remove_example_places }
 import ./rules/example { example }
 
 with test_tabs
@@ -7,15 +7,10 @@ with test_tabs
 // The example's short list, once the garden door's threshold has been measured.
 fn open_short_list() -> BrowserTab {
   tab = open_tab("/")
-  enter_at_home(tab, "Garden door: Threshold", "10")
+  tab.click("Supplier list")
+  enter(tab, "Home", [("Garden door: Threshold", "10")])
   tab.click("Short list")
   tab
-}
-
-fn enter_at_home(tab: BrowserTab, field: Str, text: Str) {
-  tab.click("Home")
-  tab.type(field, text)
-  tab.click("Supplier list")
 }
 
 fn choose(tab: BrowserTab, option: Str) {
@@ -28,11 +23,6 @@ fn choose(tab: BrowserTab, option: Str) {
 fn listed(tab: BrowserTab) -> List<Text> { tab.texts(css(".home :is(h4, p)")) }
 
 fn drawings(tab: BrowserTab) -> Int { tab.count(css(".home .picture")) }
-
-fn copy_text(tab: BrowserTab) -> Text {
-  tab.click("Copy as text")
-  tab.copied() else panic("nothing was copied")
-}
 
 const in_short: List<Text> = ["Dining table Not usable", "Usable: Bedroom door, Garden door, Bed"]
 
@@ -86,12 +76,7 @@ test "the tick stays between steps, and gathered places count as checked furnitu
   expect listed(tab) == ["Usable: Dining table, Bedroom door, Garden door, Bed"]
   expect not copy_text(tab).contains("No furniture was checked.")
 
-  tab.click("Home")
-  for title in ["Dining table", "Bedroom door", "Garden door", "Bed"] {
-    tab.click("Remove {title}")
-    tab.click("Remove")
-  }
-
+  remove_example_places(tab)
   tab.click("Supplier list")
   expect listed(tab) == ["No furniture was checked."]
   expect copy_text(tab).contains("\n- Door clearance: 25 mm\n\nNo furniture was checked.")
@@ -99,18 +84,18 @@ test "the tick stays between steps, and gathered places count as checked furnitu
 
 test "a door whose corridor is a millimeter short keeps both of its drawings" {
   tab = open_short_list()
-  enter_at_home(tab, "Bedroom door: Corridor width", "1148")
+  enter(tab, "Home", [("Bedroom door: Corridor width", "1148")])
   expect listed(tab)
     == ["Dining table Not usable", "Bedroom door Not usable", "Usable: Garden door, Bed"]
   expect drawings(tab) == 3 and tab.count(css(".home .plan")) == 1
 
-  enter_at_home(tab, "Bedroom door: Corridor width", "1149")
+  enter(tab, "Home", [("Bedroom door: Corridor width", "1149")])
   expect listed(tab) == in_short and drawings(tab) == 1
 }
 
 test "with a concern at every place, there's no gathered line" {
   tab = open_short_list()
-  enter_at_home(tab, "Door clearance", "69")
+  enter(tab, "Home", [("Door clearance", "69")])
   choose(tab, "Armrests: Full length, fixed")
   expect tab.texts(css(".points h3"))[0] == "Open concerns (8)"
   expect listed(tab)
@@ -120,19 +105,18 @@ test "with a concern at every place, there's no gathered line" {
 
 test "a place that's unchecked stays in full, and isn't called usable" {
   tab = open_short_list()
-  enter_at_home(tab, "Garden door: Threshold", "")
+  enter(tab, "Home", [("Garden door: Threshold", "")])
   expect listed(tab)
     == ["Dining table Not usable", "Garden door 1 unchecked", "Usable: Bedroom door, Bed"]
   expect tab.texts(css(".sheet-place b"))[4..] == ["Straight on", "762 mm", "Unchecked"]
 
-  enter_at_home(tab, "Bedroom door: Approach", "Not said")
+  enter(tab, "Home", [("Bedroom door: Approach", "Not said")])
   expect listed(tab)[1..] == ["Bedroom door 2 unchecked", "Garden door 1 unchecked", "Usable: Bed"]
 }
 
 test "places that share a name, or have none, are each named" {
   tab = open_short_list()
-  enter_at_home(tab, "Name of Garden door", "Bedroom door")
-  enter_at_home(tab, "Name of Bed", "")
+  enter(tab, "Home", [("Name of Garden door", "Bedroom door"), ("Name of Bed", "")])
   expect listed(tab)[1..] == ["Usable: Bedroom door, Bedroom door, Unnamed bed"]
 }
 
@@ -167,7 +151,8 @@ test "a line of 43 places isn't cut off on a phone or on paper" {
 
 test "the tick is in neither a file nor the browser's storage" {
   tab = open_tab("/")
-  enter_at_home(tab, "Garden door: Threshold", "10")
+  tab.click("Supplier list")
+  enter(tab, "Home", [("Garden door: Threshold", "10")])
   expect not tab.is_checked("Short list") and listed(tab) == in_full
   stored = everything_stored(tab)
   tab.click("Save file")
@@ -190,7 +175,8 @@ fn everything_stored(tab: BrowserTab) -> List<(Text, Text?)> {
 test "a short list follows another tab's changes, and that tab's list stays in full" {
   tab = open_short_list()
   other = open_tab("/")
-  enter_at_home(other, "Bed: Lowest height", "700")
+  other.click("Supplier list")
+  enter(other, "Home", [("Bed: Lowest height", "700")])
   expect listed(tab)
     == ["Dining table Not usable", "Bed Not usable", "Usable: Bedroom door, Garden door"]
   expect not other.is_checked("Short list") and drawings(other) == 5

@@ -1,15 +1,8 @@
 // What the page suggests, starting each time from the example.
 import test_tabs { BrowserTab, css, open_tab }
-import ./helpers { numbers, verdicts }
+import ./helpers { enter, numbers, verdicts }
 
 with test_tabs
-
-// Fills in some of a step's fields, and goes back to the chair.
-fn enter(tab: BrowserTab, step: Str, fields: [(Str, Str)]) {
-  tab.click(step)
-  for (field, text) in fields { tab.type(field, text) }
-  tab.click("Chair")
-}
 
 // Returns the changes that are offered.
 fn ask(tab: BrowserTab) -> List<Text> {
@@ -82,6 +75,7 @@ fn open_with_narrow_tables() -> BrowserTab {
     ("Table: Gap between legs", "700"),
     ("Table: Free depth", "560"),
   ])
+  tab.click("Chair")
   tab.click("Frame height: 460 mm")
   tab.click("Wheels: Self-propel 24 in")
   tab.click("Footrests: Swing-away plates")

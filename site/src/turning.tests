@@ -1,6 +1,6 @@
 // The two checks of a turn, at the example's bedroom door.
 import test_tabs { BrowserTab, css, open_tab }
-import ./helpers { enter_body, finding, numbers, open_corridor, show_scene, verdicts }
+import ./helpers { copy_text, enter, finding, numbers, open_corridor, show_scene, verdicts }
 
 with test_tabs
 
@@ -63,7 +63,8 @@ test "there's no room for a helper, though there is for the same chair without o
 
 test "a turn counts in the options' numbers and in a suggestion" {
   tab = open_corridor("1145")
-  enter_body(tab, "Hip width", "385")
+  enter(tab, "Resident", [("Hip width", "385")])
+  show_scene(tab, "Bedroom door")
   tab.click("Chair")
   tab.click("Frame height: 340 mm")
   expect verdicts(tab) == ["Fits", "Usable", "Not usable", "1 unchecked", "Usable"]
@@ -82,10 +83,12 @@ test "a corridor width that's blank or out of range leaves both turns unchecked"
 
 test "a turn needs the shoe length, and not the weight" {
   tab = open_corridor("1200")
-  enter_body(tab, "Weight", "")
+  enter(tab, "Resident", [("Weight", "")])
+  show_scene(tab, "Bedroom door")
   expect verdicts(tab)[2] == "Usable"
 
-  enter_body(tab, "Shoe length", "")
+  enter(tab, "Resident", [("Shoe length", "")])
+  show_scene(tab, "Bedroom door")
   expect verdicts(tab)[2] == "2 unchecked" and turns(tab) == List.filled(2, "Needs shoe length.")
   tab.click("Supplier list")
   expect tab.texts(css(".chair-figures li")).last() == "Length in use Unchecked"
@@ -96,6 +99,5 @@ test "the page, the list and its copy say what a turn's checks leave out" {
   tab = open_corridor("1200")
   expect tab.has_text(css(".stage"), left_out)
   tab.click("Supplier list")
-  tab.click("Copy as text")
-  expect tab.has_text(css(".sheet"), left_out) and (tab.copied() else "").contains(left_out)
+  expect tab.has_text(css(".sheet"), left_out) and copy_text(tab).contains(left_out)
 }

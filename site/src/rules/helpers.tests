@@ -73,6 +73,14 @@ pub fn ann() -> Fitting {
   Fitting { name: "Ann", mobility: :hands, entries, places, chair }
 }
 
+// This seat gets through her door, but it's too narrow for these hips and its frame won't carry her.
+pub fn ann_in_a_narrow_seat() -> Fitting {
+  var fitting = ann()
+  fitting.entries[:hip_width] = "445"
+  fitting.chair.seat_width = 440
+  fitting
+}
+
 // These go past what the range can seat at both ends, so that some concerns can't be cleared.
 const builds: List<(Measure, Int, Int)> = [
   (:weight, 40, 180), (:hip_width, 300, 560), (:thigh_length, 390, 600), (:lower_leg, 330, 560),
