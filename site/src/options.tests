@@ -1,6 +1,6 @@
 // What's said beside each option, before it's chosen.
 import test_tabs { BrowserTab, css, open_tab }
-import ./helpers { enter, finding, numbers, open_with }
+import ./helpers { enter, finding, numbers, open_with, verdicts }
 import ./rules/chair { seat_widths }
 import ./rules/checks { Topic }
 import ./rules/example { example }
@@ -12,6 +12,29 @@ with test_tabs
 
 fn beside_widths(tab: BrowserTab) -> List<Text> {
   seat_widths.map(it => numbers(tab, "Seat width: {it} mm"))
+}
+
+test "an option says what it would do, and then does that" {
+  tab = open_tab("/")
+  expect tab.attribute("Frame height: 340 mm", "aria-description") == "Removes 2 concerns"
+  expect tab.attribute("Wheels: Cambered 24 in", "aria-description") == "Adds 2 concerns"
+  expect tab.texts(css("label:has([aria-label='Frame height: 340 mm']) .effect")) == ["−2"]
+
+  // They're too wide for the garden door, and need 1201 mm to turn out of the bedroom.
+  tab.click("Wheels: Cambered 24 in")
+  expect verdicts(tab)
+    == ["1 concern", "Not usable", "Not usable", "Not usable, 1 unchecked", "Usable"]
+}
+
+test "each cushion is listed at its thickness under this sitter" {
+  tab = open_tab("/")
+  expect tab.texts(css(".options small"))[..5] == [
+    "25 mm thick, 14 mm when sat on",
+    "50 mm thick, 28 mm when sat on",
+    "65 mm thick, 47 mm when sat on",
+    "80 mm thick, 57 mm when sat on",
+    "100 mm thick, 71 mm when sat on",
+  ]
 }
 
 test "a seat that overloads the frame shows that concern, beside those that it removes" {

@@ -1,6 +1,7 @@
-// What the page suggests, starting each time from the example.
+// What the page suggests, and how the dialog shows it.
 import test_tabs { BrowserTab, css, open_tab }
-import ./helpers { enter, numbers, verdicts }
+import ./helpers { enter, numbers, open_with, verdicts }
+import ./rules/helpers as rules { ann_in_a_narrow_seat }
 
 with test_tabs
 
@@ -13,6 +14,75 @@ fn ask(tab: BrowserTab) -> List<Text> {
 fn expect_none_better(tab: BrowserTab) {
   expect ask(tab).is_empty() and tab.is_visible("No better chair was found")
   tab.click("Close")
+}
+
+test "a suggestion is shown first, and changes nothing until it's accepted" {
+  tab = open_tab("/")
+  expect ask(tab) == ["Frame height 400 mm → 340 mm"]
+  expect tab.texts(css(".outcome li")) == [
+    "In the chair 1 concern → Fits", "Dining table Not usable → Usable", "Bedroom door Usable",
+    "Garden door 1 unchecked", "Bed Usable",
+  ]
+  expect tab.texts(css(".suggestion .points p")) == ["None in what was checked."]
+  tab.press("escape")
+  expect tab.is_checked("Frame height: 400 mm")
+
+  tab.click("Suggest a fit with this cushion")
+  tab.click("Use this chair")
+  expect tab.is_checked("Frame height: 340 mm") and tab.is_checked("Cushion: Deep air cell")
+  expect verdicts(tab) == ["Fits", "Usable", "Usable", "1 unchecked", "Usable"]
+  expect tab.is_disabled("No concerns in what's been checked")
+}
+
+test "when no chair helps, it says so" {
+  tab = open_tab("/")
+  tab.click("Frame height: 340 mm")
+  enter(tab, "Home", [("Garden door: Threshold", "40")])
+  expect_none_better(tab)
+}
+
+test "a suggestion takes account of the last place in the home" {
+  tab = open_tab("/")
+  tab.click("Frame height: 340 mm")
+  tab.click("Resident")
+
+  // Then 24 in wheels suit her, and only the new door is against them.
+  tab.type("Arm length", "570")
+  tab.click("Home")
+  tab.click("Add door")
+  tab.type("Door: Clear opening", "750")
+  tab.type("Door: Threshold", "0")
+  tab.type("Door: Approach", "Straight on")
+  tab.type("Bedroom door: Corridor width", "1400")
+  tab.type("Garden door: Clear opening", "900")
+  tab.click("Chair")
+  tab.click("Wheels: Cambered 24 in")
+  expect verdicts(tab) == ["Fits", "Usable", "Usable", "1 unchecked", "Usable", "Not usable"]
+
+  tab.click("Suggest a fit with this cushion")
+  tab.click("Use this chair")
+  expect verdicts(tab) == ["Fits", "Usable", "Usable", "1 unchecked", "Usable", "Usable"]
+}
+
+test "a suggestion that gives up a door says so" {
+  tab = open_with(ann_in_a_narrow_seat())
+  expect ask(tab) == ["Seat width 440 mm → 500 mm"]
+  expect tab.texts(css(".outcome li"))
+    == ["In the chair 2 concerns → Fits", "Door Usable → Not usable"]
+  expect tab.texts(css(".suggestion .points li")) == [
+    "New Door · Through the opening. There's 6 mm to spare on each side. That's 19 mm short of your 25 mm clearance. Any turn into the doorway has checks of its own.",
+  ]
+}
+
+test "a concern that's already there isn't marked new, even at a place with the same name" {
+  var fitting = ann_in_a_narrow_seat()
+  fitting.places[2] = fitting.places[1]
+  fitting.places[2].entries[:opening] = "700"
+  tab = open_with(fitting)
+  tab.click("Suggest a fit with this cushion")
+  expect tab.texts(css(".outcome li"))[1..] == ["Door Usable → Not usable", "Door Not usable"]
+  expect tab.texts(css(".suggestion .points li")).map(it => copy it.cut('.').0)
+    == ["New Door · Through the opening", "Door · Through the opening"]
 }
 
 test "an overloaded frame is replaced, though the wider seat is still too narrow" {
