@@ -3,7 +3,7 @@ import icons { Icon }
 import extra/data_table
 import widgets/toasts
 import ../drawing/marks { marks }
-import ../drawing/overhead { Overhead }
+import ../drawing/overhead/picture as overhead { OverheadPicture }
 import ../drawing/picture { Picture }
 import ../rules/fitting { Scene }
 import ../rules/report {
@@ -130,7 +130,7 @@ view Home(report: Report) {
         <div class="sheet-place">
           <h4>"{scene.title} " <Pills scene={scene}/></h4>
           <Drawn scene={scene}/>
-          if scene.has_turn() { <Overhead scene={scene}/> }
+          if scene.has_turn() { <OverheadPicture scene={scene}/> }
           <Figures figures={place_figures(scene)}/>
         </div>
       }

@@ -3,7 +3,7 @@ import extra/zoomable { Zoomable }
 import widgets/tabs
 import ../drawing/guide { guide }
 import ../drawing/marks { marks }
-import ../drawing/overhead { Overhead }
+import ../drawing/overhead/picture as overhead { OverheadPicture }
 import ../drawing/picture { Picture, is_guessed }
 import ../rules/fitting { Scene }
 import ../rules/verdict { Status }
@@ -72,7 +72,7 @@ view Drawing(scene: Scene) {
 
 view TurnDrawing(scene: Scene) {
   <div class="turn-drawing">
-    <Zoomable label="Drawing from above" most={4.0} fills><Overhead scene={scene}/></Zoomable>
+    <Zoomable label="Drawing from above" most={4.0} fills><OverheadPicture scene={scene}/></Zoomable>
   </div>
 }
 

@@ -1,9 +1,9 @@
 // The sitter and the chair from above, facing right. The origin is the middle of the rear axle.
-import ../rules/chair { axle, handle_reach, plate_reach, rim_inset }
-import ../rules/seated { knuckle_width }
-import ./sketch { Sketch, at }
+import ../../rules/chair { axle, handle_reach, plate_reach, rim_inset }
+import ../../rules/seated { knuckle_width }
+import ../sketch { Sketch, at }
 
-pub view TopView(sketch: Sketch, has_helper: Bool) {
+pub view OverheadSitter(sketch: Sketch, has_helper: Bool) {
   chair = sketch.chair
   half = chair.seat_width / 2
 

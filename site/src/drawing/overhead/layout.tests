@@ -1,20 +1,20 @@
-import ../rules/chair { Chair }
-import ../rules/helpers { any_sitter, sitter }
-import ../rules/measures { Measure }
-import ../rules/seated { Mobility }
+import ../../rules/chair { Chair }
+import ../../rules/helpers { any_sitter, sitter }
+import ../../rules/measures { Measure }
+import ../../rules/seated { Mobility }
 
 fn written(seated: Seated) -> List<Text> {
-  Plan(seated).marks(seated).map(mark => "{mark.figure} {mark.caption}")
+  Layout(seated).marks(seated).map(mark => "{mark.figure} {mark.caption}")
 }
 
-test "the plan has the corridor, the doorway, both swings and the width needed" {
+test "the drawing has the corridor, the doorway, both swings and the width needed" {
   expect written(sitter()) == [
     "1300 mm corridor", "800 mm clear opening", "1176 mm corridor needed", "491 mm back swing",
     "124 mm to spare", "793 mm front swing",
   ]
 }
 
-test "each missing measurement takes the numbers that need it off the plan" {
+test "each missing measurement takes the numbers that need it off the drawing" {
   for missing in Measure.all {
     unchecked = written(sitter(missing: [missing])).filter(it => it.starts_with("Unchecked "))
     expect unchecked.join(", ").replace("Unchecked ", "") == match missing {
@@ -38,13 +38,13 @@ test "a shortfall is marked just when either turn is short" (
   expect written(seated).any(it => it.ends_with(" mm short")) == is_short
 }
 
-test "every span on the plan is as long as its label says" (
+test "every span on the drawing is as long as its label says" (
   chair: Chair,
   mobility: Mobility,
   seed: u32,
 ) {
   seated = any_sitter(chair, mobility, seed)
-  for mark in Plan(seated).marks(seated) {
+  for mark in Layout(seated).marks(seated) {
     some(:span(from, to)) = mark.line else continue
     expect mark.figure == "{(to.x - from.x).abs() + (to.y - from.y).abs()} mm"
   }

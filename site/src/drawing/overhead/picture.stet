@@ -1,23 +1,24 @@
-// A door with a turn, drawn to scale from above. A unit of the picture is a millimeter.
-import ../rules/fitting { Scene }
-import ../rules/turn { End, swing }
-import ./dimension { Dimension }
-import ./plan { Plan, wall_thickness }
-import ./top { TopView }
+// A door with a turn, drawn to scale from above. A unit of the picture is a millimeter. This draws
+// the walls and the swings, sitter.stet draws who is turning, and layout.stet says where they go.
+import ../../rules/fitting { Scene }
+import ../../rules/turn { End, swing }
+import ../dimension { Dimension }
+import ./layout { Layout, wall_thickness }
+import ./sitter { OverheadSitter }
 
 // The floor and the walls run on this far, which is past the edge of any frame.
 const beyond = 20_000
 
-pub view Overhead(scene: Scene) {
-  live plan = Plan(scene.seated)
+pub view OverheadPicture(scene: Scene) {
+  live layout = Layout(scene.seated)
   live seated = scene.seated
 
   <figure class="overhead">
-    <figcaption>"{@plan.topic().label}, from above"</figcaption>
+    <figcaption>"{@layout.topic().label}, from above"</figcaption>
     <svg
       class="picture plan"
       class.guessed-body={@seated.width() is none or @seated.front() is none}
-      viewBox={@plan.view_box()}
+      viewBox={@layout.view_box()}
       role="img"
       aria-label="Scale drawing from above: {scene.title}"
     >
@@ -26,18 +27,18 @@ pub view Overhead(scene: Scene) {
           class="walls"
           class.guessed={not @seated.readings.has(:corridor) or not @seated.readings.has(:opening)}
         >
-          <Walls corridor={@plan.sketch.size(:corridor)} opening={@plan.sketch.size(:opening)}/>
+          <Walls corridor={@layout.sketch.size(:corridor)} opening={@layout.sketch.size(:opening)}/>
         </g>
         for end in End.all {
-          <Swing plan={@plan} end={end} is_guessed={swing(end, @seated) is none}/>
+          <Swing layout={@layout} end={end} is_guessed={swing(end, @seated) is none}/>
         }
-        if @plan.spare(@seated) is some(spare) { <Needed width={@plan.needed} spare={spare}/> }
-        <g class="turning" transform="translate(0 {@plan.pivot.y}) rotate({@plan.heading()})">
-          <TopView sketch={@plan.sketch} has_helper={@seated.mobility == :pushed}/>
+        if @layout.spare(@seated) is some(spare) { <Needed width={@layout.needed} spare={spare}/> }
+        <g class="turning" transform="translate(0 {@layout.pivot.y}) rotate({@layout.heading()})">
+          <OverheadSitter sketch={@layout.sketch} has_helper={@seated.mobility == :pushed}/>
         </g>
       </g>
-      <g font-size={@plan.text_size}>
-        for i, mark in @plan.marks(@seated) key i { <Dimension mark={mark}/> }
+      <g font-size={@layout.text_size}>
+        for i, mark in @layout.marks(@seated) key i { <Dimension mark={mark}/> }
       </g>
     </svg>
   </figure>
@@ -56,14 +57,14 @@ view Walls(corridor: Int, opening: Int) {
   <rect class="wood jamb" x={right} y="0" width="80" height={wall_thickness}/>
 }
 
-view Swing(plan: Plan, end: End, is_guessed: Bool) {
-  arc = plan.arc(end)
+view Swing(layout: Layout, end: End, is_guessed: Bool) {
+  arc = layout.arc(end)
   curve = "A {arc.radius} {arc.radius} 0 0 1"
 
   <path
     class="swing swing-{end.name}"
     class.guessed={is_guessed}
-    d="M 0 {plan.pivot.y} L {arc.from.x} {arc.from.y} {curve} {arc.middle.x} {arc.middle.y} {curve} {arc.to.x} {arc.to.y} Z"
+    d="M 0 {layout.pivot.y} L {arc.from.x} {arc.from.y} {curve} {arc.middle.x} {arc.middle.y} {curve} {arc.to.x} {arc.to.y} Z"
   />
 }
 

@@ -1,12 +1,12 @@
-// Where things go in the view of a turn from above. The middle of the doorway is at the origin, and
-// the corridor runs across the picture below it.
+// Where things go in the picture from above, and what's written on it. The middle of the doorway is
+// at the origin, and the corridor runs across the picture below it.
 import math { pi }
-import ../rules/checks { Topic, check }
-import ../rules/seated { Seated }
-import ../rules/turn { End, Turn, swing }
-import ../rules/verdict { Finding }
-import ./marks { Line, Mark, length }
-import ./sketch { Point, Sketch, at, toward }
+import ../../rules/checks { Topic, check }
+import ../../rules/seated { Seated }
+import ../../rules/turn { End, Turn, swing }
+import ../../rules/verdict { Finding }
+import ../marks { Line, Mark, length }
+import ../sketch { Point, Sketch, at, toward }
 
 pub const wall_thickness = 110
 
@@ -17,7 +17,7 @@ const lines_high = 22
 // There's a row of labels above the corridor, and another below it.
 const lines_in_row = 3
 
-pub type Plan {
+pub type Layout {
   pub readonly sketch: Sketch,
   pub readonly turn: Turn,
   pub readonly pivot: Point,
@@ -28,7 +28,7 @@ pub type Plan {
 }
 
 // It shows the turn that needs the wider corridor.
-pub fn Plan.new(seated: Seated) -> Plan {
+pub fn Layout.new(seated: Seated) -> Layout {
   sketch = Sketch(seated)
   turn: Turn = if sketch.corridor_needed(:outward) > sketch.corridor_needed(:inward) {
     :outward
@@ -43,26 +43,28 @@ pub fn Plan.new(seated: Seated) -> Plan {
   across = max(2 * max(sketch.swing(:front), sketch.swing(:back)), sketch.size(:opening))
   text_size =
     max((top - bottom).ceil_div(lines_high - 2 * lines_in_row), across.ceil_div(lines_high - 3))
-  Plan { sketch, turn, pivot, needed, text_size, top, bottom }
+  Layout { sketch, turn, pivot, needed, text_size, top, bottom }
 }
 
-fn Plan.side(self) -> Int { @text_size * lines_high }
+fn Layout.side(self) -> Int { @text_size * lines_high }
 
-pub fn Plan.view_box(self) -> Text {
+pub fn Layout.view_box(self) -> Text {
   "{-@side() / 2} {-(@top + @bottom + @side()) / 2} {@side()} {@side()}"
 }
 
-pub fn Plan.topic(self) -> Topic {
+pub fn Layout.topic(self) -> Topic {
   if @turn == :inward { :turning_in } else { :turning_out }
 }
 
 // The angle between the chair's middle line and an end's corners, as seen from the axle.
-fn Plan.spread(self, end: End) -> F64 { (F64(@sketch.width) / 2.0).atan2(F64(@sketch.reach(end))) }
+fn Layout.spread(self, end: End) -> F64 {
+  (F64(@sketch.width) / 2.0).atan2(F64(@sketch.reach(end)))
+}
 
 const quarter = pi / 2.0
 
 // In degrees. The chair is drawn partway round, where a corner comes nearest to the far wall.
-pub fn Plan.heading(self) -> Int {
+pub fn Layout.heading(self) -> Int {
   toward_door = quarter - @spread(@turn.at_far_wall)
   (toward_door / quarter * 90.0).round().to_int_clamped() + if @turn == :inward { 0 } else { 180 }
 }
@@ -70,7 +72,7 @@ pub fn Plan.heading(self) -> Int {
 // The arc that an end's two corners sweep between them, counterclockwise.
 pub data Arc { radius: Int, from: Point, middle: Point, to: Point }
 
-pub fn Plan.arc(self, end: End) -> Arc {
+pub fn Layout.arc(self, end: End) -> Arc {
   radius = @sketch.swing(end)
   start = if end == @turn.at_doorway { 0.0 } else { 2.0 * quarter }
   Arc {
@@ -82,7 +84,7 @@ pub fn Plan.arc(self, end: End) -> Arc {
 }
 
 // As in marks.stet, each figure comes from the rules, and the sketch only says where it goes.
-pub fn Plan.marks(self, seated: Seated) -> List<Mark> {
+pub fn Layout.marks(self, seated: Seated) -> List<Mark> {
   (column, edge) = (@side() / 3, @side() / 2 - @text_size * 3 / 4)
   (above, below) = (@top + @text_size * 3 / 2, @bottom - @text_size * 7 / 4)
   (opening, far_wall) = (@sketch.size(:opening), -@sketch.size(:corridor))
@@ -109,7 +111,7 @@ pub fn Plan.marks(self, seated: Seated) -> List<Mark> {
 }
 
 // This is negative for a shortfall, and none if the turn is unchecked.
-pub fn Plan.spare(self, seated: Seated) -> Int? {
+pub fn Layout.spare(self, seated: Seated) -> Int? {
   some(:measured(corridor)) = check(@topic(), seated) else return none
   corridor.amount - (try corridor.least)
 }
