@@ -1,7 +1,7 @@
 // The dimensions that are written on a picture. Each figure comes from the rules, and the sketch
 // only says where it goes. So a missing measurement is never given a number.
 import ../rules/chair { axle }
-import ../rules/checks { Topic, check, short_of_table, table_edge }
+import ../rules/checks { Topic, short_of_table, table_edge }
 import ../rules/measures { Group }
 import ../rules/seated { Seated }
 import ../rules/verdict { Finding, Status }
@@ -66,7 +66,7 @@ fn table_marks(seated: Seated, sketch: Sketch) -> List<Mark> {
 // The check takes the gap before the table's edge or the one under it, whichever is larger.
 fn armrest_gap(seated: Seated, sketch: Sketch) -> Line {
   top = sketch.chair.armrest_top()
-  if short_of_table(sketch.chair) is some(gap) and amount_of(:armrests, seated) == gap {
+  if short_of_table(sketch.chair) is some(gap) and Finding(:armrests, seated).amount() == gap {
     return :span(at(table_edge - gap, top), at(table_edge, top))
   }
 
@@ -91,7 +91,7 @@ fn door_marks(seated: Seated, sketch: Sketch) -> List<Mark> {
 fn bed_marks(seated: Seated, sketch: Sketch) -> List<Mark> {
   (side, top) = (sketch.bedside(), sketch.mattress())
   step: Line = :span(at(side, sketch.seat), at(side, top))
-  mattress: Int? = if check(:transfer, seated) is not none { top } else { none }
+  mattress: Int? = if Finding(:transfer, seated).status() != :unchecked { top } else { none }
   [
     level("seat", seated.seat_height(), at(side, sketch.seat), column),
     level("mattress", mattress, at(side, top), side + bed_width + 230),
@@ -106,6 +106,18 @@ pub fn length(caption: Str, amount: Int?, place: Point, line: Line?) -> Mark {
   Mark { figure: "{known} mm", caption, place, line, status: none }
 }
 
+// A length that a check has judged. The second caption is for one that's below zero.
+pub fn signed_length(
+  captions: (Str, Str),
+  amount: Int?,
+  status: Status,
+  place: Point,
+  line: Line?,
+) -> Mark {
+  caption = if amount is some(known) and known < 0 { captions.1 } else { captions.0 }
+  Mark { ..length(caption, amount?.abs(), place, line), status }
+}
+
 fn level(caption: Str, height: Int?, from: Point, label_x: Int) -> Mark {
   end = if label_x < from.x { label_x + 140 } else { label_x - 140 }
   length(caption, height, at(label_x, from.y), some(:level(from, at(end, from.y))))
@@ -117,21 +129,16 @@ fn width(seated: Seated, sketch: Sketch, middle: Int) -> Mark {
   length("wide in use", seated.width(), at(middle, row), line)
 }
 
-fn amount_of(topic: Topic, seated: Seated) -> Int? {
-  if check(topic, seated) is some(:measured(found)) { found.amount } else { none }
-}
-
-// A check's amount. The second caption is for one that's below zero.
+// A check's amount.
 fn gauge(topic: Topic, seated: Seated, captions: (Str, Str), place: Point, line: Line?) -> Mark {
-  amount = amount_of(topic, seated)
-  caption = if amount is some(known) and known < 0 { captions.1 } else { captions.0 }
-  status = Finding { topic, outcome: check(topic, seated) }.status()
-  Mark { ..length(caption, amount?.abs(), place, line), status }
+  finding = Finding(topic, seated)
+  signed_length(captions, finding.amount(), finding.status(), place, line)
 }
 
 // The feet are measured to what they stand on, unless they have to reach the floor and don't.
 fn feet(seated: Seated, sketch: Sketch, label_x: Int) -> Mark {
-  misses_floor = seated.mobility.uses_feet and amount_of(:floor, seated) is some(gap) and gap > 0
+  misses_floor =
+    seated.mobility.uses_feet and Finding(:floor, seated).amount() is some(gap) and gap > 0
   (topic, support, caption) = if not seated.has_plates_down() {
     (Topic.floor, 0, "feet off the floor")
   } else if misses_floor {
@@ -141,7 +148,7 @@ fn feet(seated: Seated, sketch: Sketch, label_x: Int) -> Mark {
   }
 
   mark = gauge(topic, seated, (caption, caption), at(label_x, row), none)
-  amount = amount_of(topic, seated) else return Mark { ..mark, caption: "feet" }
+  amount = Finding(topic, seated).amount() else return Mark { ..mark, caption: "feet" }
   if amount <= 0 {
     return Mark { ..mark, figure: "Feet down", caption: "knees lifted {-amount} mm" }
   }

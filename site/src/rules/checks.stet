@@ -86,6 +86,9 @@ pub fn Gauge.excess(self) -> Int {
   0
 }
 
+// How far the amount is above its least, or short of it if this is negative.
+pub fn Gauge.spare(self) -> Int? { @amount - (try @least) }
+
 pub type Outcome = measured(Gauge) | has_part | lacks_part
 
 pub fn Outcome.is_fine(self) -> Bool {

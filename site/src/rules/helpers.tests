@@ -73,7 +73,8 @@ pub fn ann() -> Fitting {
   Fitting { name: "Ann", mobility: :hands, entries, places, chair }
 }
 
-// This seat gets through her door, but it's too narrow for these hips and its frame won't carry her.
+// This seat gets through her door, but it's too narrow for these hips and its frame won't carry
+// her.
 pub fn ann_in_a_narrow_seat() -> Fitting {
   var fitting = ann()
   fitting.entries[:hip_width] = "445"

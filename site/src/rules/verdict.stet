@@ -1,11 +1,22 @@
 // What the checks add up to, for the chair itself or for one piece of furniture.
-import ./checks { Outcome, Topic, check }
+import ./checks { Gauge, Outcome, Topic, check }
 import ./measures { Group }
 import ./seated { Seated }
 
 pub type Status = fine | concern | unchecked
 
 pub data Finding { key topic: Topic, outcome: Outcome? }
+
+pub fn Finding.new(topic: Topic, seated: Seated) -> Finding {
+  Finding { topic, outcome: check(topic, seated) }
+}
+
+// This is none if the check couldn't be made, or is about a part.
+pub fn Finding.gauge(self) -> Gauge? {
+  if @outcome is some(:measured(gauge)) { gauge } else { none }
+}
+
+pub fn Finding.amount(self) -> Int? { @gauge()?.amount }
 
 pub fn Finding.status(self) -> Status {
   claim (result == :unchecked) == (@outcome is none)
@@ -27,7 +38,7 @@ pub fn findings(group: Group, seated: Seated) -> List<Finding> {
   claim result.size == Topic.all.count(topic => is_listed(topic, group, seated))
 
   topics = Topic.all.filter(topic => is_listed(topic, group, seated))
-  topics.map(topic => Finding { topic, outcome: check(topic, seated) })
+  topics.map(topic => Finding(topic, seated))
 }
 
 fn is_listed(topic: Topic, group: Group, seated: Seated) -> Bool {

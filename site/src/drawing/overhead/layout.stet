@@ -1,11 +1,11 @@
 // Where things go in the picture from above, and what's written on it. The middle of the doorway is
 // at the origin, and the corridor runs across the picture below it.
 import math { pi }
-import ../../rules/checks { Topic, check }
+import ../../rules/checks { Topic }
 import ../../rules/seated { Seated }
 import ../../rules/turn { End, Turn, swing }
 import ../../rules/verdict { Finding }
-import ../marks { Line, Mark, length }
+import ../marks { Line, Mark, length, signed_length }
 import ../sketch { Point, Sketch, at, toward }
 
 pub const wall_thickness = 110
@@ -18,8 +18,10 @@ const lines_high = 22
 const lines_in_row = 3
 
 pub type Layout {
+  seated: Seated,
+  turn: Turn,
+  pub readonly finding: Finding,
   pub readonly sketch: Sketch,
-  pub readonly turn: Turn,
   pub readonly pivot: Point,
   pub readonly needed: Int,
   pub readonly text_size: Int,
@@ -30,12 +32,13 @@ pub type Layout {
 // It shows the turn that needs the wider corridor.
 pub fn Layout.new(seated: Seated) -> Layout {
   sketch = Sketch(seated)
-  turn: Turn = if sketch.corridor_needed(:outward) > sketch.corridor_needed(:inward) {
-    :outward
+  (turn, topic) = if sketch.corridor_needed(:outward) > sketch.corridor_needed(:inward) {
+    (Turn.outward, Topic.turning_out)
   } else {
-    :inward
+    (Turn.inward, Topic.turning_in)
   }
 
+  finding = Finding(topic, seated)
   (pivot, needed) = (at(0, -sketch.tucked_swing(turn.at_doorway)), sketch.corridor_needed(turn))
 
   top = max(wall_thickness, pivot.y + sketch.swing(turn.at_doorway))
@@ -43,17 +46,13 @@ pub fn Layout.new(seated: Seated) -> Layout {
   across = max(2 * max(sketch.swing(:front), sketch.swing(:back)), sketch.size(:opening))
   text_size =
     max((top - bottom).ceil_div(lines_high - 2 * lines_in_row), across.ceil_div(lines_high - 3))
-  Layout { sketch, turn, pivot, needed, text_size, top, bottom }
+  Layout { seated, turn, finding, sketch, pivot, needed, text_size, top, bottom }
 }
 
 fn Layout.side(self) -> Int { @text_size * lines_high }
 
 pub fn Layout.view_box(self) -> Text {
   "{-@side() / 2} {-(@top + @bottom + @side()) / 2} {@side()} {@side()}"
-}
-
-pub fn Layout.topic(self) -> Topic {
-  if @turn == :inward { :turning_in } else { :turning_out }
 }
 
 // The angle between the chair's middle line and an end's corners, as seen from the axle.
@@ -84,7 +83,7 @@ pub fn Layout.arc(self, end: End) -> Arc {
 }
 
 // As in marks.stet, each figure comes from the rules, and the sketch only says where it goes.
-pub fn Layout.marks(self, seated: Seated) -> List<Mark> {
+pub fn Layout.marks(self) -> List<Mark> {
   (column, edge) = (@side() / 3, @side() / 2 - @text_size * 3 / 4)
   (above, below) = (@top + @text_size * 3 / 2, @bottom - @text_size * 7 / 4)
   (opening, far_wall) = (@sketch.size(:opening), -@sketch.size(:corridor))
@@ -94,29 +93,21 @@ pub fn Layout.marks(self, seated: Seated) -> List<Mark> {
   wanted: Line = :span(at(edge, 0), at(edge, -@needed))
   left_over: Line = :span(at(0, -@needed), at(0, far_wall))
 
-  outcome = check(@topic(), seated)
-  needed = if outcome is some(:measured(gauge)) { gauge.least } else { none }
-  spare = @spare(seated)
-  caption = if spare is some(known) and known < 0 { "short" } else { "to spare" }
-  status = Finding { topic: @topic(), outcome }.status()
   (near, far) = (@turn.at_doorway, @turn.at_far_wall)
   [
-    length("corridor", seated.amount(:corridor), at(-column, above), corridor),
-    length("clear opening", seated.amount(:opening), at(0, above), doorway),
-    length("corridor needed", needed, at(column, above), wanted),
-    swing_mark(far, seated, @arc(far).middle, at(-column, below), @text_size),
-    Mark { ..length(caption, spare?.abs(), at(0, below), left_over), status },
-    swing_mark(near, seated, @arc(near).from, at(column, below), @text_size),
+    length("corridor", @seated.amount(:corridor), at(-column, above), corridor),
+    length("clear opening", @seated.amount(:opening), at(0, above), doorway),
+    length("corridor needed", @finding.gauge()?.least, at(column, above), wanted),
+    @swing_mark(far, @arc(far).middle, at(-column, below)),
+    signed_length(("to spare", "short"), @spare(), @finding.status(), at(0, below), left_over),
+    @swing_mark(near, @arc(near).from, at(column, below)),
   ]
 }
 
 // This is negative for a shortfall, and none if the turn is unchecked.
-pub fn Layout.spare(self, seated: Seated) -> Int? {
-  some(:measured(corridor)) = check(@topic(), seated) else return none
-  corridor.amount - (try corridor.least)
-}
+pub fn Layout.spare(self) -> Int? { @finding.gauge()?.spare() }
 
-fn swing_mark(end: End, seated: Seated, on_arc: Point, place: Point, text_size: Int) -> Mark {
-  leader: Line = :level(on_arc, at(place.x, place.y + text_size))
-  length("{end.name} swing", swing(end, seated), place, leader)
+fn Layout.swing_mark(self, end: End, on_arc: Point, place: Point) -> Mark {
+  leader: Line = :level(on_arc, at(place.x, place.y + @text_size))
+  length("{end.name} swing", swing(end, @seated), place, leader)
 }

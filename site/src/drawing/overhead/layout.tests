@@ -1,10 +1,11 @@
 import ../../rules/chair { Chair }
+import ../../rules/checks { check }
 import ../../rules/helpers { any_sitter, sitter }
 import ../../rules/measures { Measure }
 import ../../rules/seated { Mobility }
 
 fn written(seated: Seated) -> List<Text> {
-  Layout(seated).marks(seated).map(mark => "{mark.figure} {mark.caption}")
+  Layout(seated).marks().map(mark => "{mark.figure} {mark.caption}")
 }
 
 test "the drawing has the corridor, the doorway, both swings and the width needed" {
@@ -44,7 +45,7 @@ test "every span on the drawing is as long as its label says" (
   seed: u32,
 ) {
   seated = any_sitter(chair, mobility, seed)
-  for mark in Layout(seated).marks(seated) {
+  for mark in Layout(seated).marks() {
     some(:span(from, to)) = mark.line else continue
     expect mark.figure == "{(to.x - from.x).abs() + (to.y - from.y).abs()} mm"
   }

@@ -14,7 +14,7 @@ pub view OverheadPicture(scene: Scene) {
   live seated = scene.seated
 
   <figure class="overhead">
-    <figcaption>"{@layout.topic().label}, from above"</figcaption>
+    <figcaption>"{@layout.finding.topic.label}, from above"</figcaption>
     <svg
       class="picture plan"
       class.guessed-body={@seated.width() is none or @seated.front() is none}
@@ -32,13 +32,13 @@ pub view OverheadPicture(scene: Scene) {
         for end in End.all {
           <Swing layout={@layout} end={end} is_guessed={swing(end, @seated) is none}/>
         }
-        if @layout.spare(@seated) is some(spare) { <Needed width={@layout.needed} spare={spare}/> }
+        if @layout.spare() is some(spare) { <Needed width={@layout.needed} spare={spare}/> }
         <g class="turning" transform="translate(0 {@layout.pivot.y}) rotate({@layout.heading()})">
           <OverheadSitter sketch={@layout.sketch} has_helper={@seated.mobility == :pushed}/>
         </g>
       </g>
       <g font-size={@layout.text_size}>
-        for i, mark in @layout.marks(@seated) key i { <Dimension mark={mark}/> }
+        for i, mark in @layout.marks() key i { <Dimension mark={mark}/> }
       </g>
     </svg>
   </figure>
