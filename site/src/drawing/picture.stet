@@ -2,10 +2,10 @@
 import ../rules/checks { table_edge }
 import ../rules/fitting { Scene }
 import ../rules/measures { Group, Measure }
-import ../rules/seated { Seated }
 import ./dimension { Dimension }
 import ./front { FrontView }
 import ./furniture { Bed, Door, Table }
+import ./gray { is_guessed }
 import ./guide { hand_for }
 import ./marks { Mark }
 import ./side { SideView }
@@ -26,8 +26,8 @@ pub view Picture(scene: Scene, marks: [Mark] = [], measuring: Measure? = none) {
   <svg
     class="picture"
     class.measuring={measuring is not none}
-    class.guessed-body={is_guessed(:body, scene.seated)}
-    class.guessed-furniture={is_guessed(scene.group, scene.seated)}
+    class.guessed-body={is_guessed(:at_eye_level(:body), scene.seated)}
+    class.guessed-furniture={is_guessed(:at_eye_level(scene.group), scene.seated)}
     viewBox={view_box(scene.group, @sketch)}
     role="img"
     aria-label="Scale drawing: {scene.title}"
@@ -59,11 +59,6 @@ view Shapes(group: Group, sketch: Sketch, hand: Point) {
       <g transform="translate({front_offset} 0)"><FrontView sketch={sketch} hand={hand}/></g>
     }
   }
-}
-
-// These pictures don't show a door's corridor.
-pub fn is_guessed(group: Group, seated: Seated) -> Bool {
-  group.measures().any(measure => measure != :corridor and not seated.readings.has(measure))
 }
 
 // The frame only grows for someone tall, so that changing a part moves the sitter and not the room.

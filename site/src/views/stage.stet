@@ -1,11 +1,13 @@
 // Every scene in small, and the chosen one in full with its checks.
 import extra/zoomable { Zoomable }
 import widgets/tabs
+import ../drawing/gray { is_guessed }
 import ../drawing/guide { guide }
 import ../drawing/marks { marks }
 import ../drawing/overhead/picture as overhead { OverheadPicture }
-import ../drawing/picture { Picture, is_guessed }
+import ../drawing/picture { Picture }
 import ../rules/fitting { Scene }
+import ../rules/measures { Group }
 import ../rules/verdict { Status }
 import ../rules/wording { describe, turn_remark }
 import ../session
@@ -64,7 +66,7 @@ view Drawing(scene: Scene) {
         <Picture scene={scene} marks={marks(scene.group, scene.seated)}/>
       }
     </Zoomable>
-    if is_guessed(:body, scene.seated) or is_guessed(scene.group, scene.seated) {
+    if [Group.body, scene.group].any(group => is_guessed(:at_eye_level(group), scene.seated)) {
       <p class="guess-note">"Gray means not fully measured"</p>
     }
   </div>

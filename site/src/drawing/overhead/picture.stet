@@ -1,8 +1,9 @@
 // A door with a turn, drawn to scale from above. A unit of the picture is a millimeter. This draws
 // the walls and the swings, sitter.stet draws who is turning, and layout.stet says where they go.
 import ../../rules/fitting { Scene }
-import ../../rules/turn { End, swing }
+import ../../rules/turn { End }
 import ../dimension { Dimension }
+import ../gray { is_guessed }
 import ./layout { Layout, wall_thickness }
 import ./sitter { OverheadSitter }
 
@@ -17,20 +18,17 @@ pub view OverheadPicture(scene: Scene) {
     <figcaption>"{@layout.finding.topic.label}, from above"</figcaption>
     <svg
       class="picture plan"
-      class.guessed-body={@seated.width() is none or @seated.front() is none}
+      class.guessed-body={is_guessed(:sitter_from_above, @seated)}
       viewBox={@layout.view_box()}
       role="img"
       aria-label="Scale drawing from above: {scene.title}"
     >
       <g transform="scale(1 -1)">
-        <g
-          class="walls"
-          class.guessed={not @seated.readings.has(:corridor) or not @seated.readings.has(:opening)}
-        >
+        <g class="walls" class.guessed={is_guessed(:walls, @seated)}>
           <Walls corridor={@layout.sketch.size(:corridor)} opening={@layout.sketch.size(:opening)}/>
         </g>
         for end in End.all {
-          <Swing layout={@layout} end={end} is_guessed={swing(end, @seated) is none}/>
+          <Swing layout={@layout} end={end} is_gray={is_guessed(:swing(end), @seated)}/>
         }
         if @layout.spare() is some(spare) { <Needed width={@layout.needed} spare={spare}/> }
         <g class="turning" transform="translate(0 {@layout.pivot.y}) rotate({@layout.heading()})">
@@ -57,13 +55,13 @@ view Walls(corridor: Int, opening: Int) {
   <rect class="wood jamb" x={right} y="0" width="80" height={wall_thickness}/>
 }
 
-view Swing(layout: Layout, end: End, is_guessed: Bool) {
+view Swing(layout: Layout, end: End, is_gray: Bool) {
   arc = layout.arc(end)
   curve = "A {arc.radius} {arc.radius} 0 0 1"
 
   <path
     class="swing swing-{end.name}"
-    class.guessed={is_guessed}
+    class.guessed={is_gray}
     d="M 0 {layout.pivot.y} L {arc.from.x} {arc.from.y} {curve} {arc.middle.x} {arc.middle.y} {curve} {arc.to.x} {arc.to.y} Z"
   />
 }
