@@ -1,6 +1,6 @@
 // The sitter and the chair from the front, centered on x = 0. Both are symmetrical, so each half is
 // drawn once and mirrored.
-import ../rules/seated { knuckle_width }
+import ./breadth { armrest_width, hand_radius }
 import ./sketch { Point, Sketch }
 
 pub view FrontView(sketch: Sketch, hand: Point) {
@@ -39,13 +39,11 @@ view Mirrored(children: view()) {
 
 view FrameHalf(sketch: Sketch) {
   chair = sketch.chair
-  side = chair.seat_width / 2 + 13
+  (side, tire, rim) = (breadth.frame(chair), breadth.tire(chair), breadth.rim(chair))
   rail = chair.frame_height - 12
-  outside = chair.overall_width() / 2
 
   // A cambered wheel leans in at the top.
   lean = if chair.wheels == :cambered { 35 } else { 0 }
-  tire = outside - if chair.wheels.has_rims { 44 } else { 16 }
 
   <path class="fork" d="M {side} 190 L {-side} {rail}"/>
   <path class="tube" d="M 0 {rail} H {side} M {side} 150 V {chair.armrest_top() - 30}"/>
@@ -53,11 +51,18 @@ view FrameHalf(sketch: Sketch) {
   <path class="tire edge" d="M {side} 16 V 116"/>
   <path class="tire edge" d="M {tire} 16 L {tire - lean} {chair.wheels.diameter - 16}"/>
   if chair.wheels.has_rims {
-    <path class="rim" d="M {outside - 7} 42 L {outside - 7 - lean} {chair.rim_top() - 7}"/>
+    <path class="rim" d="M {rim} 42 L {rim - lean} {chair.rim_top() - 7}"/>
   }
-  <rect class="padding" x={side - 24} y={chair.armrest_top() - 30} width="56" height="30" rx="13"/>
+  <rect
+    class="padding"
+    x={breadth.armrest(chair)}
+    y={chair.armrest_top() - 30}
+    width={armrest_width}
+    height="30"
+    rx="13"
+  />
   if sketch.has_plates_down {
-    inside = if chair.footrests.clears_floor { 14 } else { -8 }
+    inside = breadth.plate(chair)
     <rect
       class="plate"
       x={inside}
@@ -103,13 +108,9 @@ view Head(sketch: Sketch) {
 
 view Arm(sketch: Sketch, hand: Point) {
   arm = sketch.arm_to(hand)
-  elbow_x = sketch.size(:elbow_width) / 2 - 38
+  elbow_x = breadth.elbow(sketch)
   is_at_wheel = hand != sketch.resting_hand()
-  hand_x = if is_at_wheel {
-    sketch.chair.overall_width() / 2 + knuckle_width - 34
-  } else {
-    sketch.size(:hip_width) / 3
-  }
+  hand_x = if is_at_wheel { breadth.hand_on_rim(sketch.chair) } else { breadth.hand_in_lap(sketch) }
 
   cuff = "{(elbow_x + 2 * hand_x) / 3} {(arm.elbow.y + 2 * arm.hand.y) / 3}"
 
@@ -118,7 +119,7 @@ view Arm(sketch: Sketch, hand: Point) {
     class="limb sleeve"
     d="M {shoulder_x(sketch) - 10} {arm.shoulder.y} L {elbow_x} {arm.elbow.y} L {cuff}"
   />
-  <circle class="skin" cx={hand_x} cy={arm.hand.y} r="34"/>
+  <circle class="skin" cx={hand_x} cy={arm.hand.y} r={hand_radius}/>
 }
 
 view Leg(sketch: Sketch) {

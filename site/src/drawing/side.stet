@@ -1,5 +1,6 @@
 // The sitter and the chair from the side, facing right, with the backrest at x = 0.
 import ../rules/chair { Chair, axle, plate_reach, rim_inset }
+import ./breadth { hand_radius }
 import ./sketch { Arm, Point, Sketch }
 
 pub view SideView(sketch: Sketch, hand: Point) {
@@ -124,6 +125,6 @@ view NearArm(arm: Arm) {
   cuff = "{(elbow.x + 2 * hand.x) / 3} {(elbow.y + 2 * hand.y) / 3}"
 
   <path class="limb wrist" d="M {elbow.x} {elbow.y} L {hand.x} {hand.y}"/>
-  <circle class="skin hand" cx={hand.x} cy={hand.y} r="34"/>
+  <circle class="skin hand" cx={hand.x} cy={hand.y} r={hand_radius}/>
   <path class="limb sleeve" d="M {arm.shoulder.x} {arm.shoulder.y} L {elbow.x} {elbow.y} L {cuff}"/>
 }

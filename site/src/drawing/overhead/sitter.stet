@@ -1,6 +1,6 @@
 // The sitter and the chair from above, facing right. The origin is the middle of the rear axle.
 import ../../rules/chair { axle, handle_reach, plate_reach, rim_inset }
-import ../../rules/seated { knuckle_width }
+import ../breadth { armrest_width, hand_radius }
 import ../sketch { Sketch, at }
 
 pub view OverheadSitter(sketch: Sketch, has_helper: Bool) {
@@ -20,7 +20,9 @@ pub view OverheadSitter(sketch: Sketch, has_helper: Bool) {
         <Head x={124}/>
       </g>
     </g>
-    if has_helper { <Helper back={-sketch.reach(:back)} grip={half + 13}/> }
+    if has_helper {
+      <Helper back={-sketch.reach(:back)} grip={breadth.frame(chair)}/>
+    }
   </g>
 }
 
@@ -31,19 +33,18 @@ view BothSides(children: view()) {
 
 view FrameSide(sketch: Sketch) {
   chair = sketch.chair
-  (side, outside) = (chair.seat_width / 2 + 13, chair.overall_width() / 2)
+  (side, tire, rim) = (breadth.frame(chair), breadth.tire(chair), breadth.rim(chair))
   radius = chair.wheels.diameter / 2
-  tire = outside - if chair.wheels.has_rims { 44 } else { 16 }
 
   <path class="fork" d="M {axle} {side} V {tire}"/>
   <path class="tire edge" d="M {axle + 16 - radius} {tire} h {2 * (radius - 16)}"/>
   if chair.wheels.has_rims {
-    <path class="rim" d="M {axle + rim_inset - radius} {outside - 7} h {2 * (radius - rim_inset)}"/>
+    <path class="rim" d="M {axle + rim_inset - radius} {rim} h {2 * (radius - rim_inset)}"/>
   }
   <path class="tube" d="M -100 {side} H {chair.seat_depth - 30}"/>
   <path class="grip" d="M -85 {side} H {axle + 17 - handle_reach}"/>
   if sketch.has_plates_down {
-    inside = if chair.footrests.clears_floor { 14 } else { -8 }
+    inside = breadth.plate(chair)
     <path class="tube" d="M {chair.seat_depth - 30} {side} h 80"/>
     <rect
       class="plate"
@@ -54,7 +55,14 @@ view FrameSide(sketch: Sketch) {
       rx="7"
     />
   }
-  <rect class="padding" x="0" y={side - 24} width={chair.armrests.length} height="56" rx="20"/>
+  <rect
+    class="padding"
+    x="0"
+    y={breadth.armrest(chair)}
+    width={chair.armrests.length}
+    height={armrest_width}
+    rx="20"
+  />
 }
 
 view Leg(sketch: Sketch) {
@@ -75,16 +83,16 @@ view Leg(sketch: Sketch) {
 }
 
 view Arm(sketch: Sketch) {
-  elbow = sketch.size(:elbow_width) / 2 - 38
+  elbow = breadth.elbow(sketch)
   hand = if sketch.is_pushing {
-    at(axle + 150, sketch.chair.overall_width() / 2 + knuckle_width - 34)
+    at(axle + 150, breadth.hand_on_rim(sketch.chair))
   } else {
-    at(sketch.resting_hand().x, sketch.size(:hip_width) / 3)
+    at(sketch.resting_hand().x, breadth.hand_in_lap(sketch))
   }
 
   <path class="limb wrist" d="M 100 {elbow} L {hand.x} {hand.y}"/>
   <path class="limb sleeve" d="M 100 {elbow} L {(100 + hand.x) / 2} {(elbow + hand.y) / 2}"/>
-  <circle class="skin" cx={hand.x} cy={hand.y} r="34"/>
+  <circle class="skin" cx={hand.x} cy={hand.y} r={hand_radius}/>
 }
 
 view Head(x: Int) {
@@ -98,7 +106,7 @@ view Helper(back: Int, grip: Int) {
   <g class="helper">
     <BothSides>
       <path class="limb sleeve" d="M {back + 100} 180 L {hand - 70} {grip}"/>
-      <circle class="skin" cx={hand} cy={grip} r="34"/>
+      <circle class="skin" cx={hand} cy={grip} r={hand_radius}/>
     </BothSides>
     <ellipse class="cardigan" cx={back + 105} rx="105" ry="210"/>
     <Head x={back + 120}/>
