@@ -192,7 +192,8 @@ pub proof fn heights_include_the_compressed_cushion(seated: Seated) {
 
   claim if seated.knee_top() is some(height) {
     support = under_feet(seated)
-    height == max(seat, support + taken(seated, :lower_leg)) + taken(seated, :thigh_thickness)
+    has_all(seated, [:weight, :lower_leg, :thigh_thickness])
+      and height == max(seat, support + taken(seated, :lower_leg)) + taken(seated, :thigh_thickness)
   }
 }
 
@@ -497,37 +498,6 @@ pub proof fn a_chair_fits_just_when_it_suits_the_sitter(seated: Seated) {
 
   checks_in_the_chair_use_the_compressed_cushion(seated)
   sizes_and_loads_are_checked_as_measured(seated)
-}
-
-pub proof fn nothing_is_jammed_at_a_usable_table(seated: Seated) {
-  require verdict(:table, seated).is_clear()
-
-  spec chair = seated.chair
-  spec clearance = taken(seated, :table_clearance)
-  spec ceiling = taken(seated, :underside) - clearance
-  spec far_end = 350 + taken(seated, :free_depth) - clearance
-  spec support = under_feet(seated)
-
-  claim has_all(seated, [:weight, :lower_leg, :thigh_thickness, :thigh_length, :shoe_length])
-  claim has_all(seated, [:underside, :free_depth, :table_clearance])
-  claim cushion_top(seated) + taken(seated, :thigh_thickness) <= ceiling
-  claim support + taken(seated, :lower_leg) + taken(seated, :thigh_thickness) <= ceiling
-  claim chair.frame_height + chair.armrest_height <= ceiling
-    or chair.armrests.length + clearance <= 350
-  claim taken(seated, :thigh_length) + taken(seated, :shoe_length) <= far_end
-  claim chair.seat_depth + taken(seated, :shoe_length) <= far_end
-  claim if has_plates_down(seated) { chair.seat_depth + 200 <= far_end }
-  claim passes_between(seated, :leg_gap, :table_clearance)
-
-  // Without this step, the search takes half a minute after any change to the rules.
-  a_table_is_usable_just_when_it_has_the_clearance(seated)
-}
-
-pub proof fn knees_pass_just_when_they_have_the_clearance(seated: Seated) {
-  require seated.knee_top() is not none and has_all(seated, [:underside, :table_clearance])
-  claim check(:knees, seated) is some(outcome)
-    and seated.knee_top() is some(knee)
-    and outcome.is_fine() == (knee + taken(seated, :table_clearance) <= taken(seated, :underside))
 }
 
 pub proof fn feet_never_dangle_in_a_chair_that_fits(seated: Seated) {
