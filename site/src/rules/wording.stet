@@ -61,9 +61,9 @@ fn turn_in_words(corridor: Gauge) -> Text {
 
 fn state(topic: Topic, amount: Int, seated: Seated) -> Text {
   match topic {
-    :floor if seated.chair.footrests == :footboard => feet_without_footboard(amount)
-    :floor => feet(amount, "the floor")
-    :plates => feet(amount, "the footplates")
+    :floor if seated.chair.footrests == :footboard => feet(amount, "the floor", :without_footboard)
+    :floor => feet(amount, "the floor", :as_they_are)
+    :plates => feet(amount, "the footplates", :as_they_are)
     :reach => "A hanging palm is {signed(amount, "below", "above")} the top of the push rim"
     :hips => "The seat is {signed(amount, "wider", "narrower")} than the hips"
     :thighs => "The seat ends {signed(amount, "behind", "past")} the back of the knees"
@@ -81,18 +81,17 @@ fn state(topic: Topic, amount: Int, seated: Seated) -> Text {
   }
 }
 
-fn feet(gap: Int, support: Str) -> Text {
-  if gap > 0 { return "The feet hang {gap} mm above {support}" }
-  if gap == 0 { return "The feet just reach {support}" }
-  "The feet rest on {support}, which lifts the knees {-gap} mm"
+// Feet on a footboard aren't on the floor, but where they would be without it still says whether
+// the seat is low enough to push from.
+table Mood          | subject: Str                            | lifts: Str {
+  as_they_are       | "The feet"                              | "lifts"
+  without_footboard | "Without the footboard, the feet would" | "would lift"
 }
 
-// The feet are on the board, but this still says whether the seat is low enough to push from.
-fn feet_without_footboard(gap: Int) -> Text {
-  start = "Without the footboard, the feet would"
-  if gap > 0 { return "{start} hang {gap} mm above the floor" }
-  if gap == 0 { return "{start} just reach the floor" }
-  "{start} rest on the floor, which would lift the knees {-gap} mm"
+fn feet(gap: Int, support: Str, mood: Mood) -> Text {
+  if gap > 0 { return "{mood.subject} hang {gap} mm above {support}" }
+  if gap == 0 { return "{mood.subject} just reach {support}" }
+  "{mood.subject} rest on {support}, which {mood.lifts} the knees {-gap} mm"
 }
 
 fn armrests(room: Int, seated: Seated) -> Text {
@@ -101,25 +100,26 @@ fn armrests(room: Int, seated: Seated) -> Text {
 }
 
 fn aim(topic: Topic, gauge: Gauge) -> Text {
-  match (gauge.least, gauge.most) {
-    (some(least), some(most)) => aim_between(topic, least, most)
-    (some(least), none) if gauge.excess() == 0 => "Your clearance is {least} mm"
-    (some(least), none) => "That's {-gauge.excess()} mm short of your {least} mm clearance"
-    (none, some(most)) if topic == :cushion_load => "The cushion is rated for {most} kg"
-    (none, some(most)) if topic == :frame_load => "The frame is rated for {most} kg"
-    (none, some(most)) => "The limit is {most} mm{if topic == :eating { " above" } else { "" }}"
-    (none, none) => panic("every gauge has a limit")
+  match (topic, gauge.least, gauge.most) {
+    (:floor | :plates, some(least), _) =>
+      "They should touch, and lift the knees by {-least} mm at most"
+    (:reach, some(least), some(most)) => "Aim for {least} to {most} mm below"
+    (:hips, some(least), some(most)) => "Aim for {least} to {most} mm wider"
+    (:thighs, some(least), some(most)) => "Aim for {least} to {most} mm behind"
+    (:elbows | :transfer, some(least), some(most)) => "Aim for {-least} mm below to {most} mm above"
+    (:cushion_load, _, some(most)) => "The cushion is rated for {most} kg"
+    (:frame_load, _, some(most)) => "The frame is rated for {most} kg"
+    (:eating, _, some(most)) => "The limit is {most} mm above"
+    (:threshold, _, some(most)) => "The limit is {most} mm"
+    (:knees | :armrests | :table_legs | :toes | :doorway, some(least), _) =>
+      clearance(gauge.amount, least)
+    else => panic("{topic.name} has no aim with these limits")
   }
 }
 
-fn aim_between(topic: Topic, least: Int, most: Int) -> Text {
-  match topic {
-    :floor | :plates => "They should touch, and lift the knees by {-least} mm at most"
-    :reach => "Aim for {least} to {most} mm below"
-    :hips => "Aim for {least} to {most} mm wider"
-    :thighs => "Aim for {least} to {most} mm behind"
-    else => "Aim for {-least} mm below to {most} mm above"
-  }
+fn clearance(room: Int, chosen: Int) -> Text {
+  if room >= chosen { return "Your clearance is {chosen} mm" }
+  "That's {chosen - room} mm short of your {chosen} mm clearance"
 }
 
 table with_part(topic: Topic) -> Str {
