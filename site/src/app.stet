@@ -4,7 +4,7 @@ import widgets/tabs
 import widgets/toasts
 import ./session { Step }
 import ./views/chair_form { ChairForm }
-import ./views/files { ExampleNotice, FileButtons }
+import ./views/files { FileButtons, Notice }
 import ./views/home_form { HomeForm }
 import ./views/resident_form { ResidentForm }
 import ./views/sheet { SupplierList }
@@ -26,7 +26,7 @@ view Page() {
       </tabs.Tabs>
       <FileButtons/>
     </header>
-    <ExampleNotice/>
+    <Notice/>
     <main>
       <tabs.Panel id="steps" class="step">
         if session.step == :list { <SupplierList/> } else { <Workspace/> }

@@ -31,20 +31,29 @@ pub view FileButtons() {
   </div>
 }
 
-pub view ExampleNotice() {
+// Says why the example is on the screen, if it is.
+pub view Notice() {
   if session.is_unreadable {
-    <p class="notice" role="alert">
-      "The fitting that was saved in this browser couldn't be read, so this is the example."
-    </p>
+    <UnreadableStorageNotice/>
   } else if session.current.is_example {
-    <p class="notice">
-      <span>
-        <b>"This is an example. "</b>
-        "See whether a wheelchair fits someone, and their care home, before it's ordered."
-      </span>
-      <button class="small primary" on.click={start_blank()}>"Start your own"</button>
-    </p>
+    <ExampleNotice/>
   }
+}
+
+view UnreadableStorageNotice() {
+  <p class="notice" role="alert">
+    "The fitting that was saved in this browser couldn't be read, so this is the example."
+  </p>
+}
+
+view ExampleNotice() {
+  <p class="notice">
+    <span>
+      <b>"This is an example. "</b>
+      "See whether a wheelchair fits someone, and their care home, before it's ordered."
+    </span>
+    <button class="small primary" on.click={start_blank()}>"Start your own"</button>
+  </p>
 }
 
 // Asks first, unless there's no work to lose.

@@ -74,7 +74,9 @@ view Drawing(scene: Scene) {
 
 view TurnDrawing(scene: Scene) {
   <div class="turn-drawing">
-    <Zoomable label="Drawing from above" most={4.0} fills><OverheadPicture scene={scene}/></Zoomable>
+    <Zoomable label="Drawing from above" most={4.0} fills>
+      <OverheadPicture scene={scene}/>
+    </Zoomable>
   </div>
 }
 
