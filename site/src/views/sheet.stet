@@ -7,12 +7,12 @@ import ../drawing/overhead/picture as overhead { OverheadPicture }
 import ../drawing/picture { Picture }
 import ../rules/fitting { Scene }
 import ../rules/report {
-  Figure, OpenPoint, Option, Report, no_concerns, no_furniture, nothing_unchecked, place_figures,
+  Figure, Option, Report, no_concerns, no_furniture, nothing_unchecked, place_figures,
   small_print,
 }
-import ../rules/verdict { Status }
 import ../session
-import ./status { Pills, Point }
+import ./open_points { OpenPoints }
+import ./status { Pills }
 
 pub view SupplierList() {
   live report = Report(session.current)
@@ -96,16 +96,6 @@ view Sheet(report: Report) {
     </section>
     <small class="muted">{small_print}</small>
   </article>
-}
-
-view OpenPoints(heading: Str, status: Status, points: [OpenPoint], if_none: Str) {
-  <section class="points" data-status={status.name}>
-    <h3>"{heading} ({points.size})"</h3>
-    if points.is_empty() { <p class="muted">{if_none}</p> }
-    <ul>
-      for i, point in points key i { <Point status={status} point={point}/> }
-    </ul>
-  </section>
 }
 
 view Options(options: List<Option>) {

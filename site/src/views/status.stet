@@ -1,7 +1,6 @@
 // A status is always shown by a shape and by words, as well as by a color.
 import icons { Icon }
 import ../rules/fitting { Scene }
-import ../rules/report { OpenPoint }
 import ../rules/verdict { Status }
 import ../rules/wording { labels }
 
@@ -23,16 +22,4 @@ pub view Pills(scene: Scene) {
       <Pill status={label.status} text={label.text}/>
     }
   </span>
-}
-
-// One row of a list of open points.
-pub view Point(status: Status, point: OpenPoint, is_new: Bool = false) {
-  <li>
-    <StatusIcon status={status}/>
-    <p>
-      if is_new { <strong class="pill">"New"</strong> " " }
-      <b>"{point.place} · {point.topic}. "</b>
-      {point.text}
-    </p>
-  </li>
 }

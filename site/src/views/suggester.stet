@@ -9,7 +9,8 @@ import ../rules/report { no_concerns }
 import ../rules/suggestion { suggest }
 import ../rules/wording { labels }
 import ../session
-import ./status { Pills, Point }
+import ./open_points { OpenPoints }
+import ./status { Pills }
 
 pub view Suggester() {
   var is_open = false
@@ -47,7 +48,14 @@ view Suggestion(on.close) {
     // With the focus on a button, a long dialog would open scrolled past what the chair costs.
     <h2 tabindex="-1" autofocus>"The same cushion, with these changes"</h2>
     <Comparison from={session.current.chair} to={@chair}/>
-    <Concerns chair={@chair}/>
+    foreseen = session.scenes.flat_map(scene => foresee(@chair, scene))
+    <OpenPoints
+      heading="Concerns that it would have"
+      status={:concern}
+      points={foreseen.map(it => copy it.point)}
+      are_new={foreseen.map(it => it.is_new)}
+      if_none={no_concerns}
+    />
     <footer>
       <button on.click={on.close()}>"Leave it as it is"</button>
       <button class="primary" on.click={accept()}>"Use this chair"</button>
@@ -86,18 +94,4 @@ view Outcome(now: Scene, then: Scene) {
       <Pills scene={then}/>
     </span>
   </li>
-}
-
-view Concerns(chair: Chair) {
-  live concerns = session.scenes.flat_map(scene => foresee(chair, scene))
-
-  <section class="points" data-status="concern">
-    <h3>"Concerns that it would have ({@concerns.size})"</h3>
-    if @concerns.is_empty() { <p class="muted">{no_concerns}</p> }
-    <ul>
-      for i, concern in @concerns key i {
-        <Point status={:concern} point={concern.point} is_new={concern.is_new}/>
-      }
-    </ul>
-  </section>
 }
