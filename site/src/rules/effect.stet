@@ -66,7 +66,7 @@ fn is_concern(scene: Scene, topic: Topic, chair: Chair) -> Bool {
 
   if topic.group != scene.group { return false }
   seated = scene.seated.in_chair(chair)
-  topic.applies_to(seated) and Finding(topic, seated).status() == :concern
+  topic.applies_to(seated) and Finding { topic, outcome: check(topic, seated) }.status() == :concern
 }
 
 // A concern that another chair would have, as the supplier's list would give it.

@@ -38,7 +38,7 @@ pub fn findings(group: Group, seated: Seated) -> List<Finding> {
   claim result.size == Topic.all.count(topic => is_listed(topic, group, seated))
 
   topics = Topic.all.filter(topic => is_listed(topic, group, seated))
-  topics.map(topic => Finding(topic, seated))
+  topics.map(topic => Finding { topic, outcome: check(topic, seated) })
 }
 
 fn is_listed(topic: Topic, group: Group, seated: Seated) -> Bool {
