@@ -1,5 +1,5 @@
 import test_tabs { css, open_tab }
-import ./helpers { drawn, figures, finding, show_scene, verdicts }
+import ./helpers { copy_text, drawn, figures, finding, show_scene, verdicts }
 
 with test_tabs
 
@@ -43,6 +43,26 @@ test "a door with a measurement missing is gray, and says what it needs" {
   expect finding(tab, "threshold") == "Measure the threshold's height, or enter 0 if it's level."
   expect tab.texts(css(".checks h3"))
     == ["Over the threshold Unchecked", "Through the opening Fine"]
+}
+
+test "the example in README.md runs as shown" {
+  tab = open_tab("/")
+  expect finding(tab, "floor").starts_with("The feet hang 41 mm above the floor.")
+  expect verdicts(tab)[..2] == ["1 concern", "Not usable"]
+
+  tab.click("Suggest a fit with this cushion")
+  expect tab.texts(css(".changes li")) == ["Frame height 400 mm → 340 mm"]
+  tab.click("Use this chair")
+  expect verdicts(tab) == ["Fits", "Usable", "Usable", "1 unchecked", "Usable"]
+
+  tab.click("Home")
+  tab.type("Garden door: Threshold", "10")
+  expect verdicts(tab)[3] == "Usable"
+
+  tab.click("Supplier list")
+  tab.click("Short list")
+  expect copy_text(tab)
+    .contains("Open concerns\nNone in what was checked.\n\nUnchecked\nEvery check was made.")
 }
 
 test "a tall resident is taken from a blank page to the supplier's list" {

@@ -4,7 +4,13 @@ import ../rules/verdict { Status }
 import ./status { StatusIcon }
 
 // A suggestion gives `are_new`, which says for each point whether to mark it as new.
-pub view OpenPoints(heading: Str, status: Status, points: [OpenPoint], if_none: Str, are_new: [Bool] = []) {
+pub view OpenPoints(
+  heading: Str,
+  status: Status,
+  points: [OpenPoint],
+  if_none: Str,
+  are_new: [Bool] = [],
+) {
   <section class="points" data-status={status.name}>
     <h3>"{heading} ({points.size})"</h3>
     if points.is_empty() { <p class="muted">{if_none}</p> }

@@ -7,8 +7,7 @@ import ../drawing/overhead/picture as overhead { OverheadPicture }
 import ../drawing/picture { Picture }
 import ../rules/fitting { Scene }
 import ../rules/report {
-  Figure, Option, Report, no_concerns, no_furniture, nothing_unchecked, place_figures,
-  small_print,
+  Figure, Option, Report, no_concerns, no_furniture, nothing_unchecked, place_figures, small_print,
 }
 import ../session
 import ./open_points { OpenPoints }

@@ -1,6 +1,6 @@
 // What the claims in this folder share. They all start again from the tape measure and the range's
 // own figures, and use none of the sums in seated.stet, turn.stet or checks.stet, so that a slip
-// there can't hide here. Each of the other files has the claims behind one rule in README.md.
+// there can't hide here. README.md says which file has the claims behind each rule.
 import ../checks { Topic, check }
 import ../measures { Measure }
 import ../seated { Seated }
